@@ -1,0 +1,43 @@
+# Notes
+
+A *reading* is one student's passage, with her tutor and her family listeners. A *report* is what one person says about one hearing.
+
+## Open questions
+
+Each has the answer that the app gives today.
+
+- **Do two people who hear the same run-through make one hearing or two?** Two. Each report is a hearing.
+- **Which five hearings make a melody score?** The last five of that word by people who can judge melody. Otherwise five hearings by someone who can't would wipe out a melody problem that nobody has heard her fix. For the same reason, a word's overall shade is never lighter than its melody shade.
+- **What if someone changes their answer about melody?** A report counts toward melody only if its listener could judge melody when they made it, and still says so. Nothing is erased, so a wrong answer can be taken back.
+- **Is a word that's wrong in both ways one slip or two?** It went wrong once, for its shade. It's two slips when verses are picked.
+- **May listeners see the shading and the picked verses?** No, since those give away other people's reports.
+
+## Rules that must always hold
+
+Who may see what:
+- A family listener sees the passage and their own reports, and nothing that comes from anyone else's.
+- The student and the tutor see everything in their reading.
+- Nobody else sees anything of a reading. Someone who is invited sees only its title, and the student's and the tutor's names.
+
+Who may do what:
+- Anyone with an account can start a reading, and is then its tutor. A reading has one tutor, and at most one student.
+- Only the tutor changes the passage, invites people, removes others or deletes the reading.
+- Nobody joins a reading without an invitation to their own address, or in another role than it names.
+- Only the tutor and the listeners report, and only in their own names.
+- Only its author changes a report. Only its author or the tutor deletes it.
+- Only you say whether you can judge melody.
+
+What counts:
+- A report covers at least one verse of the passage, and marks only words in the verses that it covers.
+- A verse that someone has reported on keeps its number and its count of words, so that marks stay in their places.
+- A word is judged only by hearings that included it, and by the last five of those.
+- A listener who says that they can't judge melody never counts toward a melody score, for better or for worse.
+- The verses to practice are the three in a row with the most slips that still count.
+- A word has cleared when it once slipped, and no slip of either kind still counts.
+
+## Other rules
+
+- Hearings are ordered by when they were heard, and then by when they were reported. None can be in the future.
+- If several runs of verses tie, the earliest is picked. A passage of under three verses is picked whole, and nothing is picked when no slip counts.
+- Verses are "in a row" when they're next to each other in the passage, whatever their numbers.
+- Someone who leaves or is removed loses all access, but their reports stay and still count.
