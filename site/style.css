@@ -12,6 +12,7 @@
 .doorway-title svg { width: 2.5rem; height: 2.5rem; color: var(--primary-text) }
 .doorway-title strong { display: block; font: 600 1.9rem/1.3 var(--font-heading) }
 
+.short-form { max-width: 28rem }
 .sign-in { width: 100%; max-width: 24rem; margin-inline: auto }
 .signed-out { visibility: hidden }
 .sign-in-again { width: 26rem; border: 0; background: none; box-shadow: none }

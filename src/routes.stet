@@ -3,7 +3,6 @@ import server/backend
 import server/http
 import ./account
 import ./account_mail
-import ./people
 import ./readings
 import ./reset
 import ./state { database }
@@ -18,7 +17,6 @@ pub fn config() -> http.Config {
 // A file's add_routes serves its queries and mutations.
 pub fn add(edit router: backend.Router) {
   account.add_routes(edit router)
-  people.add_routes(edit router)
   readings.add_routes(edit router)
   reset.add_routes(edit router)
   backend.add_sign_out(edit router, database)

@@ -4,7 +4,6 @@ import time
 import server/members
 import server/saved_state
 import server/store
-import ./roles { Role }
 
 // A form shows the message that follows each `where`.
 pub type UserName = Text
@@ -12,6 +11,9 @@ pub type UserName = Text
 
 pub type Title = Text
   where not it.is_blank() and it.char_count() <= 100, "Enter a title of up to 100 characters."
+
+// The address is the confirmed one that they sign in with, in lower case.
+pub data Profile { name: UserName, email: Text }
 
 pub data Details { student_name: UserName, title: Title, service_date: time.Date? }
 
@@ -24,9 +26,7 @@ pub ReadingIndexes is store.Indexes<Text, Reading> {
 }
 
 pub type State {
-  // By user id. Show these to others, and not email addresses.
-  pub names: store.Table<Text, UserName> = store.Table(),
-  // by id
+  pub profiles: store.Table<Text, Profile> = store.Table(),  // by user id
   pub readings: store.Table<Text, Reading, store.InMemory, ReadingIndexes> = store.Table(),
 }
 
@@ -36,31 +36,21 @@ pub const database = saved_state.Database<State>.new()
 
 // Users sign in with an email address that they've shown is theirs. Their session is in a cookie.
 pub const store_options: saved_state.Options = saved_state.Options {
-  members: members.Options {
-    token_transport: :cookie,
-    names: :confirmed_emails,
-    // So that an admin who leaves can be removed by another. Any admin can then demote or disable
-    // the rest, so say that in your README.
-    top_role: Role.admin.rank(),
-  },
+  members: members.Options { token_transport: :cookie, names: :confirmed_emails },
 }
 
 pub State is saved_state.Stored {
   keeps_members = true
   keeps_jobs = true
-  staff_role = Role.staff.rank()  // The lowest rank for an export that takes `Staff`.
 
   // This runs after every change, whichever mutation, job or sign-up made it. If a rule is broken,
-  // nothing is saved. To add a rule, copy one of these, and test it in state.tests.
+  // nothing is saved.
   fn rules(before: State, after: State, edit tx: saved_state.Tx) {
     // A new table won't compile until it's listed here. Give it a rule, or write `name: _`.
-    State { names, readings } = after
+    State { profiles, readings } = after
 
-    only_own_name = names.all_changes(before.names, (member_id, _, _) => member_id == tx.user_id)
-    tx.guard_rule(
-      "only staff can set someone else's name",
-      only_own_name or tx.role >= Role.staff.rank(),
-    )
+    only_own_profile = profiles.all_changes(before.profiles, (id, _, _) => id == tx.user_id)
+    tx.guard_rule("nobody sets someone else's name or address", only_own_profile)
 
     only_tutor = readings.all_old_rows(before.readings, reading => reading.tutor_id == tx.user_id)
       and readings.all_new_values(before.readings, it => it.tutor_id, id => id == tx.user_id)

@@ -3,10 +3,10 @@
 
 // Returns whether the rules let `user_id` make this edit, starting from a State in which Tova
 // tutors one reading.
-fn is_allowed(user_id: Str, role: Int = 0, make_edit: fn(edit State)) -> Bool {
+fn is_allowed(user_id: Str, make_edit: fn(edit State)) -> Bool {
   var before = State {}
   before.readings.insert("noach", reading_by("tova"))
-  var after = copy before, tx = saved_state.fake_tx(user_id, Moment.epoch(), role)
+  var after = copy before, tx = saved_state.fake_tx(user_id, Moment.epoch())
   make_edit(edit after)
   saved_state.run_rules(before, after, edit tx)
   tx.broken_rule is none  // It's an Error, whose text() is the rule's message, or else its name.
@@ -16,10 +16,10 @@ fn reading_by(tutor_id: Str, title: Title = "Noach") -> Reading {
   Reading { tutor_id, details: Details { student_name: "Maya", title, service_date: none } }
 }
 
-test "only staff can set someone else's name" {
-  expect is_allowed("ann", current => current.names.put("ann", "Ann"))
-  expect not is_allowed("bo", current => current.names.put("ann", "Ann"))
-  expect is_allowed("bo", Role.staff.rank(), current => current.names.put("ann", "Ann"))
+test "nobody sets someone else's name or address" {
+  profile = Profile { name: "Ruth", email: "ruth@example.com" }
+  expect is_allowed("ruth", db => db.profiles.put("ruth", profile))
+  expect not is_allowed("tova", db => db.profiles.put("ruth", profile))
 }
 
 test "only its tutor starts, changes or deletes a reading" {

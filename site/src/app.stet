@@ -6,7 +6,6 @@ import ./layout { Doorway }
 import ./account_screen
 import ./home_screen
 import ./new_reading_screen
-import ./people_screen
 import ./reset_screens
 import ./sign_in { SignInForm }
 
