@@ -1,0 +1,42 @@
+fn numbers(text: Str) -> List<Text> { parse(text).map(verse => verse.number) }
+fn words(text: Str) -> List<Text> { parse(text).map(verse => verse.words.join("|")) }
+
+test "a verse ends with its line, or at a sof pasuq" {
+  expect words("a b\r\n\n  c\u{a0}d  ") == ["a|b", "c|d"]
+  expect words("יהי אור׃ יום אחד׃\n") == ["יהי|אור׃", "יום|אחד׃"]
+}
+
+test "words that a maqaf joins are marked separately, and signs aren't words" {
+  expect words("על־פני תהום") == ["על־|פני|תהום"]
+  expect words("אלהים ׀ לאור") == ["אלהים ׀|לאור"]
+  expect words(`יום אחד׃ {פ} ויאמר`) == ["יום|אחד׃", "ויאמר"]
+}
+
+test "numbers carry on from the last one that was given" {
+  expect numbers("a\nb") == ["1", "2"]
+  expect numbers("6:9 a\nb\n7:1 c\n5. d") == ["6:9", "6:10", "7:1", "7:5"]
+  expect numbers("1:31\na\n1\nb") == ["1:31", "2:1"]
+  expect numbers("\u{200f}12:3 אור") == ["12:3"]
+}
+
+test "a Hebrew number in brackets is read, but a word in brackets stays a word" {
+  expect numbers("(טו) אור׃ (כג) יום׃") == ["15", "23"]
+  expect words("(הוצא) היצא") == ["(הוצא)|היצא"]
+  expect words("לא תרצח") == ["לא|תרצח"]
+}
+
+test "a passage that can't be used is explained" {
+  expect parse(each("", " \n", "1:1", "…")) fails e and e.reason == "Enter at least one verse."
+  expect parse("a\n1 b") fails e and e.reason.starts_with("Two verses are numbered 1.")
+  expect parse("a ".repeat(81)) fails e and e.reason.starts_with("Verse 1 has over 80 words.")
+  expect parse("a".repeat(61)) fails e and e.reason.contains("a word that's too long")
+  expect parse("a\n".repeat(251)) fails e and e.reason.contains("up to 250 verses")
+  expect parse("a\n".repeat(250)).size == 250
+}
+
+test "a passage that's opened for editing and saved is unchanged" (choices: List<u8>) {
+  pieces: [Str] = ["אור", "b", " ", " ", "\n", "׃", "־", "׀", "3", "2:5", "(ב)", "ס", "\u{200f}"]
+  typed = choices.map(choice => Text(pieces[Int(choice) % pieces.size])).join("")
+  verses = parse(typed) catch _ { return }
+  expect parse(as_text(verses)) == verses
+}
