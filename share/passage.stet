@@ -48,6 +48,21 @@ pub fn as_text(verses: [Verse]) -> Text {
 
 pub fn Verse.text(self) -> Text { @words.join(" ").replace("{maqaf} ", maqaf) }
 
+// A passage may be a transliteration instead.
+pub fn Verse.is_hebrew(self) -> Bool {
+  @words.any(word => word.chars.any(c => unicode.script(c) is :hebrew))
+}
+
+// A scroll has no vowels, trope or punctuation.
+pub fn as_in_scroll(word: Str) -> Text {
+  var letters = ""
+  for c in word.chars {
+    if unicode.is_letter(c) { letters.push_char(c) }
+  }
+
+  letters
+}
+
 fn check_next(earlier: [Verse], verse: Verse) fails Unreadable {
   reason: Text = if earlier.size >= max_verses {
     "A passage can have up to {max_verses} verses."

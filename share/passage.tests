@@ -40,3 +40,5 @@ test "a passage that's opened for editing and saved is unchanged" (choices: List
   verses = parse(typed) catch _ { return }
   expect parse(as_text(verses)) == verses
 }
+
+expect as_in_scroll("הָאָֽרֶץ׃") == "הארץ" and as_in_scroll("בָּרָ֣א") == "ברא"

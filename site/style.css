@@ -4,6 +4,9 @@
 
 :root {
   --font-heading: "Iowan Old Style", "Palatino Linotype", Palatino, Georgia, serif;
+  /* These have the trope marks, which many Hebrew fonts lack. */
+  --font-passage: "Taamey Frank CLM", "SBL Hebrew", "Ezra SIL", "Noto Serif Hebrew", "Times New Roman", serif;
+  --parchment: light-dark(#fffaf0, #211e19);
   --font-size: 16px;
   --radius: 10px;
 }
@@ -20,3 +23,36 @@
 .sign-in-again > .row { order: -1 }
 .sign-in-again::backdrop { background: var(--background) }
 fieldset[name=code] { display: contents }
+
+/* A reading's frame */
+
+.reading-nav { display: flex; gap: 1.5rem; border-bottom: 1px solid var(--border); overflow-x: auto }
+.reading-nav a {
+  padding: 0.6rem 0;
+  border-bottom: 2px solid transparent;
+  border-radius: 0;
+  color: var(--muted-foreground);
+  font-weight: 500;
+  text-decoration: none;
+  white-space: nowrap;
+}
+.reading-nav a:hover { color: var(--foreground) }
+.reading-nav a[aria-current] { border-color: var(--primary-text); color: var(--primary-text) }
+
+/* Verses */
+
+.passage { padding: 0.25rem 0; border: 1px solid var(--border); border-radius: var(--radius); background: var(--parchment) }
+.verse { display: grid; grid-template-columns: minmax(2.5rem, auto) 1fr; gap: 0.5rem; align-items: baseline; padding: 0.75rem 1rem }
+.verse + .verse { border-top: 1px solid color-mix(in srgb, var(--border) 60%, transparent) }
+.verse-margin { color: var(--muted-foreground); font-size: 0.85rem; font-variant-numeric: tabular-nums }
+.words { display: flex; flex-wrap: wrap; gap: 0.3rem 0.2rem; min-width: 0; font: var(--word-size, 1.7rem) / 1.7 var(--font-passage) }
+.word { padding: 0 0.2em; border-radius: 6px; font: inherit; overflow-wrap: anywhere }
+.passage-field { min-height: 10rem; max-height: 24rem; font: 1.25rem/1.8 var(--font-passage) }
+.preview { --word-size: 1.2rem; max-height: 22rem; overflow-y: auto }
+.preview .word { box-shadow: inset 0 0 0 1px var(--border); background: var(--background) }
+
+@media (max-width: 40rem) {
+  :root { --word-size: 1.45rem }
+  .reading-nav { gap: 1rem; font-size: 0.9rem }
+  .verse { grid-template-columns: 1fr; gap: 0.25rem; padding-inline: 0.75rem }
+}

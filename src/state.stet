@@ -4,6 +4,7 @@ import time
 import server/members
 import server/saved_state
 import server/store
+import ../share/passage { Verse }
 
 // A form shows the message that follows each `where`.
 pub type UserName = Text
@@ -17,7 +18,7 @@ pub data Profile { name: UserName, email: Text }
 
 pub data Details { student_name: UserName, title: Title, service_date: time.Date? }
 
-pub data Reading { tutor_id: Text, details: Details }
+pub data Reading { tutor_id: Text, details: Details, verses: List<Verse> }
 
 pub data ReadingIndexes { tutor: store.Index<Text> }
 

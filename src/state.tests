@@ -13,7 +13,12 @@ fn is_allowed(user_id: Str, make_edit: fn(edit State)) -> Bool {
 }
 
 fn reading_by(tutor_id: Str, title: Title = "Noach") -> Reading {
-  Reading { tutor_id, details: Details { student_name: "Maya", title, service_date: none } }
+  details = Details { student_name: "Maya", title, service_date: none }
+  verses: List<Verse> = [
+    Verse { number: "1", words: ["a", "b"] },
+    Verse { number: "2", words: ["c"] },
+  ]
+  Reading { tutor_id, details, verses }
 }
 
 test "nobody sets someone else's name or address" {

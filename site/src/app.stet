@@ -6,6 +6,7 @@ import ./layout { Doorway }
 import ./account_screen
 import ./home_screen
 import ./new_reading_screen
+import ./passage_screen
 import ./reset_screens
 import ./sign_in { SignInForm }
 

@@ -14,8 +14,8 @@ view Home() at "/" in Shell {
 }
 
 view ReadingCard(reading: ListedReading) {
-  <div class="card reading-card">
+  <a class="card reading-card" href="/readings/{reading.id}">
     <h2>{reading.details.student_name}</h2>
     <p>{reading.details.title}</p>
-  </div>
+  </a>
 }

@@ -2,8 +2,13 @@
 import router
 import ../../src/readings
 import ./layout { Field, Shell }
+import ./verse_views { PassageHint, PassagePreview }
+
+const sample: Str = embed "genesis.txt"
 
 view NewReading() at "/new" in Shell {
+  var text = ""
+
   <title>"Start a reading"</title>
   <header>
     <hgroup>
@@ -13,8 +18,8 @@ view NewReading() at "/new" in Shell {
   </header>
   <form
     on.submit={
-      _ = await Server.readings.start(form)
-      router.push("/")
+      id = await Server.readings.start(form)
+      router.push("/readings/{id}")
     }
   >
     <div class="columns">
@@ -22,6 +27,25 @@ view NewReading() at "/new" in Shell {
       <Field label="Portion" name="title" required placeholder="Bereshit, first aliyah"/>
       <Field label="Date of the service (optional)" name="service_date" type="date"/>
     </div>
-    <footer><button class="primary">"Start the reading"</button></footer>
+    <div>
+      <label>
+        "Passage"
+        <textarea
+          class="passage-field"
+          name="text"
+          dir="auto"
+          required
+          value={edit @text}
+        ></textarea>
+      </label>
+      <PassageHint/>
+    </div>
+    <PassagePreview text={@text}/>
+    <footer>
+      if @text.is_blank() {
+        <button type="button" on.click={@text = sample}>"Try it with Genesis 1:1–8"</button>
+      }
+      <button class="primary">"Start the reading"</button>
+    </footer>
   </form>
 }

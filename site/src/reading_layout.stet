@@ -1,0 +1,57 @@
+// The heading and the links that go around each of a reading's screens.
+import locale
+import router
+import time
+import ../../src/readings
+import ./layout { Shell }
+
+pub view ReadingLayout(id: Text, children: view()) at "/readings/{id}" in Shell {
+  live reading = await Server.readings.one(id)
+  live details = @reading.details
+
+  <title>"{@details.student_name}'s reading"</title>
+  <header>
+    <hgroup>
+      <h1>"{@details.student_name}'s reading"</h1>
+      <p><bdi>{@details.title}</bdi> " · with {@reading.tutor_name}"</p>
+      if @details.service_date is some(date) { <p><ServiceDate date={date}/></p> }
+    </hgroup>
+  </header>
+  <nav class="reading-nav" aria-label="This reading">
+    <SectionLink section="" href="/readings/{id}">"Passage"</SectionLink>
+  </nav>
+  children()
+}
+
+view SectionLink(section: Str, children: view(), ...a) {
+  live is_current = (router.segments().get(2) else "") == section
+
+  <a aria-current={if @is_current { "page" }} ...>
+    children()
+  </a>
+}
+
+pub view ServiceDate(date: time.Date) {
+  var today = locale.local_date(Clock.now())
+
+  task keep_up_with_the_date {
+    loop {
+      await sleep(10m)
+      @today = locale.local_date(Clock.now())
+    }
+  }
+
+  <span class="service-date">
+    {locale.date(date)}
+    if @today is some(today) { " · {countdown(time.days_between(today, date))}" }
+  </span>
+}
+
+fn countdown(days: Int) -> Text {
+  if days < 0 { return "Mazel tov!" }
+  match days {
+    0 => "today"
+    1 => "tomorrow"
+    else => "{days} days to go"
+  }
+}
