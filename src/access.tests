@@ -1,7 +1,10 @@
 import server/access_test { Customer }
 import server/scenarios
 import ./account { joined }
+import ./family
 import ./main { play }
+import ./people
+import ./invitations
 
 // This fails if one family can see or change what's another's. It finds each export by itself.
 test "each route keeps families apart" with scenarios {
@@ -15,5 +18,30 @@ test "each route keeps families apart" with scenarios {
 fn set_up_family(name: Str) -> Customer {
   (tutor, signed_out) = (joined(name), joined("old-{name}"))
   expect signed_out.post("/_calls/sign_out", "").status() == 204
-  Customer { people: [tutor], refused: [(signed_out, "/_calls/account/my_name")] }
+  id = family.start_reading(tutor, title: "Portion of {name}")
+  student = family.bring_in(tutor, id, "student-{name}", :student)
+  listener = family.bring_in(tutor, id, "listener-{name}", :listener)
+  leaver = family.bring_in(tutor, id, "left-{name}", :listener)
+  leaver_id = family.id_of(tutor, id, "left-{name}")
+
+  // These work only once, so the test needs to be shown them.
+  newcomer = family.bring_in(tutor, id, "new-{name}", :listener)
+  family.invite(tutor, id, "mistaken-{name}", :listener)
+  tutor.send(Server.invitations.withdraw(id, "mistaken-{name}@example.com"))
+
+  invitee = joined("invited-{name}")
+  family.invite(tutor, id, "invited-{name}", :listener)
+  Customer {
+    people: [copy tutor, student, copy listener, newcomer, invitee],
+    refused: [(signed_out, "/_calls/account/my_name"), (listener, not_for_listeners)],
+    leavers: [(leaver, tutor.new_call(Server.people.remove(id, leaver_id)))],
+  }
 }
+
+// This lists what a listener may use, so that a route that's added later has to refuse them.
+const not_for_listeners = """
+  /_calls/* except /_calls/account/* /_calls/reset/* /_calls/session /_calls/sign_out
+  /_calls/invitations/mine /_calls/invitations/accept /_calls/invitations/decline
+  /_calls/readings/mine /_calls/readings/one /_calls/readings/start
+  /_calls/people/leave /_calls/people/set_judges_melody
+  """

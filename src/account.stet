@@ -1,9 +1,10 @@
 // Joining, signing in, and a user's own account.
 import server/backend { Password, Session, User }
 import ./account_mail
+import ./rows
 import ./state { database, State }
 
-pub type UserName = state.UserName
+pub type UserName = rows.UserName
 
 pub fn name_of(db: State, user_id: Str) -> Text { db.profiles.get(user_id)?.name else "" }
 
@@ -23,7 +24,7 @@ export mutation join(
 
   account_mail.check_can_send()
   backend.sign_up_with_code(edit session, email, password, code, database, (draft, user) => {
-    draft.state.profiles.insert(user.id, state.Profile { name, email: user.name.lower_ascii() })
+    draft.state.profiles.insert(user.id, rows.Profile { name, email: user.name.lower_ascii() })
   })
 }
 

@@ -2,25 +2,45 @@
 import calls
 import server/backend { Tx, User }
 import ../share/passage { Verse }
-import ./access
+import ./access { Action }
 import ./account
-import ./state { Reading, State }
+import ./rows { Details, Reading }
+import ./state { Role, State }
 
-pub type Details = state.Details
 pub type PassageText = Text where it.size <= 200_000, "That passage is too long."
 
-pub data ListedReading { key id: Text, details: Details }
+pub data ListedReading { key id: Text, details: Details, role: Role, allowed: List<Action> }
 
 export query mine(user: User, db: State) -> List<ListedReading> {
-  access.own_readings(db, user)
-    .map(((id, reading)) => ListedReading { id, details: reading.details })
+  access.own_reading_ids(db, user).map(id => {
+    viewer = access.viewer(db, user, id, :open)
+    ListedReading {
+      id,
+      details: viewer.reading.details,
+      role: viewer.role,
+      allowed: viewer.allowed(),
+    }
+  })
 }
 
-pub data OpenReading { details: Details, tutor_name: Text, verses: List<Verse> }
+// `allowed` and `judges_melody` are about the user who asked.
+pub data OpenReading {
+  details: Details,
+  tutor_name: Text,
+  verses: List<Verse>,
+  allowed: List<Action>,
+  judges_melody: Bool,
+}
 
 export query one(user: User, db: State, id: Text) -> OpenReading {
-  Reading { tutor_id, details, verses } = access.reading(db, user, id)
-  OpenReading { details, tutor_name: account.name_of(db, tutor_id), verses }
+  viewer = access.viewer(db, user, id, :open)
+  OpenReading {
+    details: viewer.reading.details,
+    tutor_name: account.name_of(db, viewer.reading.tutor_id),
+    verses: viewer.reading.verses,
+    allowed: viewer.allowed(),
+    judges_melody: db.judges_melody(id, user.id),
+  }
 }
 
 export mutation start(
@@ -32,6 +52,7 @@ export mutation start(
 ) -> Text {
   id = tx.new_id()
   db.readings.insert(id, Reading { tutor_id: user.id, details, verses: verses_in(text) })
+  db.melody_answers.put((id, user.id), true)
   id
 }
 

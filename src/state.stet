@@ -1,24 +1,9 @@
 // What the server saves, and the rules that it follows. Rows are held in memory, and each change is
 // synced to a log on disk before the reply is sent.
-import time
 import server/members
 import server/saved_state
 import server/store
-import ../share/passage { Verse }
-
-// A form shows the message that follows each `where`.
-pub type UserName = Text
-  where not it.is_blank() and it.char_count() <= 100, "Enter a name of up to 100 characters."
-
-pub type Title = Text
-  where not it.is_blank() and it.char_count() <= 100, "Enter a title of up to 100 characters."
-
-// The address is the confirmed one that they sign in with, in lower case.
-pub data Profile { name: UserName, email: Text }
-
-pub data Details { student_name: UserName, title: Title, service_date: time.Date? }
-
-pub data Reading { tutor_id: Text, details: Details, verses: List<Verse> }
+import ./rows { Profile, Reading, Seat }
 
 pub data ReadingIndexes { tutor: store.Index<Text> }
 
@@ -26,12 +11,54 @@ pub ReadingIndexes is store.Indexes<Text, Reading> {
   fn add_keys(edit self, _id: Text, reading: Reading) { @tutor.add(reading.tutor_id) }
 }
 
+pub data MemberIndexes { user: store.Index<Text>, student_of: store.Index<Text> }
+
+pub MemberIndexes is store.Indexes<(Text, Text), Seat> {
+  fn add_keys(edit self, key: (Text, Text), seat: Seat) {
+    @user.add(key.1)
+    if seat is :student { @student_of.add_unique(key.0) }  // A reading has at most one student.
+  }
+}
+
+pub data InvitationIndexes { email: store.Index<Text> }
+
+pub InvitationIndexes is store.Indexes<(Text, Text), Seat> {
+  fn add_keys(edit self, key: (Text, Text), _seat: Seat) { @email.add(key.1) }
+}
+
 pub type State {
-  pub profiles: store.Table<Text, Profile> = store.Table(),  // by user id
+  pub profiles: store.Table<Text, Profile> = store.Table(),
   pub readings: store.Table<Text, Reading, store.InMemory, ReadingIndexes> = store.Table(),
+
+  // By reading and user. The tutor isn't here, since the reading names them.
+  pub members: store.Table<(Text, Text), Seat, store.InMemory, MemberIndexes> = store.Table(),
+
+  // By reading and email address.
+  pub invitations: store.Table<(Text, Text), Seat, store.InMemory, InvitationIndexes> =
+    store.Table(),
+
+  // Whether someone says that they can judge melody, by reading and user. The answer stays when
+  // they leave, as their reports do.
+  pub melody_answers: store.Table<(Text, Text), Bool> = store.Table(),
 }
 
 pub State is store.Tables
+
+pub type Role = tutor | student | listener
+
+pub fn State.role_of(self, reading_id: Str, user_id: Str) -> Role? {
+  if @readings.get(reading_id)?.tutor_id == user_id { return :tutor }
+  match try @members.get((reading_id, user_id)) {
+    :student => :student
+    :listener => :listener
+  }
+}
+
+pub fn State.email_of(self, user_id: Str) -> Text { @profiles.get(user_id)?.email else "" }
+
+pub fn State.judges_melody(self, reading_id: Str, user_id: Str) -> Bool {
+  @melody_answers.get((reading_id, user_id)) == true
+}
 
 pub const database = saved_state.Database<State>.new()
 
@@ -48,7 +75,7 @@ pub State is saved_state.Stored {
   // nothing is saved.
   fn rules(before: State, after: State, edit tx: saved_state.Tx) {
     // A new table won't compile until it's listed here. Give it a rule, or write `name: _`.
-    State { profiles, readings } = after
+    State { profiles, readings, members: seats, invitations, melody_answers } = after
 
     only_own_profile = profiles.all_changes(before.profiles, (id, _, _) => id == tx.user_id)
     tx.guard_rule("nobody sets someone else's name or address", only_own_profile)
@@ -58,5 +85,36 @@ pub State is saved_state.Stored {
     kept_only_tutor =
       tx.keeps_rule("only its tutor starts, changes or deletes a reading", only_tutor)
     proved require kept_only_tutor
+
+    tutor_invites = invitations.all_changes(before.invitations, (key, _, invitation) => {
+      before.role_of(key.0, tx.user_id) == :tutor
+        or (invitation is none and key.1 == before.email_of(tx.user_id))
+    })
+
+    kept_tutor_invites =
+      tx.keeps_rule("only the tutor invites, and only the invitee answers", tutor_invites)
+    proved require kept_tutor_invites
+
+    by_invitation = seats.all_changes(before.members, (key, _, seat) => {
+      invited_as = before.invitations.get((key.0, before.email_of(tx.user_id)))
+      seat is none or (key.1 == tx.user_id and seat == invited_as)
+    })
+
+    kept_by_invitation = tx.keeps_rule("people join only as they were invited to", by_invitation)
+    proved require kept_by_invitation
+
+    tutor_removes = seats.all_changes(before.members, (key, _, _) => {
+      key.1 == tx.user_id or before.role_of(key.0, tx.user_id) == :tutor
+    })
+
+    kept_tutor_removes = tx.keeps_rule("only the tutor removes someone else", tutor_removes)
+    proved require kept_tutor_removes
+
+    own_answer = melody_answers.all_changes(before.melody_answers, (key, _, answer) => {
+      key.1 == tx.user_id or (answer is none and not readings.has(key.0))
+    })
+
+    kept_own_answer = tx.keeps_rule("only you say whether you can judge melody", own_answer)
+    proved require kept_own_answer
   }
 }

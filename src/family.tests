@@ -1,0 +1,57 @@
+// The people and the passage that the scenes share.
+import calls { Seen }
+import email { Email }
+import server/scenarios { TestClient }
+import ./account { joined }
+import ./invitations
+import ./people
+import ./readings
+import ./rows { Details, Seat, Title }
+
+// Each word says where it is, so b2 is the second word of verse 2.
+pub const six_verses = "a1 a2 a3\nb1 b2\nc1 c2\nd1 d2\ne1 e2\nf1 f2"
+
+// Tova tutors Maya. Ruth and Ben listen, and Ben can't judge melody.
+pub data Family { id: Text, tova: TestClient, maya: TestClient, ruth: TestClient, ben: TestClient }
+
+pub fn gather() -> Family {
+  tova = joined("Tova")
+  id = start_reading(tova)
+  maya = bring_in(tova, id, "Maya", :student)
+  ruth = bring_in(tova, id, "Ruth", :listener)
+  ben = bring_in(tova, id, "Ben", :listener, judges_melody: false)
+  Family { id, tova, maya, ruth, ben }
+}
+
+pub fn start_reading(tutor: TestClient, title: Title = "Noach") -> Text {
+  tutor.send(
+    Server.readings.start(Details { student_name: "Maya", title, service_date: none }, six_verses)
+  )
+}
+
+pub fn address_of(name: Str) -> Email {
+  Email.read("{name}@example.com") else panic("a test's names have no spaces")
+}
+
+pub fn invite(tutor: TestClient, id: Str, name: Str, seat: Seat) {
+  tutor.send(Server.invitations.send(id, address_of(name), seat))
+}
+
+pub fn bring_in(
+  tutor: TestClient,
+  id: Str,
+  name: Str,
+  seat: Seat,
+  judges_melody: Bool = true,
+) -> TestClient {
+  person = joined(name)
+  invite(tutor, id, name, seat)
+  invitation = Seen.of(person.send(Server.invitations.mine())[0])
+  person.send(Server.invitations.accept(invitation, judges_melody))
+  person
+}
+
+pub fn id_of(tutor: TestClient, id: Str, name: Str) -> Text {
+  everyone = tutor.send(Server.people.list(id)).members
+  everyone.first_where(person => person.name == name)?.id else panic("they aren't in the reading")
+}
