@@ -24,6 +24,15 @@
 .sign-in-again::backdrop { background: var(--background) }
 fieldset[name=code] { display: contents }
 
+/* Home */
+
+.reading-cards { display: grid; grid-template-columns: repeat(auto-fill, minmax(17rem, 1fr)); gap: 1rem }
+.reading-card { display: flex; flex-direction: column; align-items: start; gap: 0.3rem; background: var(--parchment); color: inherit; text-decoration: none }
+.reading-card:hover { border-color: var(--primary-text) }
+.reading-card h2 { font-size: 1.5rem }
+.reading-card .muted { flex: 1; margin-bottom: 0.5rem }
+.invitation { border-color: var(--primary-text) }
+
 /* A reading's frame */
 
 .reading-nav { display: flex; gap: 1.5rem; border-bottom: 1px solid var(--border); overflow-x: auto }

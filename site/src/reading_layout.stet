@@ -19,6 +19,10 @@ pub view ReadingLayout(id: Text, children: view()) at "/readings/{id}" in Shell 
   </header>
   <nav class="reading-nav" aria-label="This reading">
     <SectionLink section="" href="/readings/{id}">"Passage"</SectionLink>
+    if @reading.allowed.has(:see_progress) {
+      <SectionLink section="people" href="/readings/{id}/people">"People"</SectionLink>
+    }
+    <SectionLink section="settings" href="/readings/{id}/settings">"Settings"</SectionLink>
   </nav>
   children()
 }
