@@ -2,9 +2,10 @@
 // gives the same answer whether or not the address has an account.
 import calls { Seen }
 import email { Email }
-import server/backend { User }
+import server/backend { Tx, User }
 import ./access
 import ./account
+import ./invitation_mail
 import ./rows { Seat }
 import ./state { State }
 
@@ -31,11 +32,19 @@ export query mine(user: User, db: State) -> List<Invitation> {
   access.own_invitations(db, user).map(((key, seat)) => shown(db, key.0, seat))
 }
 
-export mutation send(user: User, edit db: State, id: Text, address: Email, seat: Seat) {
+export mutation send(
+  user: User,
+  edit db: State,
+  edit tx: Tx,
+  id: Text,
+  address: Email,
+  seat: Seat,
+) {
   viewer = access.viewer(db, user, id, :manage)
   invitee: Text = "{address}"
   check_has_room(db, viewer, invitee, seat)
   db.invitations.put((id, invitee), seat)
+  invitation_mail.enqueue(edit db, edit tx, id, invitee)
 }
 
 fn check_has_room(db: State, viewer: access.Viewer, invitee: Str, seat: Seat) {

@@ -18,3 +18,6 @@ pub data Reading { tutor_id: Text, details: Details, verses: List<Verse> }
 
 // What a tutor can invite someone to be.
 pub type Seat = student | listener
+
+// How many invitations someone sent, on the last day in UTC that they sent any.
+pub data MailCount { day: time.Date, sent: Int }

@@ -3,7 +3,7 @@
 import server/members
 import server/saved_state
 import server/store
-import ./rows { Profile, Reading, Seat }
+import ./rows { MailCount, Profile, Reading, Seat }
 
 pub data ReadingIndexes { tutor: store.Index<Text> }
 
@@ -28,6 +28,7 @@ pub InvitationIndexes is store.Indexes<(Text, Text), Seat> {
 
 pub type State {
   pub profiles: store.Table<Text, Profile> = store.Table(),
+  pub mail_counts: store.Table<Text, MailCount> = store.Table(),
   pub readings: store.Table<Text, Reading, store.InMemory, ReadingIndexes> = store.Table(),
 
   // By reading and user. The tutor isn't here, since the reading names them.
@@ -75,7 +76,8 @@ pub State is saved_state.Stored {
   // nothing is saved.
   fn rules(before: State, after: State, edit tx: saved_state.Tx) {
     // A new table won't compile until it's listed here. Give it a rule, or write `name: _`.
-    State { profiles, readings, members: seats, invitations, melody_answers } = after
+    State { profiles, mail_counts: _, readings, members: seats, invitations, melody_answers } =
+      after
 
     only_own_profile = profiles.all_changes(before.profiles, (id, _, _) => id == tx.user_id)
     tx.guard_rule("nobody sets someone else's name or address", only_own_profile)

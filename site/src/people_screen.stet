@@ -87,7 +87,7 @@ view InviteForm(id: Text) {
     on.submit={
       await Server.invitations.send(id, form)
       form.reset()
-      toasts.show("They're invited.", kind: :success)
+      toasts.show("The invitation is on its way.", kind: :success)
     }
   >
     <h2>"Invite someone"</h2>
