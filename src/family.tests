@@ -1,11 +1,13 @@
 // The people and the passage that the scenes share.
-import calls { Seen }
+import calls { ExportCall, Seen }
 import email { Email }
 import server/scenarios { TestClient }
+import ../share/marks { Kind, Marks, Slip }
 import ./account { joined }
 import ./invitations
 import ./people
 import ./readings
+import ./reports { Entry }
 import ./rows { Details, Seat, Title }
 
 // Each word says where it is, so b2 is the second word of verse 2.
@@ -54,4 +56,31 @@ pub fn bring_in(
 pub fn id_of(tutor: TestClient, id: Str, name: Str) -> Text {
   everyone = tutor.send(Server.people.list(id)).members
   everyone.first_where(person => person.name == name)?.id else panic("they aren't in the reading")
+}
+
+// `heard("123", said: "a1 b2", sung: "a1")` is a hearing of verses 1 to 3, in which a1 and b2 were
+// said wrong, and a1 was sung wrong too.
+pub fn heard(verses: Str, said: Str = "", sung: Str = "") -> Marks {
+  Marks {
+    verses: verses.bytes.map(digit => "{Char(digit)}"),
+    slips: slips_at(said, :pronunciation) + slips_at(sung, :melody),
+  }
+}
+
+fn slips_at(words: Str, kind: Kind) -> List<Slip> {
+  words.words()
+    .list()
+    .map(word => Slip { verse: "{word[0] - 'a' + 1}", word: Int(word[1]) - Int('1'), kind })
+}
+
+pub fn reporting(listener: TestClient, id: Str, entry: Entry) -> ExportCall<()> {
+  Server.reports.add(id, Seen.of(listener.send(Server.readings.one(id)).basis), entry)
+}
+
+pub fn report(listener: TestClient, id: Str, marked: Marks, note: Str = "") {
+  listener.send(reporting(listener, id, Entry { marks: marked, note }))
+}
+
+pub fn newest_report_id(person: TestClient, id: Str) -> Text {
+  person.send(Server.reports.list(id))[0].id
 }

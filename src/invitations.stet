@@ -40,7 +40,7 @@ export mutation send(
   address: Email,
   seat: Seat,
 ) {
-  viewer = access.viewer(db, user, id, :manage)
+  viewer = access.viewer_for(db, user, id, :manage)
   invitee: Text = "{address}"
   check_has_room(db, viewer, invitee, seat)
   db.invitations.put((id, invitee), seat)
@@ -64,7 +64,7 @@ fn check_has_room(db: State, viewer: access.Viewer, invitee: Str, seat: Seat) {
 }
 
 export mutation withdraw(user: User, edit db: State, id: Text, address: Text) {
-  _ = access.viewer(db, user, id, :manage)
+  _ = access.viewer_for(db, user, id, :manage)
 
   // Saying nothing would let the tutor believe that someone who has just joined was kept out.
   if not db.invitations.has((id, address)) {

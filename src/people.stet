@@ -10,7 +10,7 @@ pub data Invitee { key email: Text, seat: Seat }
 pub data People { members: List<Person>, invited: List<Invitee> }
 
 export query list(user: User, db: State, id: Text) -> People {
-  viewer = access.viewer(db, user, id, :see_progress)
+  viewer = access.viewer_for(db, user, id, :see_progress)
   var ids = db.members.all().under(id).keys().map(key => key.1)
   ids.push(viewer.reading.tutor_id)
   members = ids.filter_map(person_id => Person {
@@ -30,16 +30,16 @@ export query list(user: User, db: State, id: Text) -> People {
 }
 
 export mutation remove(user: User, edit db: State, id: Text, person_id: Text) {
-  _ = access.viewer(db, user, id, :manage)
+  _ = access.viewer_for(db, user, id, :manage)
   db.members.remove((id, person_id))
 }
 
 export mutation leave(user: User, edit db: State, id: Text) {
-  _ = access.viewer(db, user, id, :leave)
+  _ = access.viewer_for(db, user, id, :leave)
   db.members.remove((id, user.id))
 }
 
 export mutation set_judges_melody(user: User, edit db: State, id: Text, judges_melody: Bool) {
-  _ = access.viewer(db, user, id, :report)
+  _ = access.viewer_for(db, user, id, :report)
   db.melody_answers.put((id, user.id), judges_melody)
 }

@@ -2,7 +2,7 @@
 import calls
 import server/backend { Tx, User }
 import ../share/passage { Verse }
-import ./access { Action }
+import ./access { Action, Viewer }
 import ./account
 import ./rows { Details, Reading }
 import ./state { Role, State }
@@ -13,7 +13,7 @@ pub data ListedReading { key id: Text, details: Details, role: Role, allowed: Li
 
 export query mine(user: User, db: State) -> List<ListedReading> {
   access.own_reading_ids(db, user).map(id => {
-    viewer = access.viewer(db, user, id, :open)
+    viewer = access.viewer_for(db, user, id, :open)
     ListedReading {
       id,
       details: viewer.reading.details,
@@ -23,23 +23,32 @@ export query mine(user: User, db: State) -> List<ListedReading> {
   })
 }
 
-// `allowed` and `judges_melody` are about the user who asked.
+// What someone's marks depend on. If it changes while they're marking, they're asked to look again.
+pub data Basis { revision: Int, judges_melody: Bool }
+
+pub fn basis_for(db: State, user: User, viewer: Viewer) -> Basis {
+  Basis {
+    revision: viewer.reading.revision,
+    judges_melody: db.judges_melody(viewer.reading_id, user.id),
+  }
+}
+
 pub data OpenReading {
   details: Details,
   tutor_name: Text,
   verses: List<Verse>,
   allowed: List<Action>,
-  judges_melody: Bool,
+  basis: Basis,
 }
 
 export query one(user: User, db: State, id: Text) -> OpenReading {
-  viewer = access.viewer(db, user, id, :open)
+  viewer = access.viewer_for(db, user, id, :open)
   OpenReading {
     details: viewer.reading.details,
     tutor_name: account.name_of(db, viewer.reading.tutor_id),
     verses: viewer.reading.verses,
     allowed: viewer.allowed(),
-    judges_melody: db.judges_melody(id, user.id),
+    basis: basis_for(db, user, viewer),
   }
 }
 

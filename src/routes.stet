@@ -7,6 +7,7 @@ import ./invitation_mail
 import ./invitations
 import ./people
 import ./readings
+import ./reports
 import ./reset
 import ./state { database }
 
@@ -23,6 +24,7 @@ pub fn add(edit router: backend.Router) {
   invitations.add_routes(edit router)
   people.add_routes(edit router)
   readings.add_routes(edit router)
+  reports.add_routes(edit router)
   reset.add_routes(edit router)
   backend.add_sign_out(edit router, database)
   router.background(() => account_mail.send_codes(database))

@@ -1,5 +1,6 @@
 // The rows that the server saves. state.stet has their tables and their rules.
 import time
+import ../share/marks { Marks }
 import ../share/passage { Verse }
 
 // A form shows the message that follows each `where`.
@@ -9,15 +10,22 @@ pub type UserName = Text
 pub type Title = Text
   where not it.is_blank() and it.char_count() <= 100, "Enter a title of up to 100 characters."
 
+pub type Note = Text where it.char_count() <= 1_000, "Keep the note to 1,000 characters."
+
 // The address is the confirmed one that they sign in with, in lower case.
 pub data Profile { name: UserName, email: Text }
 
 pub data Details { student_name: UserName, title: Title, service_date: time.Date? }
 
-pub data Reading { tutor_id: Text, details: Details, verses: List<Verse> }
+// `revision` goes up whenever the verses change.
+pub data Reading { tutor_id: Text, details: Details, verses: List<Verse>, revision: Int = 1 }
 
 // What a tutor can invite someone to be.
 pub type Seat = student | listener
+
+// `judged_melody` is whether its author could judge melody when they made it.
+pub data Report { marks: Marks, judged_melody: Bool, heard_at: Moment, note: Note }
+  where judged_melody or marks.count(:melody) == 0
 
 // How many invitations someone sent, on the last day in UTC that they sent any.
 pub data MailCount { day: time.Date, sent: Int }

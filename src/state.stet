@@ -1,9 +1,10 @@
 // What the server saves, and the rules that it follows. Rows are held in memory, and each change is
 // synced to a log on disk before the reply is sent.
 import server/members
+import server/private_rows { Private }
 import server/saved_state
 import server/store
-import ./rows { MailCount, Profile, Reading, Seat }
+import ./rows { MailCount, Profile, Reading, Report, Seat }
 
 pub data ReadingIndexes { tutor: store.Index<Text> }
 
@@ -41,6 +42,9 @@ pub type State {
   // Whether someone says that they can judge melody, by reading and user. The answer stays when
   // they leave, as their reports do.
   pub melody_answers: store.Table<(Text, Text), Bool> = store.Table(),
+
+  // By reading and id. A report's owner is its author.
+  pub reports: store.Table<(Text, Text), Private<Report>> = store.Table(),
 }
 
 pub State is store.Tables
@@ -61,6 +65,12 @@ pub fn State.judges_melody(self, reading_id: Str, user_id: Str) -> Bool {
   @melody_answers.get((reading_id, user_id)) == true
 }
 
+pub fn State.counts_toward_melody(self, reading_id: Str, author_id: Str, report: Report) -> Bool {
+  claim result == (report.judged_melody and @melody_answers.get((reading_id, author_id)) == true)
+
+  report.judged_melody and @judges_melody(reading_id, author_id)
+}
+
 pub const database = saved_state.Database<State>.new()
 
 // Users sign in with an email address that they've shown is theirs. Their session is in a cookie.
@@ -76,8 +86,15 @@ pub State is saved_state.Stored {
   // nothing is saved.
   fn rules(before: State, after: State, edit tx: saved_state.Tx) {
     // A new table won't compile until it's listed here. Give it a rule, or write `name: _`.
-    State { profiles, mail_counts: _, readings, members: seats, invitations, melody_answers } =
-      after
+    State {
+      profiles,
+      mail_counts: _,
+      readings,
+      members: seats,
+      invitations,
+      melody_answers,
+      reports,
+    } = after
 
     only_own_profile = profiles.all_changes(before.profiles, (id, _, _) => id == tx.user_id)
     tx.guard_rule("nobody sets someone else's name or address", only_own_profile)
@@ -118,5 +135,32 @@ pub State is saved_state.Stored {
 
     kept_own_answer = tx.keeps_rule("only you say whether you can judge melody", own_answer)
     proved require kept_own_answer
+
+    in_own_name = reports.all_changes(before.reports, (key, _, new_report) => {
+      written = new_report else return true
+      written.owner == tx.user_id and before.role_of(key.0, tx.user_id) is some(:tutor | :listener)
+    })
+
+    kept_in_own_name =
+      tx.keeps_rule("only the tutor and listeners report, in their own names", in_own_name)
+    proved require kept_in_own_name
+
+    only_author = reports.all_changes(before.reports, (key, old_report, new_report) => {
+      earlier = old_report else return true
+      earlier.owner == tx.user_id
+        or (new_report is none and before.role_of(key.0, tx.user_id) == :tutor)
+    })
+
+    kept_only_author =
+      tx.keeps_rule("only its author changes a report, though the tutor may delete it", only_author)
+    proved require kept_only_author
+
+    marks_fit = reports.all_changes(before.reports, (key, _, new_report) => {
+      written = new_report else return true
+      report = written.read(private_rows.read_as(written.owner)) else return false
+      readings.get(key.0) is some(reading) and report.marks.fit(reading.verses)
+    })
+
+    tx.guard_rule("a report marks only words in the verses that it covers", marks_fit)
   }
 }

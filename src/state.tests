@@ -1,6 +1,8 @@
 // These tests break each rule in `State.rules` on purpose. The mutations never do, so nothing else
 // would notice if a rule were weakened or removed.
+import ../share/marks { Marks }
 import ../share/passage { Verse }
+import ./family { heard }
 import ./rows { Details, Title }
 
 // Returns whether the rules let `user_id` make this edit. Tova tutors Maya, Ruth and Ben listen,
@@ -13,6 +15,7 @@ fn is_allowed(user_id: Str, make_edit: fn(edit State)) -> Bool {
   before.melody_answers.insert(("noach", "ruth"), true)
   before.profiles.insert("eli", Profile { name: "Eli", email: "eli@example.com" })
   before.invitations.insert(("noach", "eli@example.com"), :listener)
+  before.reports.insert(("noach", "ruths"), report_by("ruth", heard("1", said: "a2")))
 
   var after = copy before, tx = saved_state.fake_tx(user_id, Moment.epoch())
   make_edit(edit after)
@@ -27,6 +30,15 @@ fn reading_by(tutor_id: Str, title: Title = "Noach") -> Reading {
     Verse { number: "2", words: ["c"] },
   ]
   Reading { tutor_id, details, verses }
+}
+
+fn report_by(author_id: Str, marked: Marks) -> Private<Report> {
+  Private(author_id, Report {
+    marks: marked,
+    judged_melody: true,
+    heard_at: Moment.epoch(),
+    note: "",
+  })
 }
 
 test "nobody sets someone else's name or address" {
@@ -70,4 +82,32 @@ test "only you say whether you can judge melody" {
   expect is_allowed("ruth", db => db.melody_answers.put(("noach", "ruth"), false))
   expect not is_allowed("tova", db => db.melody_answers.put(("noach", "ben"), true))
   expect not is_allowed("tova", db => db.melody_answers.remove(("noach", "ruth")))
+}
+
+fn may_save(user_id: Str, report_id: Str, report: Private<Report>) -> Bool {
+  is_allowed(user_id, db => db.reports.put(("noach", report_id), report))
+}
+
+test "only the tutor and listeners report, in their own names" {
+  for id in ["tova", "ben"] { expect may_save(id, "new", report_by(id, heard("1"))) }
+  for id in ["maya", "eli"] { expect not may_save(id, "new", report_by(id, heard("1"))) }
+  expect not may_save("tova", "new", report_by("ben", heard("1")))
+}
+
+test "only its author changes a report, though the tutor may delete it" {
+  expect may_save("ruth", "ruths", report_by("ruth", heard("2")))
+  expect not may_save("tova", "ruths", report_by(each("ruth", "tova"), heard("2")))
+  expect is_allowed(each("ruth", "tova"), db => db.reports.remove(("noach", "ruths")))
+  expect not is_allowed(each("maya", "ben"), db => db.reports.remove(("noach", "ruths")))
+}
+
+test "a report marks only words in the verses that it covers" {
+  misfit = each(
+    heard(""),
+    heard("3"),
+    heard("1", said: "b1"),
+    heard("1", said: "a3"),
+    heard("1", said: "a0"),
+  )
+  expect not may_save("ruth", "new", report_by("ruth", misfit))
 }

@@ -8,7 +8,9 @@ import ./reading_layout { ReadingLayout }
 view SettingsScreen(id: Text) at "/readings/{id}/settings" in ReadingLayout {
   live reading = await Server.readings.one(id)
 
-  if @reading.allowed.has(:report) { <MelodySetting id={id} saved={@reading.judges_melody}/> }
+  if @reading.allowed.has(:report) {
+    <MelodySetting id={id} saved={@reading.basis.judges_melody}/>
+  }
   if @reading.allowed.has(:leave) { <Leaving id={id}/> }
 }
 

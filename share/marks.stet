@@ -1,0 +1,63 @@
+// What a listener says about one hearing: the verses that they heard, and the words that slipped.
+import ./passage { Verse }
+
+pub type Kind = pronunciation | melody
+
+// `verse` is a verse's number, and `word` is a position in it, from 0.
+pub data Slip { verse: Text, word: Int, kind: Kind }
+
+pub data Marks { verses: List<Text> = [], slips: List<Slip> = [] }
+
+// Whether these cover some of the passage's verses, and mark only words that are in those.
+pub fn Marks.fit(self, passage_verses: [Verse]) -> Bool {
+  not @verses.is_empty()
+    and @verses.all(number => passage_verses.any(verse => verse.number == number))
+    and @slips.all(
+      slip => @verses.has(slip.verse) and passage_verses.any(verse => slip.is_in(verse))
+    )
+}
+
+fn Slip.is_in(self, verse: Verse) -> Bool {
+  @verse == verse.number and 0 <= @word < verse.words.size
+}
+
+// The marks that fit the passage, in its order and with no repeats.
+pub fn Marks.tidied(self, passage_verses: [Verse]) -> Marks {
+  (heard, marked) = (Set.of(@verses), Set.of(@slips))
+  var tidy = Marks {}
+  for verse in passage_verses {
+    if not heard.has(verse.number) { continue }
+    tidy.verses.push(verse.number)
+    for word in 0..verse.words.size {
+      for kind in Kind.all {
+        slip = Slip { verse: verse.number, word, kind }
+        if marked.has(slip) { tidy.slips.push(slip) }
+      }
+    }
+  }
+
+  tidy
+}
+
+pub fn Marks.count(self, kind: Kind) -> Int { @slips.count(slip => slip.kind == kind) }
+
+// Names the verses that were heard, as in "1:1–1:3, 1:7".
+pub fn Marks.verse_ranges(self, passage_verses: [Verse]) -> Text {
+  heard = Set.of(@verses)
+  var ranges = List<Text>(), first: Text? = none
+  for verse in passage_verses {
+    if not heard.has(verse.number) {
+      first = none
+    } else if first is some(number) {
+      ranges[ranges.size - 1] = "{number}–{verse.number}"
+    } else {
+      first = verse.number
+      ranges.push(verse.number)
+    }
+  }
+
+  ranges.join(", ")
+}
+
+expect Marks { verses: ["5", "1", "2", "3"] }.verse_ranges(passage.parse("a\nb\nc\nd\ne"))
+  == "1–3, 5"

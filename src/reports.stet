@@ -1,0 +1,132 @@
+// Making, reading, correcting and deleting reports.
+import calls { Edit, Seen }
+import server/backend { Tx, User }
+import server/private_rows { Private }
+import ../share/marks { Marks }
+import ./access { FiledReport, Viewer }
+import ./account
+import ./readings { Basis }
+import ./rows { Note, Report }
+import ./state { State }
+
+// What a listener fills in. With no time, they heard it just now.
+pub data Entry { marks: Marks = Marks {}, note: Note = "", heard_at: Moment? = none }
+
+fn entry_of(report: Report) -> Entry {
+  Entry { marks: report.marks, note: report.note, heard_at: report.heard_at }
+}
+
+pub data ListedReport {
+  key id: Text,
+  listener: Text,
+  heard_at: Moment,
+  verses: Text,
+  pronunciation_slips: Int,
+  melody_slips: Int?,  // This is none if the report doesn't count toward melody.
+  note: Text,
+}
+
+// Gives the reports that the user may see, newest first.
+export query list(user: User, db: State, id: Text) -> List<ListedReport> {
+  viewer = access.viewer_for(db, user, id, :open)
+  access.reports(db, viewer).reversed().map(filed => listed(db, viewer, filed))
+}
+
+fn listed(db: State, viewer: Viewer, filed: FiledReport) -> ListedReport {
+  FiledReport { id, author_id, report } = filed
+  counts_melody = db.counts_toward_melody(viewer.reading_id, author_id, report)
+  ListedReport {
+    id,
+    listener: account.name_of(db, author_id),
+    heard_at: report.heard_at,
+    verses: report.marks.verse_ranges(viewer.reading.verses),
+    pronunciation_slips: report.marks.count(:pronunciation),
+    melody_slips: if counts_melody { report.marks.count(:melody) } else { none },
+    note: report.note,
+  }
+}
+
+pub data OpenReport {
+  summary: ListedReport,
+  entry: Entry,
+  judged_melody: Bool,
+  may_correct: Bool,
+  may_delete: Bool,
+}
+
+export query one(user: User, db: State, id: Text, report_id: Text) -> OpenReport {
+  viewer = access.viewer_for(db, user, id, :open)
+  filed = access.report(db, viewer, report_id, :read)
+  OpenReport {
+    summary: listed(db, viewer, filed),
+    entry: entry_of(filed.report),
+    judged_melody: filed.report.judged_melody,
+    may_correct: viewer.report_refusal(filed, :correct) is none,
+    may_delete: viewer.report_refusal(filed, :delete) is none,
+  }
+}
+
+export mutation add(
+  user: User,
+  edit db: State,
+  edit tx: Tx,
+  id: Text,
+  seen: Seen<Basis>,
+  entry: Entry,
+) {
+  viewer = access.viewer_for(db, user, id, :report)
+  basis = readings.basis_for(db, user, viewer)
+  seen.check_unchanged(basis, message: basis_changed)
+  report = checked_report(viewer, entry, basis.judges_melody, tx.now)
+  db.reports.insert((id, tx.new_id()), Private(user.id, report))
+}
+
+// A report that was made without an ear for the melody stays that way, whatever its author says
+// now.
+export mutation correct(
+  user: User,
+  edit db: State,
+  edit tx: Tx,
+  id: Text,
+  report_id: Text,
+  seen: Seen<Basis>,
+  change: Edit<Entry>,
+) -> Entry {
+  viewer = access.viewer_for(db, user, id, :open)
+  saved = access.report(db, viewer, report_id, :correct).report
+  seen.check_unchanged(readings.basis_for(db, user, viewer), message: basis_changed)
+  report = checked_report(viewer, change.over(entry_of(saved)), saved.judged_melody, tx.now)
+  db.reports.put((id, report_id), Private(user.id, report))
+  entry_of(report)
+}
+
+const basis_changed =
+  "The passage or your melody setting has changed. Check your marks, and save again."
+
+fn checked_report(viewer: Viewer, entry: Entry, judged_melody: Bool, now: Moment) -> Report {
+  tidy = entry.marks.tidied(viewer.reading.verses)
+  if entry.marks.verses.is_empty() {
+    fail calls.invalid("Tick at least one verse that you heard.")
+  }
+
+  if not entry.marks.fit(viewer.reading.verses) {
+    fail calls.invalid("You can only mark words in the passage's verses that you heard.")
+  }
+
+  if not judged_melody and tidy.count(:melody) > 0 {
+    fail calls.invalid("You said that you can't judge melody, so mark pronunciation only.")
+  }
+
+  heard_at = entry.heard_at else now
+  if heard_at > now {
+    fail calls.invalid("That time hasn't come yet.", field: "heard_at")
+  }
+
+  Report { marks: tidy, judged_melody, heard_at, note: entry.note }
+}
+
+export mutation delete(user: User, edit db: State, id: Text, report_id: Text, seen: Seen<Entry>) {
+  viewer = access.viewer_for(db, user, id, :open)
+  seen.check_unchanged(entry_of(access.report(db, viewer, report_id, :delete).report))
+  db.reports.remove((id, report_id))
+}
