@@ -1,0 +1,175 @@
+// Turns hearings into scores for each word, and picks the verses to practice.
+import ./marks { Kind, Marks, Slip }
+import ./passage { Verse }
+
+pub const recent_count = 5
+const run_length = 3
+
+// A report, as it counts today. Every list of these is oldest first.
+pub data Hearing { source: Source, marks: Marks, judges_melody: Bool }
+pub data Source { listener: Text, heard_at: Moment }
+
+pub data ScoredWord {
+  // Whether it slipped in each of the hearings that count, oldest first.
+  pronunciation: List<Bool>,
+  melody: List<Bool>,
+  times_wrong: Int,  // in either way, in the last five hearings
+  times_ever_wrong: Int,
+  last_wrong: Moment?,
+}
+
+// The sources are those of each word's `pronunciation` and `melody`, in the same order.
+pub data ScoredVerse {
+  verse: Verse,
+  words: List<ScoredWord>,
+  pronunciation_sources: List<Source>,
+  melody_sources: List<Source>,
+}
+
+// ## Which hearings count
+
+// What one hearing says about one verse.
+pub data VerseHearing { source: Source, slips: List<Slip>, judges_melody: Bool }
+
+fn Hearing.of_verse(self, number: Str) -> VerseHearing? {
+  if not @marks.verses.has(number) { return none }
+  slips = @marks.slips.filter(
+    slip => slip.verse == number and (slip.kind is :pronunciation or @judges_melody)
+  )
+  VerseHearing { source: @source, slips, judges_melody: @judges_melody }
+}
+
+// The hearings that have a say about this kind of slip in a verse.
+fn judges_of(hearings: [Hearing], number: Str, kind: Kind) -> List<VerseHearing> {
+  hearings.filter_map(hearing => if kind is :melody and not hearing.judges_melody {
+    none
+  } else {
+    hearing.of_verse(number)
+  })
+}
+
+fn latest(hearings: [VerseHearing]) -> [VerseHearing] {
+  claim result == hearings[max(0, hearings.size - 5)..]
+
+  if hearings.size > recent_count { hearings[hearings.size - recent_count..] } else { hearings }
+}
+
+// ## Scores
+
+pub fn score(verse: Verse, hearings: [Hearing]) -> ScoredVerse {
+  everyone = judges_of(hearings, verse.number, :pronunciation)
+  melody_judges = judges_of(hearings, verse.number, :melody)
+  ScoredVerse {
+    verse,
+    words: List.filled_by(verse.words.size, word => score_word(word, everyone, melody_judges)),
+    pronunciation_sources: latest(everyone).map(hearing => hearing.source),
+    melody_sources: latest(melody_judges).map(hearing => hearing.source),
+  }
+}
+
+fn score_word(word: Int, everyone: [VerseHearing], melody_judges: [VerseHearing]) -> ScoredWord {
+  ScoredWord {
+    pronunciation: verdicts(everyone, word, :pronunciation),
+    melody: verdicts(melody_judges, word, :melody),
+    times_wrong: latest(everyone).count(hearing => hearing.faults(word)),
+    times_ever_wrong: everyone.count(hearing => hearing.faults(word)),
+    last_wrong: everyone.last_where(hearing => hearing.faults(word))?.source.heard_at,
+  }
+}
+
+fn verdicts(judges: [VerseHearing], word: Int, kind: Kind) -> List<Bool> {
+  latest(judges).map(hearing => hearing.slips.any(slip => slip.word == word and slip.kind == kind))
+}
+
+fn VerseHearing.faults(self, word: Int) -> Bool { @slips.any(slip => slip.word == word) }
+
+pub fn ScoredWord.slips(self, kind: Kind) -> Int {
+  match kind {
+    :pronunciation => @pronunciation.count(slipped => slipped)
+    :melody => @melody.count(slipped => slipped)
+  }
+}
+
+pub fn ScoredWord.all_slips(self) -> Int { @slips(:pronunciation) + @slips(:melody) }
+pub fn ScoredVerse.all_slips(self) -> Int { @words.sum(word => word.all_slips()) }
+
+// Melody's five hearings may be older than the last five, so this takes the worse of the two.
+// Otherwise people who can't hear a melody problem could make it fade.
+pub fn ScoredWord.shade(self) -> Int { max(@times_wrong, @slips(:melody)) }
+
+pub fn ScoredWord.has_cleared(self) -> Bool {
+  claim if result { not @pronunciation.has(true) and not @melody.has(true) }
+
+  @times_ever_wrong > 0 and @all_slips() == 0
+}
+
+// ## The verses to practice
+
+// Positions in the passage, from `start` up to but not including `end`.
+pub data Run { start: Int, end: Int }
+
+// `slips` has each verse's count.
+pub fn pick_run(slips: [Int]) -> Run? {
+  require slips.all(count => count >= 0)
+
+  // She's only told that there's nothing to practice when no slip counts.
+  claim (result is none) == (every count in slips { count == 0 })
+
+  // It's three verses, or all that there are. No three have more slips, or as many and come
+  // earlier.
+  claim if result is some(run) {
+    0 <= run.start and run.end <= slips.size and run.end - run.start == min(3, slips.size)
+  }
+
+  claim if result is some(run) {
+    every i in 0..slips.size - 2 {
+      rival = slips[i] + slips[i + 1] + slips[i + 2]
+      picked = slips[run.start] + slips[run.start + 1] + slips[run.start + 2]
+      rival < picked or (rival == picked and i >= run.start)
+    }
+  }
+
+  if slips.all(count => count == 0) { return none }
+  if slips.size <= run_length { return Run { start: 0, end: slips.size } }
+
+  var best = 0
+  for start in 1..=slips.size - run_length {
+    if run_total(slips, start) > run_total(slips, best) { best = start }
+  }
+
+  Run { start: best, end: best + run_length }
+}
+
+fn run_total(slips: [Int], start: Int) -> Int { slips[start] + slips[start + 1] + slips[start + 2] }
+
+// ## What a hearing can't do
+// Nothing calls these. Each is proved for every history, and every place in it for the new hearing.
+
+pub fn skipped_verse_is_unchanged(
+  verse: Verse,
+  edit history: List<Hearing>,
+  at: Size,
+  hearing: Hearing,
+) -> Bool {
+  claim result
+
+  if at > history.size or hearing.marks.verses.has(verse.number) { return true }
+  before = score(verse, history)
+  history.insert(at, hearing)
+  score(verse, history) == before
+}
+
+pub fn melody_is_unchanged_by_non_judge(
+  verse: Verse,
+  word: Size,
+  edit history: List<Hearing>,
+  at: Size,
+  hearing: Hearing,
+) -> Bool {
+  claim result
+
+  if at > history.size or word >= verse.words.size or hearing.judges_melody { return true }
+  before = score(verse, history)
+  history.insert(at, hearing)
+  score(verse, history).words[word].melody == before.words[word].melody
+}

@@ -1,0 +1,56 @@
+// Each letter is one hearing of a verse with one word, oldest first. With an ear for the melody, P
+// is a slip of pronunciation, M of melody, B of both and C is clean. Without one, p is a slip and c
+// is clean. A dash is a hearing that had slips, but only of another verse.
+fn after(history: Str) -> ScoredWord {
+  var hearings = List<Hearing>()
+  for hour, letter in history.bytes {
+    verse: Text = if letter == '-' { "2" } else { "1" }
+    var slips = List<Slip>()
+    if letter is 'P' | 'p' | 'B' | '-' { slips.push(Slip { verse, word: 0, kind: :pronunciation }) }
+    if letter is 'M' | 'm' | 'B' | '-' { slips.push(Slip { verse, word: 0, kind: :melody }) }
+    hearings.push(Hearing {
+      source: Source { listener: "Ruth", heard_at: Moment.epoch() + 1h * hour },
+      marks: Marks { verses: [verse], slips },
+      judges_melody: letter is not 'a'..='z',
+    })
+  }
+
+  score(Verse { number: "1", words: ["word"] }, hearings).words[0]
+}
+
+test "a word is shaded by its last five hearings" {
+  expect after("").shade() == 0
+  expect after("PMC").shade() == 2
+  expect after("PPPPPPP").shade() == 5
+  expect after("PPCCCC").pronunciation == [true, false, false, false, false]
+}
+
+test "a word that's wrong both ways went wrong once, with two slips" {
+  expect after("B").shade() == 1 and after("B").all_slips() == 2
+}
+
+test "hearings of other verses neither count against a word nor clear it" {
+  expect after("-P------").pronunciation == [true]
+}
+
+test "someone who can't judge melody doesn't change its score either way" {
+  expect after("Mccccc").melody == [true] and after("Mccccc").shade() == 1
+  expect after("pc").melody.is_empty() and after("pc").pronunciation == [true, false]
+
+  // This listener marked the melody, and later said that they can't judge it.
+  expect after("m").shade() == 0 and not after("m").has_cleared()
+}
+
+test "a word clears after five clean hearings by people who could tell" {
+  expect after(each("PCCCCC", "Pccccc", "MCcCcCCC")).has_cleared()
+  expect not after(each("", "CCCCCC", "PCCCC", "MCCCCc", "PCCCCCM", "P-----")).has_cleared()
+  expect after("PBCCCCC").times_ever_wrong == 2
+  expect after("PBCCCCC").last_wrong == Moment.epoch() + 1h
+}
+
+test "the three verses with the most slips are picked, and the earliest of a tie" {
+  expect pick_run([5, 0, 0, 2, 2, 2]) == Run { start: 3, end: 6 }
+  expect pick_run([0, 0, 0, 1, 0, 0]) == Run { start: 1, end: 4 }
+  expect pick_run([0, 1]) == Run { start: 0, end: 2 }
+  expect pick_run([0, 0, 0, 0]) is none and pick_run([]) is none
+}
