@@ -1,7 +1,10 @@
 // What a listener says about one hearing: the verses that they heard, and the words that slipped.
 import ./passage { Verse }
 
-pub type Kind = pronunciation | melody
+pub table Kind  | label: Str {
+  pronunciation | "Pronunciation"
+  melody        | "Melody"
+}
 
 // `verse` is a verse's number, and `word` is a position in it, from 0.
 pub data Slip { verse: Text, word: Int, kind: Kind }
@@ -40,6 +43,27 @@ pub fn Marks.tidied(self, passage_verses: [Verse]) -> Marks {
 }
 
 pub fn Marks.count(self, kind: Kind) -> Int { @slips.count(slip => slip.kind == kind) }
+
+pub fn Marks.kinds_at(self, verse: Str, word: Int) -> List<Kind> {
+  Kind.all.filter(kind => @slips.has(Slip { verse, word, kind }))
+}
+
+pub fn Marks.with_verse(self, number: Str, is_heard: Bool) -> Marks {
+  var verses = @verses.filter(other => other != number)
+  if is_heard { verses.push(number) }
+  Marks { verses, slips: @slips }
+}
+
+// Whoever marks a word must have heard its verse.
+pub fn Marks.toggled(self, slip: Slip) -> Marks {
+  var slips = @slips.filter(other => other != slip)
+  if not @slips.has(slip) { slips.push(slip) }
+  Marks { verses: @verses, slips }.with_verse(slip.verse, true)
+}
+
+pub fn Marks.without_melody(self) -> Marks {
+  Marks { verses: @verses, slips: @slips.filter(slip => slip.kind is not :melody) }
+}
 
 // Names the verses that were heard, as in "1:1–1:3, 1:7".
 pub fn Marks.verse_ranges(self, passage_verses: [Verse]) -> Text {

@@ -7,6 +7,8 @@
   /* These have the trope marks, which many Hebrew fonts lack. */
   --font-passage: "Taamey Frank CLM", "SBL Hebrew", "Ezra SIL", "Noto Serif Hebrew", "Times New Roman", serif;
   --parchment: light-dark(#fffaf0, #211e19);
+  --pronunciation: light-dark(#b3391b, #ff9c80);
+  --melody: light-dark(#5b3fc4, #b9a7ff);
   --font-size: 16px;
   --radius: 10px;
 }
@@ -23,6 +25,9 @@
 .sign-in-again > .row { order: -1 }
 .sign-in-again::backdrop { background: var(--background) }
 fieldset[name=code] { display: contents }
+
+/* The pens stay at the top of the window instead. */
+.shell > header { position: static }
 
 /* Home */
 
@@ -59,6 +64,24 @@ fieldset[name=code] { display: contents }
 .passage-field { min-height: 10rem; max-height: 24rem; font: 1.25rem/1.8 var(--font-passage) }
 .preview { --word-size: 1.2rem; max-height: 22rem; overflow-y: auto }
 .preview .word { box-shadow: inset 0 0 0 1px var(--border); background: var(--background) }
+
+/* Marking */
+
+.unheard { background: var(--background); border-radius: inherit }
+.unheard .words { color: var(--muted-foreground) }
+button.word { width: auto; color: inherit; cursor: pointer }
+button.word:hover { outline: 1px solid var(--muted-foreground) }
+.word:has(.flags) { position: relative; background: color-mix(in srgb, var(--ink) 14%, transparent); box-shadow: inset 0 -3px var(--ink) }
+.word:has(.melody), .melody { --ink: var(--melody) }
+.word:has(.pronunciation), .pronunciation { --ink: var(--pronunciation) }
+.flags { position: absolute; top: -0.55rem; inset-inline-end: -0.2rem; display: flex; gap: 2px }
+.flag { display: inline-grid; place-items: center; width: 1.1rem; height: 1.1rem; border-radius: 50%; background: var(--ink); color: var(--background); font: 700 0.7rem/1 var(--font-sans) }
+.flag.pronunciation::before { content: "P" / "" }
+.flag.melody::before { content: "♪" / "" }
+.marking-bar, .save-bar { position: sticky; z-index: 1; padding-block: 0.6rem; background: var(--background) }
+.marking-bar { top: 0 }
+.save-bar { bottom: 0; align-items: center; border-top: 1px solid var(--border) }
+.save-bar output { margin-inline-end: auto; font-weight: 500 }
 
 @media (max-width: 40rem) {
   :root { --word-size: 1.45rem }

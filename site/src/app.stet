@@ -8,6 +8,7 @@ import ./home_screen
 import ./new_reading_screen
 import ./passage_screen
 import ./people_screen
+import ./report_forms
 import ./reset_screens
 import ./settings_screen
 import ./sign_in { SignInForm }

@@ -1,4 +1,5 @@
 // The heading and the links that go around each of a reading's screens.
+import icons { Icon }
 import locale
 import router
 import time
@@ -16,6 +17,11 @@ pub view ReadingLayout(id: Text, children: view()) at "/readings/{id}" in Shell 
       <p><bdi>{@details.title}</bdi> " · with {@reading.tutor_name}"</p>
       if @details.service_date is some(date) { <p><ServiceDate date={date}/></p> }
     </hgroup>
+    if @reading.allowed.has(:report) and router.segments().last() != "listen" {
+      <a class="button primary" href="/readings/{id}/listen">
+        <Icon name={icons.ear}/>"Report a hearing"
+      </a>
+    }
   </header>
   <nav class="reading-nav" aria-label="This reading">
     <SectionLink section="" href="/readings/{id}">"Passage"</SectionLink>

@@ -1,4 +1,5 @@
 // How verses are drawn, wherever they appear.
+import ../../share/marks { Kind }
 import ../../share/passage { Verse }
 
 // `margin` goes beside the verse, and the children are its words.
@@ -20,6 +21,16 @@ pub view PlainVerse(verse: Verse, is_as_in_scroll: Bool = false) {
       </span>
     }
   </VerseLine>
+}
+
+// Goes inside a word. Each kind has a sign as well as a color, which the style sheet draws.
+pub view SlipFlags(kinds: List<Kind>) {
+  if kinds.is_empty() { return }
+  <span class="flags">
+    for kind in kinds {
+      <span class="flag {kind.name}" role="img" aria-label="({kind.name})"></span>
+    }
+  </span>
 }
 
 pub view PassageHint() {

@@ -1,0 +1,95 @@
+// The screen for reporting a hearing.
+import calls
+import drafts
+import editing { Draft }
+import router
+import widgets/toasts
+import ../../share/marks { Marks }
+import ../../share/passage { Verse }
+import ../../src/readings
+import ../../src/reports { Entry }
+import ./marking_sheet { MarkingSheet }
+import ./reading_layout { ReadingLayout }
+
+view NewReport(id: Text) at "/readings/{id}/listen" in ReadingLayout {
+  live reading = await Server.readings.one(id)
+  live decision = calls.deciding_on(@reading.basis)
+  var draft = Draft.of(Entry {})
+
+  <form
+    edits={edit @draft}
+    key={id}
+    on.submit={
+      await Server.reports.add(id, @decision.seen, form)
+      form.reset()
+      toasts.show("Your report is saved. Thank you for listening.", kind: :success)
+      router.push("/readings/{id}")
+    }
+  >
+    <hgroup>
+      <h2>"What did you hear?"</h2>
+      <p>
+        "Tick each verse that you heard, and tap the words that slipped. Clean verses matter too, since that's how a trouble spot clears."
+      </p>
+    </hgroup>
+    <drafts.Autosave name="report"/>
+    <ReportFields
+      draft={edit @draft}
+      verses={@reading.verses}
+      judges_melody={@reading.basis.judges_melody}
+    />
+    <footer class="save-bar">
+      <Tally marked={@draft.marks.value() else Marks {}}/>
+      <button
+        type="button"
+        class="ghost"
+        on.click={
+          form.reset()
+          router.push("/readings/{id}")
+        }
+      >
+        "Discard"
+      </button>
+      <button class="primary">"Save report"</button>
+    </footer>
+  </form>
+}
+
+view ReportFields(edit draft: Draft<Entry>, verses: List<Verse>, judges_melody: Bool) {
+  live marked = @draft.marks.value() else Marks {}
+  live possible = (if judges_melody { @marked } else { @marked.without_melody() }).tidied(verses)
+
+  // If the passage or the melody setting changes, a mark may be left that can't be seen or undone.
+  task drop_impossible_marks {
+    run while @possible != @marked
+
+    @draft.marks.set(@possible)
+  }
+
+  <MarkingSheet
+    verses={verses}
+    marked={@possible}
+    judges_melody={judges_melody}
+    on.mark={@draft.marks.set(value)}
+  />
+  <div class="columns">
+    <div class="wide">
+      <label>
+        "A note for the student and the tutor (optional)"
+        <textarea dir="auto" value={edit @draft.note}></textarea>
+      </label>
+    </div>
+    <div>
+      <label>
+        "When, if it wasn't just now"
+        <input type="datetime-local" value={edit @draft.heard_at}/>
+      </label>
+    </div>
+  </div>
+}
+
+view Tally(marked: Marks) {
+  <output>
+    "{marked.verses.size.with_noun("verse", "verses")}, {marked.slips.size.with_noun("slip", "slips")}"
+  </output>
+}
