@@ -3,7 +3,7 @@ import test_tabs { css }
 import server/scenarios { TestClient, wait }
 import ../share/marks { Marks }
 import ../share/passage
-import ./family { Family, gather, heard, newest_report_id }
+import ./family { Family, gather, heard, newest_report_id, report }
 import ./main { play }
 import ./people
 import ./reports
@@ -73,5 +73,51 @@ test "a listener who gives up melody on another device is asked to look again" {
     expect tab.has_text(css("form"), "changed") and ruth.send(Server.reports.list(id)).is_empty()
     tab.click("Save report")
     expect newest_marks(ruth, id) == heard("1", said: "a1")
+  })
+}
+
+test "the table has a listener's own reports, or all of them for the student, as they were heard" {
+  play(() => {
+    Family { id, maya, ruth, ben, .. } = gather()
+    report(ruth, id, heard("1235", said: "a1", sung: "a1 b2"), note: "Slower")
+    bens = ben.open_tab("/readings/{id}/listen")
+    bens.click("Heard verse 4")
+    bens.type("When, if it wasn't just now", "2027-03-02T18:30")
+    bens.click("Save report")
+    expect bens.has_text(css("form"), "That time hasn't come yet.")
+    bens.type("When, if it wasn't just now", "2027-02-26T18:30")
+    bens.click("Save report")
+    expect bens.texts(css("tbody td"))[1..].join("|") == "4|0|not judged|"
+
+    mayas = maya.open_tab("/readings/{id}/reports")
+    expect mayas.texts(css("tbody td"))[1..6].join("|") == "Ruth|1–3, 5|1|2|Slower"
+    expect mayas.texts(css(".row-link")).map(it => Text(it.cut(',').0)) == ["Mar 1", "Feb 26"]
+  })
+}
+
+test "a listener corrects a report, which keeps its time, and the tutor deletes it" {
+  play(() => {
+    Family { id, tova, maya, ruth, .. } = gather()
+    report(ruth, id, heard("12", said: "a1"))
+    first = copy ruth.send(Server.reports.list(id))[0]
+    address = "/readings/{id}/reports/{first.id}"
+    wait(5m)
+    tab = ruth.open_tab(address)
+    for target in ["Correct it", "a1 (pronunciation)", "Melody", "b2", "Save changes"] {
+      tab.click(target)
+    }
+
+    expect tab.has_text(css("main"), "0 pronunciation slips, 1 melody slip")
+    expect tab.texts(css(".word")) == ["a1", "a2", "a3", "b1", "b2"]
+    expect tab.texts(css(".word:has(.melody)")) == ["b2"] and tab.count(css(".flag")) == 1
+    expect ruth.send(Server.reports.list(id))[0].heard_at == first.heard_at
+
+    mayas = maya.open_tab(address)
+    expect mayas.is_visible("Ruth heard 1–2") and not mayas.is_visible("Delete it")
+    tovas = tova.open_tab(address)
+    expect not tovas.is_visible("Correct it")
+    tovas.click("Delete it")
+    tovas.click("Delete")
+    expect tovas.is_visible("There are no reports here yet.")
   })
 }

@@ -1,5 +1,6 @@
 // Making, reading, correcting and deleting reports.
 import calls { Edit, Seen }
+import fields
 import server/backend { Tx, User }
 import server/private_rows { Private }
 import ../share/marks { Marks }
@@ -25,6 +26,8 @@ pub data ListedReport {
   melody_slips: Int?,  // This is none if the report doesn't count toward melody.
   note: Text,
 }
+
+pub ListedReport is fields.Fields
 
 // Gives the reports that the user may see, newest first.
 export query list(user: User, db: State, id: Text) -> List<ListedReport> {

@@ -9,6 +9,7 @@ import ./new_reading_screen
 import ./passage_screen
 import ./people_screen
 import ./report_forms
+import ./report_screens
 import ./reset_screens
 import ./settings_screen
 import ./sign_in { SignInForm }

@@ -9,6 +9,7 @@ import ./layout { Shell }
 pub view ReadingLayout(id: Text, children: view()) at "/readings/{id}" in Shell {
   live reading = await Server.readings.one(id)
   live details = @reading.details
+  live is_marking = router.segments().last() is some("listen" | "correct")
 
   <title>"{@details.student_name}'s reading"</title>
   <header>
@@ -17,7 +18,7 @@ pub view ReadingLayout(id: Text, children: view()) at "/readings/{id}" in Shell 
       <p><bdi>{@details.title}</bdi> " · with {@reading.tutor_name}"</p>
       if @details.service_date is some(date) { <p><ServiceDate date={date}/></p> }
     </hgroup>
-    if @reading.allowed.has(:report) and router.segments().last() != "listen" {
+    if @reading.allowed.has(:report) and not @is_marking {
       <a class="button primary" href="/readings/{id}/listen">
         <Icon name={icons.ear}/>"Report a hearing"
       </a>
@@ -25,6 +26,7 @@ pub view ReadingLayout(id: Text, children: view()) at "/readings/{id}" in Shell 
   </header>
   <nav class="reading-nav" aria-label="This reading">
     <SectionLink section="" href="/readings/{id}">"Passage"</SectionLink>
+    <SectionLink section="reports" href="/readings/{id}/reports">"Reports"</SectionLink>
     if @reading.allowed.has(:see_progress) {
       <SectionLink section="people" href="/readings/{id}/people">"People"</SectionLink>
     }

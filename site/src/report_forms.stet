@@ -1,4 +1,4 @@
-// The screen for reporting a hearing.
+// The screens for reporting a hearing, and for correcting a report.
 import calls
 import drafts
 import editing { Draft }
@@ -23,7 +23,7 @@ view NewReport(id: Text) at "/readings/{id}/listen" in ReadingLayout {
       await Server.reports.add(id, @decision.seen, form)
       form.reset()
       toasts.show("Your report is saved. Thank you for listening.", kind: :success)
-      router.push("/readings/{id}")
+      router.push("/readings/{id}/reports")
     }
   >
     <hgroup>
@@ -45,12 +45,45 @@ view NewReport(id: Text) at "/readings/{id}/listen" in ReadingLayout {
         class="ghost"
         on.click={
           form.reset()
-          router.push("/readings/{id}")
+          router.push("/readings/{id}/reports")
         }
       >
         "Discard"
       </button>
       <button class="primary">"Save report"</button>
+    </footer>
+  </form>
+}
+
+view CorrectReport(
+  id: Text,
+  report_id: Text,
+) at "/readings/{id}/reports/{report_id}/correct" in ReadingLayout {
+  live reading = await Server.readings.one(id)
+  live report = await Server.reports.one(id, report_id)
+  live decision = calls.deciding_on(@reading.basis)
+  var draft = Draft.of(@report.entry)
+
+  fn close() { router.push("/readings/{id}/reports/{report_id}") }
+
+  <form
+    edits={edit @draft}
+    key={report_id}
+    on.submit={
+      await Server.reports.correct(id, report_id, @decision.seen, form)
+      close()
+    }
+  >
+    <h2>"Correct your report"</h2>
+    <ReportFields
+      draft={edit @draft}
+      verses={@reading.verses}
+      judges_melody={@report.judged_melody}
+    />
+    <footer class="save-bar">
+      <Tally marked={@draft.marks.value() else Marks {}}/>
+      <button type="button" class="ghost" on.click={close()}>"Cancel"</button>
+      <button class="primary">"Save changes"</button>
     </footer>
   </form>
 }
