@@ -83,15 +83,17 @@ fn verdicts(judges: [VerseHearing], word: Int, kind: Kind) -> List<Bool> {
 
 fn VerseHearing.faults(self, word: Int) -> Bool { @slips.any(slip => slip.word == word) }
 
-pub fn ScoredWord.slips(self, kind: Kind) -> Int {
+pub fn ScoredWord.verdicts(self, kind: Kind) -> [Bool] {
   match kind {
-    :pronunciation => @pronunciation.count(slipped => slipped)
-    :melody => @melody.count(slipped => slipped)
+    :pronunciation => @pronunciation
+    :melody => @melody
   }
 }
 
+pub fn ScoredWord.slips(self, kind: Kind) -> Int { @verdicts(kind).count(slipped => slipped) }
 pub fn ScoredWord.all_slips(self) -> Int { @slips(:pronunciation) + @slips(:melody) }
 pub fn ScoredVerse.all_slips(self) -> Int { @words.sum(word => word.all_slips()) }
+pub fn ScoredVerse.is_heard(self) -> Bool { not @pronunciation_sources.is_empty() }
 
 // Melody's five hearings may be older than the last five, so this takes the worse of the two.
 // Otherwise people who can't hear a melody problem could make it fade.

@@ -56,7 +56,7 @@ fieldset[name=code] { display: contents }
 /* Verses */
 
 .passage { padding: 0.25rem 0; border: 1px solid var(--border); border-radius: var(--radius); background: var(--parchment) }
-.verse { display: grid; grid-template-columns: minmax(2.5rem, auto) 1fr; gap: 0.5rem; align-items: baseline; padding: 0.75rem 1rem }
+.verse { display: grid; grid-template-columns: 4rem 1fr; gap: 0.5rem; align-items: baseline; padding: 0.75rem 1rem }
 .verse + .verse { border-top: 1px solid color-mix(in srgb, var(--border) 60%, transparent) }
 .verse-margin { color: var(--muted-foreground); font-size: 0.85rem; font-variant-numeric: tabular-nums }
 .words { display: flex; flex-wrap: wrap; gap: 0.3rem 0.2rem; min-width: 0; font: var(--word-size, 1.7rem) / 1.7 var(--font-passage) }
@@ -82,6 +82,51 @@ button.word:hover { outline: 1px solid var(--muted-foreground) }
 .marking-bar { top: 0 }
 .save-bar { bottom: 0; align-items: center; border-top: 1px solid var(--border) }
 .save-bar output { margin-inline-end: auto; font-weight: 500 }
+
+/* Progress */
+
+.next-step { display: flex; flex-wrap: wrap; align-items: center; gap: 1rem; padding: 1.25rem 1.5rem; border-radius: var(--radius); background: light-dark(#1f3778, #1c2c58); color: #fff }
+.next-step > svg { width: 2rem; height: 2rem; color: #f2cf7a }
+.next-step > div { flex: 1 1 13rem }
+.next-step h2 { color: inherit; font-size: 1.5rem }
+.next-step .button { border-color: transparent; background: #f2cf7a; color: #241b05 }
+.progress-columns { display: grid; grid-template-columns: minmax(0, 1fr) 20rem; gap: 2.5rem; align-items: start }
+.progress-columns aside { --gap: 2rem }
+.spots .word { flex: none; font: 1.35rem/1.7 var(--font-passage) }
+.lenses { justify-content: space-between }
+.legend { display: flex; align-items: center; gap: 3px; color: var(--muted-foreground); font-size: 0.8rem }
+.legend span { padding: 0.1rem 0.45rem; border-radius: 4px }
+.legend span:first-of-type, .legend .cleared { margin-inline-start: 0.3rem }
+.verse-margin small { display: block; font-size: 0.7rem; line-height: 1.2 }
+.picked { background: color-mix(in srgb, var(--primary-text) 7%, transparent) }
+.picked .verse-margin b { padding: 0.15rem 0.45rem; border-radius: 1rem; background: var(--primary); color: var(--primary-foreground) }
+
+:root .shade-1 { background: light-dark(#fdeab4, #4a3b12); color: var(--foreground) }
+:root .shade-2 { background: light-dark(#fbcd7e, #6e4a12); color: var(--foreground) }
+:root .shade-3 { background: light-dark(#f5a060, #944d16); color: var(--foreground) }
+:root .shade-4 { background: light-dark(#c9481f, #b8401c); color: #fff }
+:root .shade-5 { background: light-dark(#8f1d1d, #dc2626); color: #fff }
+:root .cleared { background: light-dark(#dcf2df, #173a24); color: light-dark(#14572b, #a5e8b8) }
+.words .word { position: relative }
+.words .word[data-slips]::after, .words .cleared::after {
+  content: attr(data-slips);
+  position: absolute;
+  top: -0.4rem;
+  inset-inline-end: -0.2rem;
+  width: 1rem;
+  border-radius: 50%;
+  background: var(--background);
+  box-shadow: 0 0 0 1px var(--border);
+  color: var(--foreground);
+  font: 600 0.65rem/1rem var(--font-sans);
+  text-align: center;
+}
+.words .cleared::after { content: "✓"; color: inherit }
+.word, .legend { print-color-adjust: exact }
+
+@media (max-width: 60rem) {
+  .progress-columns { grid-template-columns: minmax(0, 1fr) }
+}
 
 @media (max-width: 40rem) {
   :root { --word-size: 1.45rem }

@@ -6,6 +6,7 @@ import ./account_mail
 import ./invitation_mail
 import ./invitations
 import ./people
+import ./progress
 import ./readings
 import ./reports
 import ./reset
@@ -23,6 +24,7 @@ pub fn add(edit router: backend.Router) {
   account.add_routes(edit router)
   invitations.add_routes(edit router)
   people.add_routes(edit router)
+  progress.add_routes(edit router)
   readings.add_routes(edit router)
   reports.add_routes(edit router)
   reset.add_routes(edit router)

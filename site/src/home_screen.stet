@@ -30,7 +30,13 @@ view Home() at "/" in Shell {
 }
 
 view ReadingCard(reading: ListedReading) {
-  <a class="card reading-card" href="/readings/{reading.id}">
+  live address: Href = if reading.allowed.has(:see_progress) {
+    "/readings/{reading.id}/progress"
+  } else {
+    "/readings/{reading.id}"
+  }
+
+  <a class="card reading-card" href={@address}>
     <h2>{reading.details.student_name}</h2>
     <p><bdi>{reading.details.title}</bdi></p>
     <p class="muted">

@@ -19,7 +19,7 @@ view NewReading() at "/new" in Shell {
   <form
     on.submit={
       id = await Server.readings.start(form)
-      router.push("/readings/{id}")
+      router.push("/readings/{id}/people")
     }
   >
     <div class="columns">

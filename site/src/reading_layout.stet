@@ -25,6 +25,9 @@ pub view ReadingLayout(id: Text, children: view()) at "/readings/{id}" in Shell 
     }
   </header>
   <nav class="reading-nav" aria-label="This reading">
+    if @reading.allowed.has(:see_progress) {
+      <SectionLink section="progress" href="/readings/{id}/progress">"Progress"</SectionLink>
+    }
     <SectionLink section="" href="/readings/{id}">"Passage"</SectionLink>
     <SectionLink section="reports" href="/readings/{id}/reports">"Reports"</SectionLink>
     if @reading.allowed.has(:see_progress) {

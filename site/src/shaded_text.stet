@@ -1,0 +1,77 @@
+// The passage, with each word shaded by how often it has gone wrong lately.
+import widgets/tabs
+import ../../share/scoring { Run, ScoredVerse, ScoredWord }
+import ./verse_views { VerseLine }
+
+table Lens      | label: Str {
+  both          | "All slips"
+  pronunciation | "Pronunciation"
+  melody        | "Melody"
+}
+
+fn Lens.shade(self, word: ScoredWord) -> Int {
+  match self {
+    :both => word.shade()
+    :pronunciation => word.slips(:pronunciation)
+    :melody => word.slips(:melody)
+  }
+}
+
+// A verse that nobody has judged mustn't look like one that's clean.
+fn Lens.gap_in(self, verse: ScoredVerse) -> Text? {
+  if not verse.is_heard() { return "Not heard yet" }
+  if self is not :pronunciation and verse.melody_sources.is_empty() { return "Melody not judged" }
+  none
+}
+
+pub view ShadedText(verses: List<ScoredVerse>, picked: Run? = none) {
+  var lens = Lens.both
+
+  <div class="stack">
+    <div class="row lenses">
+      <tabs.Tabs
+        id="lens"
+        aria-label="Kind of slip"
+        items={Lens.all}
+        selected={@lens}
+        on.select={@lens = value}
+      >
+        view label(choice) { {choice.label} }
+      </tabs.Tabs>
+      <Legend/>
+    </div>
+    <tabs.Panel id="lens" class="passage">
+      for position, scored in verses key scored.verse.number {
+        is_picked = picked is some(run) and run.start <= position < run.end
+        <VerseLine
+          verse={scored.verse}
+          class.picked={is_picked}
+          class.unheard={not scored.is_heard()}
+        >
+          view margin() {
+            <b>{scored.verse.number}</b>
+            if @lens.gap_in(scored) is some(gap) { <small>{gap}</small> }
+          }
+          for word, score in scored.words key word {
+            shade = @lens.shade(score)
+            <span
+              class="word shade-{shade}"
+              class.cleared={score.has_cleared()}
+              data-slips={if shade > 0 { "{shade}" }}
+            >
+              {scored.verse.words[word]}
+            </span>
+          }
+        </VerseLine>
+      }
+    </tabs.Panel>
+  </div>
+}
+
+view Legend() {
+  <div class="legend">
+    "Misses in the last five"
+    for shade in 1..=scoring.recent_count { <span class="shade-{shade}">"{shade}"</span> }
+    <span class="cleared">"cleared"</span>
+  </div>
+}
