@@ -101,6 +101,11 @@ button.word:hover { outline: 1px solid var(--muted-foreground) }
 .picked { background: color-mix(in srgb, var(--primary-text) 7%, transparent) }
 .picked .verse-margin b { padding: 0.15rem 0.45rem; border-radius: 1rem; background: var(--primary); color: var(--primary-foreground) }
 
+.practice { --word-size: clamp(1.7rem, 4vw, 2.4rem) }
+.word-history .word { font: 2.2rem/1.6 var(--font-passage) }
+.verdicts { margin: 0.5rem 0 0; padding: 0 }
+.verdicts li { display: grid; grid-template-columns: 4.5rem 1fr auto; align-items: center; justify-items: start; gap: 0.5rem; padding-block: 0.2rem }
+
 :root .shade-1 { background: light-dark(#fdeab4, #4a3b12); color: var(--foreground) }
 :root .shade-2 { background: light-dark(#fbcd7e, #6e4a12); color: var(--foreground) }
 :root .shade-3 { background: light-dark(#f5a060, #944d16); color: var(--foreground) }

@@ -108,3 +108,27 @@ test "a hearing that's reported late takes its place by when it was heard" {
     expect standing.verses[0].words[0].has_cleared() and standing.to_practice is none
   })
 }
+
+test "a word opens the hearings behind it, newest first" {
+  play(() => {
+    everyone = gather()
+    hear_for_a_week(everyone)
+    tab = everyone.maya.open_tab("/readings/{everyone.id}/progress")
+    tab.click(css("button.word", text: "a2"))
+    expect tab.texts(css(".word-history h3"))
+      == ["Pronunciation: slipped in 0 of the last 5", "Melody: slipped in 1 of the last 2"]
+    expect tab.texts(css(".verdicts span")).join(" ")
+      == "{"Clean Ben ".repeat(5)}Clean Ruth Slipped Tova"
+  })
+}
+
+test "the practice screen has just the picked verses, with their shades and then without" {
+  play(() => {
+    everyone = gather()
+    hear_for_a_week(everyone)
+    tab = everyone.maya.open_tab("/readings/{everyone.id}/progress")
+    tab.click("Start practicing")
+    expect tab.texts(css(".verse-margin")).join(" ") == "3 4 5 3 4 5"
+    expect shades(tab) == "c2/d1/e2//"
+  })
+}

@@ -8,6 +8,7 @@ import ./home_screen
 import ./new_reading_screen
 import ./passage_screen
 import ./people_screen
+import ./practice_screen
 import ./progress_screen
 import ./report_forms
 import ./report_screens

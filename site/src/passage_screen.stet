@@ -11,8 +11,8 @@ view PassageScreen(id: Text) at "/readings/{id}" in ReadingLayout {
 }
 
 // Like the practice book of that name, this shows verses as printed or as they are in the scroll.
-pub view Tikkun(verses: List<Verse>) {
-  var is_as_in_scroll = false
+pub view Tikkun(verses: List<Verse>, starts_as_in_scroll: Bool = false) {
+  var is_as_in_scroll = starts_as_in_scroll
 
   <div class="stack">
     if verses.any(verse => verse.is_hebrew()) {

@@ -50,6 +50,7 @@ view NextStep(id: Text, standing: Progress) {
           "That covers {picked.sum(verse => verse.all_slips())} of {total.with_noun("recent slip", "recent slips")}."
         </p>
       </div>
+      <a class="button" href="/readings/{id}/progress/practice">"Start practicing"</a>
     } else if standing.hearing_count == 0 {
       <Icon name={icons.ear}/>
       <div>

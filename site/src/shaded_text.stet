@@ -2,6 +2,7 @@
 import widgets/tabs
 import ../../share/scoring { Run, ScoredVerse, ScoredWord }
 import ./verse_views { VerseLine }
+import ./word_history { WordHistory }
 
 table Lens      | label: Str {
   both          | "All slips"
@@ -26,6 +27,7 @@ fn Lens.gap_in(self, verse: ScoredVerse) -> Text? {
 
 pub view ShadedText(verses: List<ScoredVerse>, picked: Run? = none) {
   var lens = Lens.both
+  var opened: (Text, Int)? = none  // a verse's number, and a word's position in it
 
   <div class="stack">
     <div class="row lenses">
@@ -54,17 +56,23 @@ pub view ShadedText(verses: List<ScoredVerse>, picked: Run? = none) {
           }
           for word, score in scored.words key word {
             shade = @lens.shade(score)
-            <span
-              class="word shade-{shade}"
+            <button
+              class="plain word shade-{shade}"
               class.cleared={score.has_cleared()}
               data-slips={if shade > 0 { "{shade}" }}
+              on.click={@opened = (scored.verse.number, word)}
             >
               {scored.verse.words[word]}
-            </span>
+            </button>
           }
         </VerseLine>
       }
     </tabs.Panel>
+    <small class="muted">"Tap a word to see who heard it, and when."</small>
+    if @opened is some((number, word))
+        and verses.first_where(it => it.verse.number == number) is some(scored) {
+      <WordHistory scored={scored} word={word} on.close={@opened = none}/>
+    }
   </div>
 }
 

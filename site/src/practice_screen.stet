@@ -1,0 +1,27 @@
+// The picked verses by themselves, in large type.
+import ../../src/progress
+import ./passage_screen { Tikkun }
+import ./progress_screen { name_of_run }
+import ./reading_layout { ReadingLayout }
+import ./shaded_text { ShadedText }
+
+view PracticeScreen(id: Text) at "/readings/{id}/progress/practice" in ReadingLayout {
+  live standing = await Server.progress.of(id)
+
+  if @standing.to_practice is some(run) {
+    picked = @standing.verses[run.start..run.end]
+    <div class="stack practice">
+      <hgroup>
+        <h2>"Practice {name_of_run(picked)}"</h2>
+        <p>"Chant it slowly, and take care over the shaded words."</p>
+      </hgroup>
+      <ShadedText verses={picked}/>
+    </div>
+    <div class="stack practice">
+      <h2>"Then try it with no hints"</h2>
+      <Tikkun verses={picked.map(scored => scored.verse)} starts_as_in_scroll={true}/>
+    </div>
+  } else {
+    <p class="empty">"There are no recent slips, so there's nothing to single out."</p>
+  }
+}
