@@ -48,6 +48,15 @@ pub fn as_text(verses: [Verse]) -> Text {
 
 pub fn Verse.text(self) -> Text { @words.join(" ").replace("{maqaf} ", maqaf) }
 
+// Marks refer to words by position, so they stay in place as long as this is true.
+pub fn keeps_shape(before: [Verse], after: [Verse], number: Str) -> Bool {
+  word_count(before, number) == word_count(after, number)
+}
+
+pub fn word_count(verses: [Verse], number: Str) -> Int {
+  verses.first_where(verse => verse.number == number)?.words.size else 0
+}
+
 // A passage may be a transliteration instead.
 pub fn Verse.is_hebrew(self) -> Bool {
   @words.any(word => word.chars.any(c => unicode.script(c) is :hebrew))

@@ -26,9 +26,8 @@ pub fn gather() -> Family {
 }
 
 pub fn start_reading(tutor: TestClient, title: Title = "Noach") -> Text {
-  tutor.send(
-    Server.readings.start(Details { student_name: "Maya", title, service_date: none }, six_verses)
-  )
+  details = Details { student_name: "Maya", title, service_date: none }
+  tutor.send(Server.readings.start(readings.Setup { details, passage: six_verses }))
 }
 
 pub fn address_of(name: Str) -> Email {

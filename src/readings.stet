@@ -1,13 +1,11 @@
-// Starting a reading, and what everyone in it may see of it.
-import calls
+// Starting, correcting and deleting a reading, and what everyone in it may see of it.
+import calls { Edit }
 import server/backend { Tx, User }
 import ../share/passage { Verse }
 import ./access { Action, Viewer }
 import ./account
 import ./rows { Details, Reading }
 import ./state { Role, State }
-
-pub type PassageText = Text where it.size <= 200_000, "That passage is too long."
 
 pub data ListedReading { key id: Text, details: Details, role: Role, allowed: List<Action> }
 
@@ -52,19 +50,66 @@ export query one(user: User, db: State, id: Text) -> OpenReading {
   }
 }
 
-export mutation start(
-  user: User,
-  edit db: State,
-  edit tx: Tx,
-  details: Details,
-  text: PassageText,
-) -> Text {
+// What a tutor fills in.
+pub data Setup { details: Details, passage: Text }
+
+fn setup_of(reading: Reading) -> Setup {
+  Setup { details: reading.details, passage: passage.as_text(reading.verses) }
+}
+
+fn verses_in(entered: Setup) -> List<Verse> {
+  passage.parse(entered.passage) catch problem {
+    fail calls.invalid(problem.reason, field: "passage")
+  }
+}
+
+export mutation start(user: User, edit db: State, edit tx: Tx, entered: Setup) -> Text {
   id = tx.new_id()
-  db.readings.insert(id, Reading { tutor_id: user.id, details, verses: verses_in(text) })
+  db.readings.insert(id, Reading {
+    tutor_id: user.id,
+    details: entered.details,
+    verses: verses_in(entered),
+  })
+
   db.melody_answers.put((id, user.id), true)
   id
 }
 
-fn verses_in(text: Str) -> List<Verse> {
-  passage.parse(text) catch problem { fail calls.invalid(problem.reason, field: "text") }
+export query setup(user: User, db: State, id: Text) -> Setup {
+  setup_of(access.viewer_for(db, user, id, :manage).reading)
+}
+
+export mutation update(user: User, edit db: State, id: Text, change: Edit<Setup>) -> Setup {
+  viewer = access.viewer_for(db, user, id, :manage)
+  saved = viewer.reading
+  entered = change.over(setup_of(saved))
+  verses = verses_in(entered)
+  check_marks_stay(db, viewer, verses)
+  revision = if verses == saved.verses { saved.revision } else { saved.revision + 1 }
+  updated = Reading { tutor_id: saved.tutor_id, details: entered.details, verses, revision }
+  db.readings.put(id, updated)
+  setup_of(updated)
+}
+
+fn check_marks_stay(db: State, viewer: Viewer, new_verses: [Verse]) {
+  heard = Set.of(access.reports(db, viewer).flat_map(filed => filed.report.marks.verses))
+  old_verses = viewer.reading.verses
+  for verse in old_verses {
+    if heard.has(verse.number) and not passage.keeps_shape(old_verses, new_verses, verse.number) {
+      words = verse.words.size.with_noun("word", "words")
+      fail calls.invalid(
+        "Verse {verse.number} has been reported on, so it has to keep its number and its {words}.",
+        field: "passage",
+      )
+    }
+  }
+}
+
+export mutation delete(user: User, edit db: State, id: Text) {
+  _ = access.viewer_for(db, user, id, :manage)
+  _ = db.reports.remove_range(:under(id))
+  _ = db.melody_answers.remove_range(:under(id))
+  _ = db.invitations.remove_range(:under(id))
+  _ = db.members.remove_range(:under(id))
+  db.readings.remove(id)
 }

@@ -4,6 +4,7 @@ import server/members
 import server/private_rows { Private }
 import server/saved_state
 import server/store
+import ../share/passage
 import ./rows { MailCount, Profile, Reading, Report, Seat }
 
 pub data ReadingIndexes { tutor: store.Index<Text> }
@@ -69,6 +70,13 @@ pub fn State.counts_toward_melody(self, reading_id: Str, author_id: Str, report:
   claim result == (report.judged_melody and @melody_answers.get((reading_id, author_id)) == true)
 
   report.judged_melody and @judges_melody(reading_id, author_id)
+}
+
+fn State.has_rows_of(self, reading_id: Str) -> Bool {
+  @reports.count_under(reading_id) > 0
+    or @members.count_under(reading_id) > 0
+    or @invitations.count_under(reading_id) > 0
+    or @melody_answers.count_under(reading_id) > 0
 }
 
 pub const database = saved_state.Database<State>.new()
@@ -162,5 +170,24 @@ pub State is saved_state.Stored {
     })
 
     tx.guard_rule("a report marks only words in the verses that it covers", marks_fit)
+
+    marks_stay = readings.all_changes(before.readings, (id, old_reading, new_reading) => {
+      (some(was), some(now)) = (old_reading, new_reading) else return true
+      reports.all().under(id).values().all(stored => {
+        report = stored.read(private_rows.read_as(stored.owner)) else return false
+        report.marks.verses.all(number => passage.keeps_shape(was.verses, now.verses, number))
+      })
+    })
+
+    tx.guard_rule(
+      "a verse that's been reported on keeps its number and its count of words",
+      marks_stay,
+    )
+
+    nothing_left = readings.all_changes(before.readings, (id, _, new_reading) => {
+      new_reading is not none or not after.has_rows_of(id)
+    })
+
+    tx.guard_rule("a deleted reading leaves nothing behind", nothing_left)
   }
 }

@@ -111,3 +111,17 @@ test "a report marks only words in the verses that it covers" {
   )
   expect not may_save("ruth", "new", report_by("ruth", misfit))
 }
+
+fn may_rewrite(text: Str) -> Bool {
+  rewritten = Reading { ..reading_by("tova"), verses: passage.parse(text) }
+  is_allowed("tova", db => db.readings.put("noach", rewritten))
+}
+
+test "a verse that's been reported on keeps its number and its count of words" {
+  expect may_rewrite(each("A B\nc", "a b", "a b\nc d\ne"))
+  expect not may_rewrite(each("z a b\nc", "a\nc", "5 a b\nc"))
+}
+
+test "a deleted reading leaves nothing behind" {
+  expect not is_allowed("tova", db => db.readings.remove("noach"))
+}

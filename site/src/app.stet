@@ -5,11 +5,11 @@ import site
 import ./layout { Doorway }
 import ./account_screen
 import ./home_screen
-import ./new_reading_screen
 import ./passage_screen
 import ./people_screen
 import ./practice_screen
 import ./progress_screen
+import ./reading_forms
 import ./report_forms
 import ./report_screens
 import ./reset_screens

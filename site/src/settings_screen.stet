@@ -11,6 +11,16 @@ view SettingsScreen(id: Text) at "/readings/{id}/settings" in ReadingLayout {
   if @reading.allowed.has(:report) {
     <MelodySetting id={id} saved={@reading.basis.judges_melody}/>
   }
+  if @reading.allowed.has(:manage) {
+    <div class="card stack">
+      <h2>"Passage and details"</h2>
+      <p class="muted">
+        "You can correct spellings and add verses at any time. A verse that someone has reported on keeps its number and its count of words."
+      </p>
+      <div><a class="button" href="/readings/{id}/settings/passage">"Edit the reading"</a></div>
+    </div>
+    <Deleting id={id} student_name={@reading.details.student_name}/>
+  }
   if @reading.allowed.has(:leave) { <Leaving id={id}/> }
 }
 
@@ -50,6 +60,31 @@ view Leaving(id: Text) {
         }
       >
         "Leave this reading"
+      </button>
+    </div>
+  </div>
+}
+
+view Deleting(id: Text, student_name: Text) {
+  <div class="card stack">
+    <h2>"Deleting"</h2>
+    <p class="muted">"This removes the passage and every report, for everyone."</p>
+    <div>
+      <button
+        class="danger"
+        on.click={
+          if await dialog.confirm(
+            "Delete {student_name}'s reading?",
+            detail: "This can't be undone.",
+            accept: "Delete",
+            is_destructive: true,
+          ) {
+            await Server.readings.delete(id)
+            router.push("/")
+          }
+        }
+      >
+        "Delete this reading"
       </button>
     </div>
   </div>

@@ -32,32 +32,3 @@ pub view SlipFlags(kinds: List<Kind>) {
     }
   </span>
 }
-
-pub view PassageHint() {
-  <small class="muted">
-    "Paste the Hebrew or a transliteration. A verse ends with its line, or at a sof pasuq. Begin the first with its number, such as 12:1, and the rest follow on."
-  </small>
-}
-
-type Preview = verses(List<Verse>) | problem(Text)
-
-fn preview_of(text: Str) -> Preview {
-  :verses(passage.parse(text) catch problem { return :problem(problem.reason) })
-}
-
-// Shows how what the tutor has typed will be divided.
-pub view PassagePreview(text: Str) {
-  if text.is_blank() { return }
-  match preview_of(text) {
-    :problem(reason) => <p class="alert warning">{reason}</p>
-    :verses(verses) => {
-      word_count = verses.sum(verse => verse.words.size)
-      <p role="status">
-        "{verses.size.with_noun("verse", "verses")} and {word_count.with_noun("word", "words")}"
-      </p>
-      <div class="passage preview">
-        for verse in verses { <PlainVerse verse={verse}/> }
-      </div>
-    }
-  }
-}
