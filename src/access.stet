@@ -36,6 +36,7 @@ pub fn viewer_for(db: State, user: User, reading_id: Str, action: Action) -> Vie
   }
 
   claim if succeeds { db.role_of(reading_id, user.id) == result.role }
+  claim if succeeds and action is :see_progress { result.role is not :listener }
 
   reading = db.readings.get(reading_id) else fail calls.not_found(no_such_reading)
   role = db.role_of(reading_id, user.id) else fail calls.not_found(no_such_reading)

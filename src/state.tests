@@ -9,7 +9,7 @@ import ./rows { Details, Title }
 // and Eli has been invited to.
 fn is_allowed(user_id: Str, make_edit: fn(edit State)) -> Bool {
   var before = State {}
-  before.readings.insert("noach", reading_by("tova"))
+  for id in ["noach", "unused"] { before.readings.insert(id, reading_by("tova")) }
   before.members.insert(("noach", "maya"), :student)
   for id in ["ruth", "ben"] { before.members.insert(("noach", id), :listener) }
   before.melody_answers.insert(("noach", "ruth"), true)
@@ -52,7 +52,8 @@ test "only its tutor starts, changes or deletes a reading" {
   expect not is_allowed("ruth", db => db.readings.put("new", reading_by("tova")))
   expect not is_allowed("ruth", db => db.readings.put("noach", reading_by("tova", "Bo")))
   expect not is_allowed(each("tova", "ruth"), db => db.readings.put("noach", reading_by("ruth")))
-  expect not is_allowed("ruth", db => db.readings.remove("noach"))
+  expect is_allowed("tova", db => db.readings.remove("unused"))
+  expect not is_allowed("ruth", db => db.readings.remove("unused"))
 }
 
 test "only the tutor invites, and only the invitee answers" {

@@ -1,0 +1,91 @@
+// What each of `State.rules` means. They compare the State before a change with the State after it.
+import server/private_rows { Private, Reader }
+import ../share/passage
+import ./state { State }
+
+// ## People
+
+pub fn only_own_profile(before: State, after: State, user_id: Str) -> Bool {
+  after.profiles.all_changes(before.profiles, (id, _, _) => id == user_id)
+}
+
+pub fn only_tutor_invites(before: State, after: State, user_id: Str) -> Bool {
+  after.invitations.all_changes(before.invitations, ((reading_id, address), _, invitation) => {
+    before.role_of(reading_id, user_id) == :tutor
+      or (invitation is none and address == before.email_of(user_id))
+  })
+}
+
+pub fn joins_as_invited(before: State, after: State, user_id: Str) -> Bool {
+  after.members.all_changes(before.members, ((reading_id, member_id), _, seat) => {
+    invited_as = before.invitations.get((reading_id, before.email_of(user_id)))
+    seat is none or (member_id == user_id and seat == invited_as)
+  })
+}
+
+pub fn only_tutor_removes(before: State, after: State, user_id: Str) -> Bool {
+  after.members.all_changes(before.members, ((reading_id, member_id), _, _) => {
+    member_id == user_id or before.role_of(reading_id, user_id) == :tutor
+  })
+}
+
+pub fn only_own_melody_answer(before: State, after: State, user_id: Str) -> Bool {
+  after.melody_answers.all_changes(before.melody_answers, ((reading_id, person_id), _, answer) => {
+    person_id == user_id or (answer is none and not after.readings.has(reading_id))
+  })
+}
+
+// ## Readings
+
+pub fn only_own_readings(before: State, after: State, user_id: Str) -> Bool {
+  after.readings.all_old_rows(before.readings, reading => reading.tutor_id == user_id)
+    and after.readings.all_new_values(before.readings, it => it.tutor_id, id => id == user_id)
+}
+
+pub fn nothing_left_behind(before: State, after: State) -> Bool {
+  after.readings.all_changes(before.readings, (id, _, reading) => {
+    if reading is not none { return true }
+    after.reports.count_under(id) == 0
+      and after.members.count_under(id) == 0
+      and after.invitations.count_under(id) == 0
+      and after.melody_answers.count_under(id) == 0
+  })
+}
+
+// ## Reports
+// Only `State.rules` may make a Reader, so it lends `read_as` to the rules that look inside
+// reports.
+
+pub fn reports_in_own_name(before: State, after: State, user_id: Str) -> Bool {
+  after.reports.all_changes(before.reports, ((reading_id, _), _, new_report) => {
+    written = new_report else return true
+    written.owner == user_id and before.role_of(reading_id, user_id) is some(:tutor | :listener)
+  })
+}
+
+pub fn only_author_changes(before: State, after: State, user_id: Str) -> Bool {
+  after.reports.all_changes(before.reports, ((reading_id, _), old_report, new_report) => {
+    earlier = old_report else return true
+    earlier.owner == user_id
+      or (new_report is none and before.role_of(reading_id, user_id) == :tutor)
+  })
+}
+
+pub fn marks_fit(before: State, after: State, read_as: fn(Str) -> Reader) -> Bool {
+  after.reports.all_changes(before.reports, ((reading_id, _), _, new_report) => {
+    written = new_report else return true
+    report = written.read(read_as(written.owner)) else return false
+    after.readings.get(reading_id) is some(reading) and report.marks.fit(reading.verses)
+  })
+}
+
+pub fn marks_stay(before: State, after: State, read_as: fn(Str) -> Reader) -> Bool {
+  after.readings.all_changes(before.readings, (id, old_reading, new_reading) => {
+    (some(was), some(now)) = (old_reading, new_reading) else return true
+    reshaped = was.verses.filter(it => not passage.keeps_shape(was.verses, now.verses, it.number))
+    after.reports.all().under(id).values().all(stored => {
+      report = stored.read(read_as(stored.owner)) else return false
+      not reshaped.any(verse => report.marks.verses.has(verse.number))
+    })
+  })
+}
