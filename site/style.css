@@ -7,6 +7,8 @@
   /* These have the trope marks, which many Hebrew fonts lack. */
   --font-passage: "Taamey Frank CLM", "SBL Hebrew", "Ezra SIL", "Noto Serif Hebrew", "Times New Roman", serif;
   --parchment: light-dark(#fffaf0, #211e19);
+  --velvet: light-dark(#1f3778, #1c2c58);
+  --picked: light-dark(#edf2ff, #1d2438);
   --pronunciation: light-dark(#b3391b, #ff9c80);
   --melody: light-dark(#5b3fc4, #b9a7ff);
   --font-size: 16px;
@@ -17,6 +19,21 @@
 .doorway-title svg { width: 2.5rem; height: 2.5rem; color: var(--primary-text) }
 .doorway-title strong { display: block; font: 600 1.9rem/1.3 var(--font-heading) }
 
+.doorway { max-width: 32rem }
+.doorway-title p { margin-inline: auto }
+.doorway-title .words { justify-content: center; margin-block: 1.25rem 0.5rem }
+
+.full-form { max-width: none }
+.people small, .spots small { white-space: normal; overflow-wrap: anywhere }
+.people li { gap: 0.75rem }
+.note {
+  padding: 0.75rem 1rem;
+  border-radius: var(--radius);
+  background: var(--picked);
+  color: var(--foreground);
+  white-space: pre-wrap;
+  overflow-wrap: anywhere;
+}
 .short-form { max-width: 28rem }
 .sign-in { width: 100%; max-width: 24rem; margin-inline: auto }
 .signed-out { visibility: hidden }
@@ -31,16 +48,33 @@ fieldset[name=code] { display: contents }
 
 /* Home */
 
-.reading-cards { display: grid; grid-template-columns: repeat(auto-fill, minmax(17rem, 1fr)); gap: 1rem }
-.reading-card { display: flex; flex-direction: column; align-items: start; gap: 0.3rem; background: var(--parchment); color: inherit; text-decoration: none }
+.reading-cards {
+  display: grid;
+  grid-template-columns: repeat(auto-fill, minmax(17rem, 1fr));
+  gap: 1rem;
+}
+.reading-card {
+  display: flex;
+  flex-direction: column;
+  align-items: start;
+  gap: 0.3rem;
+  background: var(--parchment);
+  color: inherit;
+  text-decoration: none;
+}
 .reading-card:hover { border-color: var(--primary-text) }
-.reading-card h2 { font-size: 1.5rem }
+.reading-card h2 { font: 600 1.6rem/1.2 var(--font-heading) }
 .reading-card .muted { flex: 1; margin-bottom: 0.5rem }
 .invitation { border-color: var(--primary-text) }
 
 /* A reading's frame */
 
-.reading-nav { display: flex; gap: 1.5rem; border-bottom: 1px solid var(--border); overflow-x: auto }
+.reading-nav {
+  display: flex;
+  gap: 1.5rem;
+  border-bottom: 1px solid var(--border);
+  overflow-x: auto;
+}
 .reading-nav a {
   padding: 0.6rem 0;
   border-bottom: 2px solid transparent;
@@ -55,56 +89,135 @@ fieldset[name=code] { display: contents }
 
 /* Verses */
 
-.passage { padding: 0.25rem 0; border: 1px solid var(--border); border-radius: var(--radius); background: var(--parchment) }
-.verse { display: grid; grid-template-columns: 4rem 1fr; gap: 0.5rem; align-items: baseline; padding: 0.75rem 1rem }
+.passage {
+  overflow: clip;
+  border: 1px solid var(--border);
+  border-radius: var(--radius);
+  background: var(--parchment);
+}
+.verse {
+  display: grid;
+  grid-template-columns: 4rem 1fr;
+  gap: 0.5rem;
+  align-items: baseline;
+  padding: 0.75rem 1rem;
+}
 .verse + .verse { border-top: 1px solid color-mix(in srgb, var(--border) 60%, transparent) }
-.verse-margin { color: var(--muted-foreground); font-size: 0.85rem; font-variant-numeric: tabular-nums }
-.words { display: flex; flex-wrap: wrap; gap: 0.3rem 0.2rem; min-width: 0; font: var(--word-size, 1.7rem) / 1.7 var(--font-passage) }
+.verse-margin {
+  color: var(--muted-foreground);
+  font-size: 0.85rem;
+  font-variant-numeric: tabular-nums;
+}
+.words {
+  display: flex;
+  flex-wrap: wrap;
+  gap: 0.3rem 0.2rem;
+  min-width: 0;
+  font: var(--word-size, 1.7rem) / 1.7 var(--font-passage);
+}
 .word { padding: 0 0.2em; border-radius: 6px; font: inherit; overflow-wrap: anywhere }
 .passage-field { min-height: 10rem; max-height: 24rem; font: 1.25rem/1.8 var(--font-passage) }
-.preview { --word-size: 1.2rem; max-height: 22rem; overflow-y: auto }
+.preview-column { --gap: 0.4rem }
+.preview { --word-size: 1.2rem; max-height: 24rem; overflow: auto }
 .preview .word { box-shadow: inset 0 0 0 1px var(--border); background: var(--background) }
 
 /* Marking */
 
-.unheard { background: var(--background); border-radius: inherit }
+.unheard { background: var(--background) }
 .unheard .words { color: var(--muted-foreground) }
 button.word { width: auto; color: inherit; cursor: pointer }
 button.word:hover { outline: 1px solid var(--muted-foreground) }
-.word:has(.flags) { position: relative; background: color-mix(in srgb, var(--ink) 14%, transparent); box-shadow: inset 0 -3px var(--ink) }
+.word:has(.flags) {
+  position: relative;
+  background: color-mix(in srgb, var(--ink) 14%, transparent);
+  box-shadow: inset 0 -3px var(--ink);
+}
 .word:has(.melody), .melody { --ink: var(--melody) }
 .word:has(.pronunciation), .pronunciation { --ink: var(--pronunciation) }
 .flags { position: absolute; top: -0.55rem; inset-inline-end: -0.2rem; display: flex; gap: 2px }
-.flag { display: inline-grid; place-items: center; width: 1.1rem; height: 1.1rem; border-radius: 50%; background: var(--ink); color: var(--background); font: 700 0.7rem/1 var(--font-sans) }
+.flag {
+  display: inline-grid;
+  place-items: center;
+  width: 1.1rem;
+  height: 1.1rem;
+  border-radius: 50%;
+  background: var(--ink);
+  color: var(--background);
+  font: 700 0.7rem/1 var(--font-sans);
+}
 .flag.pronunciation::before { content: "P" / "" }
 .flag.melody::before { content: "♪" / "" }
-.marking-bar, .save-bar { position: sticky; z-index: 1; padding-block: 0.6rem; background: var(--background) }
+.every-verse {
+  width: auto;
+  padding: 0.75rem 1rem;
+  border-bottom: 1px solid var(--border);
+  font-weight: 500;
+}
+.marking-bar, .save-bar {
+  position: sticky;
+  z-index: 1;
+  padding-block: 0.6rem;
+  background: var(--background);
+}
 .marking-bar { top: 0 }
 .save-bar { bottom: 0; align-items: center; border-top: 1px solid var(--border) }
 .save-bar output { margin-inline-end: auto; font-weight: 500 }
 
 /* Progress */
 
-.next-step { display: flex; flex-wrap: wrap; align-items: center; gap: 1rem; padding: 1.25rem 1.5rem; border-radius: var(--radius); background: light-dark(#1f3778, #1c2c58); color: #fff }
+.next-step {
+  display: flex;
+  flex-wrap: wrap;
+  align-items: center;
+  gap: 1rem;
+  padding: 1.25rem 1.5rem;
+  border-radius: var(--radius);
+  background: var(--velvet);
+  color: #fff;
+}
 .next-step > svg { width: 2rem; height: 2rem; color: #f2cf7a }
 .next-step > div { flex: 1 1 13rem }
-.next-step h2 { color: inherit; font-size: 1.5rem }
+.next-step h2 { color: inherit; font: 600 1.6rem/1.2 var(--font-heading) }
 .next-step .button { border-color: transparent; background: #f2cf7a; color: #241b05 }
-.progress-columns { display: grid; grid-template-columns: minmax(0, 1fr) 20rem; gap: 2.5rem; align-items: start }
+.progress-columns {
+  display: grid;
+  grid-template-columns: minmax(0, 1fr) 20rem;
+  gap: 2.5rem;
+  align-items: start;
+  margin-top: 1rem;
+}
 .progress-columns aside { --gap: 2rem }
 .spots .word { flex: none; font: 1.35rem/1.7 var(--font-passage) }
 .lenses { justify-content: space-between }
-.legend { display: flex; align-items: center; gap: 3px; color: var(--muted-foreground); font-size: 0.8rem }
+.legend {
+  display: flex;
+  align-items: center;
+  gap: 3px;
+  color: var(--muted-foreground);
+  font-size: 0.8rem;
+}
 .legend span { padding: 0.1rem 0.45rem; border-radius: 4px }
 .legend span:first-of-type, .legend .cleared { margin-inline-start: 0.3rem }
 .verse-margin small { display: block; font-size: 0.7rem; line-height: 1.2 }
-.picked { background: color-mix(in srgb, var(--primary-text) 7%, transparent) }
-.picked .verse-margin b { padding: 0.15rem 0.45rem; border-radius: 1rem; background: var(--primary); color: var(--primary-foreground) }
+.picked { background: var(--picked) }
+.picked .verse-margin b {
+  padding: 0.15rem 0.45rem;
+  border-radius: 1rem;
+  background: var(--primary);
+  color: var(--primary-foreground);
+}
 
-.practice { --word-size: clamp(1.7rem, 4vw, 2.4rem) }
+.practice { --word-size: clamp(1.7rem, 4vw, 2.4rem); margin-block: 0.5rem 1rem }
 .word-history .word { font: 2.2rem/1.6 var(--font-passage) }
 .verdicts { margin: 0.5rem 0 0; padding: 0 }
-.verdicts li { display: grid; grid-template-columns: 4.5rem 1fr auto; align-items: center; justify-items: start; gap: 0.5rem; padding-block: 0.2rem }
+.verdicts li {
+  display: grid;
+  grid-template-columns: 4.5rem 1fr auto;
+  align-items: center;
+  justify-items: start;
+  gap: 0.5rem;
+  padding-block: 0.2rem;
+}
 
 :root .shade-1 { background: light-dark(#fdeab4, #4a3b12); color: var(--foreground) }
 :root .shade-2 { background: light-dark(#fbcd7e, #6e4a12); color: var(--foreground) }
@@ -135,6 +248,8 @@ button.word:hover { outline: 1px solid var(--muted-foreground) }
 
 @media (max-width: 40rem) {
   :root { --word-size: 1.45rem }
+  .save-bar output { font-size: 0.85rem; white-space: nowrap }
+  .save-bar button { flex: none }
   .reading-nav { gap: 1rem; font-size: 0.9rem }
   .verse { grid-template-columns: 1fr; gap: 0.25rem; padding-inline: 0.75rem }
 }

@@ -121,3 +121,14 @@ test "a listener corrects a report, which keeps its time, and the tutor deletes 
     expect tovas.is_visible("There are no reports here yet.")
   })
 }
+
+test "Discard asks first, and then leaves nothing for the next report" {
+  play(() => {
+    Family { id, ruth, .. } = gather()
+    tab = ruth.open_tab("/readings/{id}/listen")
+    for target in ["a1", "Discard", "Cancel"] { tab.click(target) }
+    expect tab.is_visible("1 verse, 1 slip")
+    for target in ["Discard", "Discard it", "Report a hearing"] { tab.click(target) }
+    expect tab.is_visible("0 verses, 0 slips")
+  })
+}

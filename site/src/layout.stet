@@ -25,12 +25,21 @@ pub view Layout(children: view()) {
 }
 
 // Goes around the screens that a visitor can see.
-pub view Doorway(children: view()) in Layout {
-  <main class="flow narrow">
+pub view VisitorLayout(children: view()) in Layout { <Doorway>children()</Doorway> }
+
+pub view Doorway(children: view()) {
+  <main class="flow narrow doorway">
     <div class="doorway-title">
       <Icon name={icons.scroll_text}/>
       <strong>{app_name}</strong>
-      <p class="muted">"Mark the words she missed, and find the verses most worth repeating."</p>
+      <p class="muted">
+        "Everyone who hears her practice marks the words she missed, and she learns which verses are most worth repeating."
+      </p>
+      <div class="words" dir="rtl" aria-hidden="true">
+        <span class="word cleared">"בְּרֵאשִׁית"</span>
+        <span class="word">"בָּרָא"</span>
+        <span class="word shade-2" data-slips="2">"אֱלֹהִים"</span>
+      </div>
     </div>
     children()
   </main>

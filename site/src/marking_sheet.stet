@@ -24,7 +24,9 @@ pub view MarkingSheet(verses: List<Verse>, marked: Marks, judges_melody: Bool, o
       } else {
         <span class="muted">"You're marking pronunciation only."</span>
       }
-      <label class="end">
+    </div>
+    <div class="passage">
+      <label class="every-verse">
         <input
           type="checkbox"
           checked={@has_all}
@@ -32,8 +34,6 @@ pub view MarkingSheet(verses: List<Verse>, marked: Marks, judges_melody: Bool, o
         />
         "I heard every verse"
       </label>
-    </div>
-    <div class="passage">
       for verse in verses {
         is_heard = marked.verses.has(verse.number)
         <VerseLine verse={verse} class.unheard={not is_heard}>

@@ -3,6 +3,7 @@ import calls
 import drafts
 import editing { Draft }
 import router
+import widgets/dialog
 import widgets/toasts
 import ../../share/marks { Marks }
 import ../../share/passage { Verse }
@@ -15,8 +16,10 @@ view NewReport(id: Text) at "/readings/{id}/listen" in ReadingLayout {
   live reading = await Server.readings.one(id)
   live decision = calls.deciding_on(@reading.basis)
   var draft = Draft.of(Entry {})
+  live is_blank = @draft.value() == Entry {}
 
   <form
+    class="full-form"
     edits={edit @draft}
     key={id}
     on.submit={
@@ -44,8 +47,15 @@ view NewReport(id: Text) at "/readings/{id}/listen" in ReadingLayout {
         type="button"
         class="ghost"
         on.click={
-          form.reset()
-          router.push("/readings/{id}/reports")
+          if @is_blank
+              or await dialog.confirm(
+                "Discard this report?",
+                accept: "Discard it",
+                is_destructive: true,
+              ) {
+            form.reset()
+            router.push("/readings/{id}/reports")
+          }
         }
       >
         "Discard"
@@ -67,6 +77,7 @@ view CorrectReport(
   fn close() { router.push("/readings/{id}/reports/{report_id}") }
 
   <form
+    class="full-form"
     edits={edit @draft}
     key={report_id}
     on.submit={
