@@ -54,3 +54,24 @@ test "the three verses with the most slips are picked, and the earliest of a tie
   expect pick_run([0, 1]) == Run { start: 0, end: 2 }
   expect pick_run([0, 0, 0, 0]) is none and pick_run([]) is none
 }
+
+test "any history is scored as a walk back through it would score it" (choices: List<u8>) {
+  history = choices.map(choice => "{Char("PMBCCCpmccc-"[Int(choice) % 12])}").join("")
+  var heard = 0, sung = 0, said_wrong = 0, sung_wrong = 0, wrong = 0, was_ever_wrong = false
+  for letter in history.bytes.reversed() {
+    if letter == '-' { continue }
+    heard += 1
+    if letter is 'A'..='Z' { sung += 1 }
+    if heard <= 5 and letter is 'P' | 'p' | 'B' { said_wrong += 1 }
+    if sung <= 5 and letter is 'M' | 'B' { sung_wrong += 1 }
+    if letter is 'P' | 'p' | 'M' | 'B' {
+      was_ever_wrong = true
+      if heard <= 5 { wrong += 1 }
+    }
+  }
+
+  word = after(history)
+  expect (word.slips(:pronunciation), word.slips(:melody)) == (said_wrong, sung_wrong)
+  expect word.shade() == max(wrong, sung_wrong)
+  expect word.has_cleared() == (was_ever_wrong and said_wrong + sung_wrong == 0)
+}

@@ -1,6 +1,8 @@
 import calls { Edit, Seen }
 import server/access_test { Customer }
-import server/scenarios { TestClient }
+import server/request_search
+import server/scenarios { TestClient, anonymous }
+import server/two_worlds
 import ./account { joined }
 import ./family
 import ./main { play }
@@ -15,6 +17,44 @@ test "each route keeps families apart" with scenarios {
   access_test.run(play, set_up_family, [
     :shared("/_calls/account/join"), :shared("/_calls/reset/*"),
   ])
+}
+
+// These play a scene twice, changing only a secret, and fail if any route then sends an outsider
+// something different.
+test "a listener can't tell whether someone else has reported" with scenarios {
+  set_time_limit(5m)
+  two_worlds.run(play, worlds => {
+    family.Family { id, ruth, ben, .. } = family.gather()
+    stranger = joined("Mal")
+    family.report(ben, id, family.heard("12", said: "a1"))
+    ruths =
+      family.reporting(ruth, id, Entry { marks: family.heard("13", sung: "a1"), note: "Flat" })
+    _ = worlds.secretly(
+      owner: ruth,
+      outsiders: [ben, stranger, anonymous()],
+      () => ruth.post_call(ruths),
+    )
+  })
+}
+
+test "a listener or another invitee can't tell who else is invited" with scenarios {
+  set_time_limit(5m)
+  two_worlds.run(play, worlds => {
+    family.Family { id, tova, ruth, .. } = family.gather()
+    eli = joined("Eli")
+    family.invite(tova, id, "Eli", :listener)
+    _ = worlds.secretly_either(
+      owner: tova,
+      outsiders: [ruth, eli],
+      () => tova.post_call(Server.invitations.send(id, family.address_of("Ann"), :listener)),
+      () => tova.post_call(Server.invitations.send(id, family.address_of("Amy"), :listener)),
+    )
+  })
+}
+
+test "no request breaks a rule or panics" (seed: request_search.Seed) with scenarios {
+  set_time_limit(5m)
+  request_search.run(play, seed, set_up_family)
 }
 
 // This is called for each of two families, on one server.
