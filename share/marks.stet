@@ -13,7 +13,8 @@ pub data Marks { verses: List<Text> = [], slips: List<Slip> = [] }
 
 // Whether these cover some of the passage's verses, and mark only words that are in those.
 pub fn Marks.fit(self, passage_verses: [Verse]) -> Bool {
-  not @verses.is_empty()
+  // The size comes first, since a list that's padded with repeats would take seconds to search.
+  1 <= @verses.size <= passage_verses.size
     and @verses.all(number => passage_verses.any(verse => verse.number == number))
     and @slips.all(
       slip => @verses.has(slip.verse) and passage_verses.any(verse => slip.is_in(verse))

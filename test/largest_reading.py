@@ -1,0 +1,83 @@
+#!/usr/bin/env python3
+"""Runs the longest passage, with a year of daily hearings, through the built server."""
+import json
+import os
+import re
+import subprocess
+import time
+import urllib.error
+import urllib.request
+
+VERSES, WORDS, HEARINGS = 250, 16, 365
+cookie = ""
+
+
+def call(export, **arguments):
+    global cookie
+    request = urllib.request.Request(
+        f"{os.environ['URL']}/_calls/{export}",
+        json.dumps(arguments).encode(),
+        {"content-type": "application/json", "cookie": cookie, "origin": os.environ["URL"]},
+    )
+    with urllib.request.urlopen(request, timeout=60) as reply:
+        cookie = reply.headers.get("set-cookie", cookie).split(";")[0]
+        return json.loads(reply.read() or "null")
+
+
+def wait_for_log(pattern):
+    for _ in range(300):
+        with open("log") as log:
+            if found := re.search(pattern, log.read(), re.DOTALL):
+                return found
+        time.sleep(0.1)
+    raise SystemExit(f"The server never logged {pattern}.")
+
+
+def join():
+    account = dict(name="Tova", email="tova@example.com", password="a-long-password")
+    call("account/join", **account)
+    call("account/join", **account, code=wait_for_log(r"code to join.*?mail: +(\S+)")[1])
+
+
+def report(reading_id, verses, slipped_verses):
+    slips = [dict(verse=str(verse), word=0, kind="melody") for verse in slipped_verses]
+    marks = dict(verses=[str(verse) for verse in verses], slips=slips)
+    basis = dict(revision=1, judges_melody=True)
+    call("reports/add", id=reading_id, seen=basis, entry=dict(marks=marks))
+
+
+def check_year_of_hearings(reading_id):
+    for _ in range(HEARINGS):
+        report(reading_id, range(1, VERSES + 1), [*range(1, 200, 10), 248, 250])
+
+    began = time.monotonic()
+    progress = call("progress/of", id=reading_id)
+    print(f"Scoring took {time.monotonic() - began:.2f} s.")
+    assert progress["hearing_count"] == HEARINGS
+    assert progress["to_practice"] == dict(start=247, end=250)
+
+
+def check_padded_report_is_refused(reading_id):
+    """Matching each of these slips with its verse would hold up everyone else's saves."""
+    try:
+        report(reading_id, [1] * 150_000 + [2], [2] * 20_000)
+    except urllib.error.HTTPError as refusal:
+        assert json.load(refusal)["kind"] == "invalid"
+    else:
+        raise SystemExit("A padded report was accepted.")
+
+
+with open("log", "w") as log:
+    settings = {**os.environ, "SMTP": "log"}
+    server = subprocess.Popen([os.environ["PROGRAM"]], env=settings, stdout=log, stderr=log)
+try:
+    wait_for_log("listening on")
+    join()
+    passage = "\n".join([" ".join(["בְּרֵאשִׁית"] * WORDS)] * VERSES)
+    details = dict(student_name="Maya", title="Matot-Masei")
+    reading_id = call("readings/start", entered=dict(details=details, passage=passage))
+    check_year_of_hearings(reading_id)
+    check_padded_report_is_refused(reading_id)
+finally:
+    server.terminate()
+    server.wait()
