@@ -41,3 +41,14 @@ What counts:
 - If several runs of verses tie, the earliest is picked. A passage of under three verses is picked whole, and nothing is picked when no slip counts.
 - Verses are "in a row" when they're next to each other in the passage, whatever their numbers.
 - Someone who leaves or is removed loses all access, but their reports stay and still count.
+- A shade is a count of hearings from 0 to 5, and not a share of them. A verse that nobody has heard, or judged for melody, says so.
+- Marking a word ticks its verse, and unticking a verse drops its marks.
+- If the passage or their melody answer changes while someone has a report open, they're asked to look again before it's saved.
+- A report that was made without judging melody can't be given melody marks later.
+- A tutor starts out able to judge melody. A listener is asked when they accept.
+- Words that a maqaf joins are marked separately. A paseq joins the word before it, and paragraph signs are dropped.
+- A verse can be numbered as 12:3, 3 or (ג). A passage has up to 250 verses, of up to 80 words each.
+- The tutor can respell a word that has marks, and the marks stay with it.
+- Listeners don't see who else is in the reading, apart from the student and the tutor.
+- An invitation lasts until it's answered or withdrawn. Inviting the same address again mails it again, and a tutor can send 40 invitations a day, in UTC.
+- Reports can still be made once the date of the service has passed.
