@@ -29,14 +29,14 @@ pub data ScoredVerse {
 // ## Which hearings count
 
 // What one hearing says about one verse.
-pub data VerseHearing { source: Source, slips: List<Slip>, judges_melody: Bool }
+data VerseHearing { source: Source, slips: List<Slip> }
 
 fn Hearing.of_verse(self, number: Str) -> VerseHearing? {
   if not @marks.verses.has(number) { return none }
   slips = @marks.slips.filter(
     slip => slip.verse == number and (slip.kind is :pronunciation or @judges_melody)
   )
-  VerseHearing { source: @source, slips, judges_melody: @judges_melody }
+  VerseHearing { source: @source, slips }
 }
 
 // The hearings that have a say about this kind of slip in a verse.

@@ -132,3 +132,17 @@ test "the practice screen has just the picked verses, with their shades and then
     expect shades(tab) == "c2/d1/e2//"
   })
 }
+
+test "both kinds of slip count toward the pick, and a long list of trouble spots unfolds" {
+  play(() => {
+    Family { id, maya, ruth, .. } = gather()
+
+    // Verses 1 to 3 have four words wrong, and verses 4 to 6 have three, but with five slips.
+    report(ruth, id, heard("123456", said: "a1 a2 a3 b1 e1 f1", sung: "e1 f1 f2"))
+    tab = maya.open_tab("/readings/{id}/progress")
+    expect tab.is_visible("Practice verses 4–6")
+    expect tab.texts(css(".trouble-list .word")).join(" ") == "e1 f1 a1 a2 a3"
+    tab.click("Show all 7")
+    expect tab.texts(css(".trouble-list .word")).join(" ") == "e1 f1 a1 a2 a3 b1 f2"
+  })
+}

@@ -106,3 +106,21 @@ test "reports that are made at once are each saved once, even across a restart" 
       == ["Ben", "Ruth", "Tova"]
   })
 }
+
+test "a report's melody is listed only if its author could judge it, and still can" with scenarios {
+  play(() => {
+    Family { id, tova, ruth, ben, .. } = gather()
+    report(ruth, id, heard("1", sung: "a1"))
+    report(ben, id, heard("1"))
+    ruth.send(Server.people.set_judges_melody(id, false))
+    ben.send(Server.people.set_judges_melody(id, true))
+
+    // Correcting a report doesn't change what its author was listening for.
+    report_id = newest_report_id(ben, id)
+    first = ben.send(Server.reports.one(id, report_id)).entry
+    basis = Seen.of(ben.send(Server.readings.one(id)).basis)
+    change = Edit.of(first, Entry { ..first, note: "Lovely" })
+    _ = ben.send(Server.reports.correct(id, report_id, basis, change))
+    expect tova.send(Server.reports.list(id)).count(it => it.melody_slips is none) == 2
+  })
+}
