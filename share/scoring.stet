@@ -1,6 +1,11 @@
 // Turns hearings into scores for each word, and picks the verses to practice.
+part proofs/scoring
+
 import ./marks { Kind, Marks, Slip }
 import ./passage { Verse }
+import ./scoring_rules {
+  is_verse_score, is_word_score, last_five, recent_verdicts, slipped, went_wrong, with_say,
+}
 
 pub const recent_count = 5
 const run_length = 3
@@ -31,7 +36,24 @@ pub data ScoredVerse {
 // What one hearing says about one verse.
 data VerseHearing { source: Source, slips: List<Slip> }
 
+// Whether this says just what the whole hearing does about each of the verse's words.
+spec fn VerseHearing.is_from(self, hearing: Hearing, number: Str) -> Bool {
+  @source == hearing.source and every word: Int {
+    @slips.any(slip => slip.word == word) == went_wrong(hearing, number, word)
+      and every kind: Kind {
+        @slips.any(slip => slip.word == word and slip.kind == kind)
+          == slipped(hearing, number, word, kind)
+      }
+  }
+}
+
+spec fn are_from(parts: [VerseHearing], hearings: [Hearing], number: Str) -> Bool {
+  parts.size == hearings.size and every i, part in parts { part.is_from(hearings[i], number) }
+}
+
 fn Hearing.of_verse(self, number: Str) -> VerseHearing? {
+  claim if result is some(part) { part.is_from(self, number) }
+
   if not @marks.verses.has(number) { return none }
   slips = @marks.slips.filter(
     slip => slip.verse == number and (slip.kind is :pronunciation or @judges_melody)
@@ -41,6 +63,8 @@ fn Hearing.of_verse(self, number: Str) -> VerseHearing? {
 
 // The hearings that have a say about this kind of slip in a verse.
 fn judges_of(hearings: [Hearing], number: Str, kind: Kind) -> List<VerseHearing> {
+  claim are_from(result, with_say(hearings, number, kind), number)
+
   hearings.filter_map(hearing => if kind is :melody and not hearing.judges_melody {
     none
   } else {
@@ -57,8 +81,17 @@ fn latest(hearings: [VerseHearing]) -> [VerseHearing] {
 // ## Scores
 
 pub fn score(verse: Verse, hearings: [Hearing]) -> ScoredVerse {
+  // A word's score is its slips in the last five hearings that included it.
+  claim is_verse_score(result, hearings, verse)
+
   everyone = judges_of(hearings, verse.number, :pronunciation)
   melody_judges = judges_of(hearings, verse.number, :melody)
+  prove every word in 0..verse.words.size {
+    is_word_score(score_word(word, everyone, melody_judges), hearings, verse.number, word)
+  } by {
+    word_follows_rules(hearings, verse.number, word, everyone, melody_judges)
+  }
+
   ScoredVerse {
     verse,
     words: List.filled_by(verse.words.size, word => score_word(word, everyone, melody_judges)),
@@ -90,7 +123,7 @@ pub fn ScoredWord.verdicts(self, kind: Kind) -> [Bool] {
   }
 }
 
-pub fn ScoredWord.slips(self, kind: Kind) -> Int { @verdicts(kind).count(slipped => slipped) }
+pub fn ScoredWord.slips(self, kind: Kind) -> Int { @verdicts(kind).count(is_slip => is_slip) }
 pub fn ScoredWord.all_slips(self) -> Int { @slips(:pronunciation) + @slips(:melody) }
 pub fn ScoredVerse.all_slips(self) -> Int { @words.sum(word => word.all_slips()) }
 pub fn ScoredVerse.is_heard(self) -> Bool { not @pronunciation_sources.is_empty() }
@@ -158,7 +191,13 @@ pub fn skipped_verse_is_unchanged(
   if at > history.size or hearing.marks.verses.has(verse.number) { return true }
   before = score(verse, history)
   history.insert(at, hearing)
-  score(verse, history) == before
+  after = score(verse, history)
+  prove every kind: Kind {
+    identical(with_say(history, verse.number, kind), with_say(old history, verse.number, kind))
+  }
+
+  prove every word in 0..verse.words.size { after.words[word] == before.words[word] }
+  after == before
 }
 
 pub fn melody_is_unchanged_by_non_judge(

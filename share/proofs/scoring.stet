@@ -1,0 +1,33 @@
+// The steps that lead from `score` to scoring_rules.stet.
+part of scoring
+
+proof fn word_follows_rules(
+  hearings: [Hearing],
+  number: Str,
+  word: Size,
+  everyone: [VerseHearing],
+  melody_judges: [VerseHearing],
+) {
+  require max(everyone.size, melody_judges.size) <= Size.max_items()
+  require are_from(everyone, with_say(hearings, number, :pronunciation), number)
+  require are_from(melody_judges, with_say(hearings, number, :melody), number)
+  claim is_word_score(score_word(word, everyone, melody_judges), hearings, number, word)
+
+  all = with_say(hearings, number, :pronunciation)
+  recent = last_five(hearings, number, :pronunciation)
+  prove are_from(latest(everyone), recent, number)
+  prove are_from(latest(melody_judges), last_five(hearings, number, :melody), number)
+  prove verdicts(everyone, word, :pronunciation)
+    == recent_verdicts(hearings, number, word, :pronunciation)
+  prove verdicts(melody_judges, word, :melody) == recent_verdicts(hearings, number, word, :melody)
+  faults_agree(everyone, all, number, word)
+  faults_agree(latest(everyone), recent, number, word)
+}
+
+proof fn faults_agree(parts: [VerseHearing], hearings: [Hearing], number: Str, word: Size) {
+  require are_from(parts, hearings, number)
+  claim parts.count(it => it.faults(word)) == hearings.count(it => went_wrong(it, number, word))
+  claim parts.last_where(it => it.faults(word))?.source.heard_at
+    == hearings.last_where(it => went_wrong(it, number, word))?.source.heard_at
+  prove every i, part in parts { part.faults(word) == went_wrong(hearings[i], number, word) }
+}

@@ -1,0 +1,54 @@
+// What a score means, as the brief and NOTES.md put it. Only claims use these, and they call none
+// of the code that they judge. Every list of hearings is oldest first.
+import ./marks { Kind }
+import ./passage { Verse }
+import ./scoring { Hearing, ScoredVerse, ScoredWord }
+
+// A hearing has a say about a verse that it included, and about its melody only if the listener can
+// judge that.
+pub spec fn has_say(hearing: Hearing, number: Str, kind: Kind) -> Bool {
+  hearing.marks.verses.has(number) and (kind is :pronunciation or hearing.judges_melody)
+}
+
+pub spec fn with_say(hearings: [Hearing], number: Str, kind: Kind) -> [Hearing] {
+  hearings.filter(hearing => has_say(hearing, number, kind))
+}
+
+pub spec fn last_five(hearings: [Hearing], number: Str, kind: Kind) -> [Hearing] {
+  judges = with_say(hearings, number, kind)
+  judges[max(0, judges.size - 5)..]
+}
+
+pub spec fn slipped(hearing: Hearing, number: Str, word: Int, kind: Kind) -> Bool {
+  has_say(hearing, number, kind) and any slip in hearing.marks.slips {
+    slip.verse == number and slip.word == word and slip.kind == kind
+  }
+}
+
+pub spec fn went_wrong(hearing: Hearing, number: Str, word: Int) -> Bool {
+  slipped(hearing, number, word, :pronunciation) or slipped(hearing, number, word, :melody)
+}
+
+pub spec fn recent_verdicts(hearings: [Hearing], number: Str, word: Int, kind: Kind) -> [Bool] {
+  last_five(hearings, number, kind).map(hearing => slipped(hearing, number, word, kind))
+}
+
+pub spec fn is_word_score(scored: ScoredWord, hearings: [Hearing], number: Str, word: Int) -> Bool {
+  recent = last_five(hearings, number, :pronunciation)
+  ever = with_say(hearings, number, :pronunciation)
+  scored.pronunciation == recent_verdicts(hearings, number, word, :pronunciation)
+    and scored.melody == recent_verdicts(hearings, number, word, :melody)
+    and scored.times_wrong == recent.count(hearing => went_wrong(hearing, number, word))
+    and scored.times_ever_wrong == ever.count(hearing => went_wrong(hearing, number, word))
+    and scored.last_wrong == ever.last_where(hearing => went_wrong(hearing, number, word))?.source.heard_at
+}
+
+pub spec fn is_verse_score(scored: ScoredVerse, hearings: [Hearing], verse: Verse) -> Bool {
+  number = verse.number
+  scored.verse == verse
+    and scored.pronunciation_sources
+      == last_five(hearings, number, :pronunciation).map(it => it.source)
+    and scored.melody_sources == last_five(hearings, number, :melody).map(it => it.source)
+    and scored.words.size == verse.words.size
+    and every word, score in scored.words { is_word_score(score, hearings, number, word) }
+}
