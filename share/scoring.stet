@@ -133,7 +133,7 @@ pub fn ScoredVerse.is_heard(self) -> Bool { not @pronunciation_sources.is_empty(
 pub fn ScoredWord.shade(self) -> Int { max(@times_wrong, @slips(:melody)) }
 
 pub fn ScoredWord.has_cleared(self) -> Bool {
-  claim if result { not @pronunciation.has(true) and not @melody.has(true) }
+  claim result == (@times_ever_wrong > 0 and not @pronunciation.has(true) and not @melody.has(true))
 
   @times_ever_wrong > 0 and @all_slips() == 0
 }

@@ -1,5 +1,5 @@
-// What a score means, as the brief and NOTES.md put it. Only claims use these, and they call none
-// of the code that they judge. Every list of hearings is oldest first.
+// What a score means, as the brief and NOTES.md put it. The spec functions call none of the
+// code that they judge. Every list of hearings is oldest first.
 import ./marks { Kind }
 import ./passage { Verse }
 import ./scoring { Hearing, ScoredVerse, ScoredWord }
@@ -40,7 +40,8 @@ pub spec fn is_word_score(scored: ScoredWord, hearings: [Hearing], number: Str, 
     and scored.melody == recent_verdicts(hearings, number, word, :melody)
     and scored.times_wrong == recent.count(hearing => went_wrong(hearing, number, word))
     and scored.times_ever_wrong == ever.count(hearing => went_wrong(hearing, number, word))
-    and scored.last_wrong == ever.last_where(hearing => went_wrong(hearing, number, word))?.source.heard_at
+    and scored.last_wrong
+      == ever.last_where(hearing => went_wrong(hearing, number, word))?.source.heard_at
 }
 
 pub spec fn is_verse_score(scored: ScoredVerse, hearings: [Hearing], verse: Verse) -> Bool {
@@ -51,4 +52,59 @@ pub spec fn is_verse_score(scored: ScoredVerse, hearings: [Hearing], verse: Vers
     and scored.melody_sources == last_five(hearings, number, :melody).map(it => it.source)
     and scored.words.size == verse.words.size
     and every word, score in scored.words { is_word_score(score, hearings, number, word) }
+}
+
+// ## What the page makes of a score
+
+pub spec fn recent_slips(hearings: [Hearing], number: Str, word: Int, kind: Kind) -> Int {
+  last_five(hearings, number, kind).count(hearing => slipped(hearing, number, word, kind))
+}
+
+pub proof fn slips_are_the_recent_ones(
+  scored: ScoredWord,
+  hearings: [Hearing],
+  number: Str,
+  word: Int,
+) {
+  require is_word_score(scored, hearings, number, word)
+
+  claim scored.slips(:pronunciation) == recent_slips(hearings, number, word, :pronunciation)
+  claim scored.slips(:melody) == recent_slips(hearings, number, word, :melody)
+}
+
+// It's how often the word went wrong in its last five hearings, or its melody slips if that's more.
+pub proof fn shade_is_times_wrong(scored: ScoredWord, hearings: [Hearing], number: Str, word: Int) {
+  require is_word_score(scored, hearings, number, word)
+
+  claim scored.shade() == max(
+    last_five(hearings, number, :pronunciation).count(hearing => went_wrong(hearing, number, word)),
+    recent_slips(hearings, number, word, :melody),
+  )
+  claim 0 <= scored.shade() <= 5
+
+  slips_are_the_recent_ones(scored, hearings, number, word)
+}
+
+pub proof fn cleared_is_once_wrong_and_now_clean(
+  scored: ScoredWord,
+  hearings: [Hearing],
+  number: Str,
+  word: Int,
+) {
+  require is_word_score(scored, hearings, number, word)
+
+  claim scored.has_cleared()
+    == ((any hearing in hearings { went_wrong(hearing, number, word) })
+      and recent_slips(hearings, number, word, :pronunciation) == 0
+      and recent_slips(hearings, number, word, :melody) == 0)
+
+  slips_are_the_recent_ones(scored, hearings, number, word)
+  prove every hearing in hearings {
+    if went_wrong(hearing, number, word) { scored.times_ever_wrong > 0 }
+  }
+
+  prove scored.has_cleared()
+    == (scored.times_ever_wrong > 0
+      and scored.slips(:pronunciation) == 0
+      and scored.slips(:melody) == 0)
 }
