@@ -1,5 +1,6 @@
 // Turns hearings into scores for each word, and picks the verses to practice.
 part proofs/scoring
+part scoring_harms
 
 import ./marks { Kind, Marks, Slip }
 import ./passage { Verse }
@@ -176,41 +177,3 @@ pub fn pick_run(slips: [Int]) -> Run? {
 }
 
 fn run_total(slips: [Int], start: Int) -> Int { slips[start] + slips[start + 1] + slips[start + 2] }
-
-// ## What a hearing can't do
-// Nothing calls these. Each is proved for every history, and every place in it for the new hearing.
-
-pub fn skipped_verse_is_unchanged(
-  verse: Verse,
-  edit history: List<Hearing>,
-  at: Size,
-  hearing: Hearing,
-) -> Bool {
-  claim result
-
-  if at > history.size or hearing.marks.verses.has(verse.number) { return true }
-  before = score(verse, history)
-  history.insert(at, hearing)
-  after = score(verse, history)
-  prove every kind: Kind {
-    identical(with_say(history, verse.number, kind), with_say(old history, verse.number, kind))
-  }
-
-  prove every word in 0..verse.words.size { after.words[word] == before.words[word] }
-  after == before
-}
-
-pub fn melody_is_unchanged_by_non_judge(
-  verse: Verse,
-  word: Size,
-  edit history: List<Hearing>,
-  at: Size,
-  hearing: Hearing,
-) -> Bool {
-  claim result
-
-  if at > history.size or word >= verse.words.size or hearing.judges_melody { return true }
-  before = score(verse, history)
-  history.insert(at, hearing)
-  score(verse, history).words[word].melody == before.words[word].melody
-}

@@ -31,3 +31,11 @@ proof fn faults_agree(parts: [VerseHearing], hearings: [Hearing], number: Str, w
     == hearings.last_where(it => went_wrong(it, number, word))?.source.heard_at
   prove every i, part in parts { part.faults(word) == went_wrong(hearings[i], number, word) }
 }
+
+proof fn narrower_filter(slips: [Slip], wide: fn(Slip) -> Bool, narrow: fn(Slip) -> Bool) {
+  require every slip in slips {
+    if narrow(slip) { wide(slip) }
+  }
+
+  claim identical(slips.filter(wide).filter(narrow), slips.filter(narrow))
+}

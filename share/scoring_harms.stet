@@ -1,0 +1,138 @@
+// What a score must never do to the student. Nothing calls these. Each is proved for every history,
+// and for every place in it.
+part of scoring
+
+// ## Trouble isn't hidden or made up
+
+pub fn skipped_verse_is_unchanged(
+  verse: Verse,
+  edit history: List<Hearing>,
+  at: Size,
+  hearing: Hearing,
+) -> Bool {
+  claim result
+
+  if at > history.size or hearing.marks.verses.has(verse.number) { return true }
+  before = score(verse, history)
+  history.insert(at, hearing)
+  after = score(verse, history)
+  prove every kind: Kind {
+    identical(with_say(history, verse.number, kind), with_say(old history, verse.number, kind))
+  }
+
+  prove every word in 0..verse.words.size { after.words[word] == before.words[word] }
+  after == before
+}
+
+// Until five more people who could tell have heard the word, it's shaded and hasn't cleared.
+pub proof fn slip_shows_until_heard_five_times(
+  scored: ScoredWord,
+  history: [Hearing],
+  number: Str,
+  word: Int,
+  kind: Kind,
+  at: Int,
+) {
+  require is_word_score(scored, history, number, word)
+  require 0 <= at < history.size and slipped(history[at], number, word, kind)
+  require with_say(history[at + 1..], number, kind).size < 5
+
+  claim scored.slips(kind) > 0 and scored.shade() > 0 and not scored.has_cleared()
+
+  earlier = with_say(history[..at], number, kind)
+  prove identical(history, history[..at] + [history[at]] + history[at + 1..])
+  prove identical(
+    with_say(history, number, kind),
+    earlier + [history[at]] + with_say(history[at + 1..], number, kind),
+  )
+  place = earlier.size - max(0, with_say(history, number, kind).size - 5)
+  prove identical(last_five(history, number, kind)[place], history[at])
+  prove scored.verdicts(kind)[place]
+}
+
+// If a word's only marks are for melody, from people who can't judge it, then it isn't shaded, adds
+// nothing to the pick, and isn't said to have cleared.
+pub proof fn unfaulted_word_is_plain(
+  scored: ScoredWord,
+  history: [Hearing],
+  number: Str,
+  word: Int,
+) {
+  require is_word_score(scored, history, number, word)
+  require every hearing in history {
+    every slip in hearing.marks.slips {
+      if slip.verse == number and slip.word == word {
+        slip.kind is :melody and not hearing.judges_melody
+      }
+    }
+  }
+
+  claim scored.shade() == 0 and scored.all_slips() == 0 and not scored.has_cleared()
+
+  prove every hearing in history { not went_wrong(hearing, number, word) }
+}
+
+// ## Someone who can't judge melody
+
+pub fn melody_is_unchanged_by_non_judge(
+  verse: Verse,
+  word: Size,
+  edit history: List<Hearing>,
+  at: Size,
+  hearing: Hearing,
+) -> Bool {
+  claim result
+
+  if at > history.size or word >= verse.words.size or hearing.judges_melody { return true }
+  before = score(verse, history)
+  history.insert(at, hearing)
+  score(verse, history).words[word].melody == before.words[word].melody
+}
+
+// Rubbing out their melody marks changes nothing at all, so those can't reach a shade or a count.
+pub fn non_judges_melody_marks_are_ignored(
+  verse: Verse,
+  edit history: List<Hearing>,
+  at: Size,
+) -> Bool {
+  claim result
+
+  if at >= history.size or history[at].judges_melody { return true }
+  before = score(verse, history)
+  history[at].marks.slips.retain(slip => slip.kind is not :melody)
+  after = score(verse, history)
+  spec marked = (old history)[at]
+  proof narrower_filter(
+    marked.marks.slips,
+    slip => slip.kind is not :melody,
+    slip => slip.verse == verse.number and (slip.kind is :pronunciation or marked.judges_melody),
+  )
+  prove identical(history[at].of_verse(verse.number), marked.of_verse(verse.number))
+  prove every kind: Kind {
+    identical(judges_of(history, verse.number, kind), judges_of(old history, verse.number, kind))
+  }
+
+  after == before
+}
+
+// Nor can their hearing lighten a word below its melody shade, or clear it of a melody slip.
+pub fn melody_problem_outlasts_non_judge(
+  verse: Verse,
+  word: Size,
+  edit history: List<Hearing>,
+  at: Size,
+  hearing: Hearing,
+) -> Bool {
+  claim result
+
+  if at > history.size or word >= verse.words.size or hearing.judges_melody { return true }
+  melody_slips = score(verse, history).words[word].slips(:melody)
+  history.insert(at, hearing)
+  after = score(verse, history)
+  prove identical(
+    with_say(history, verse.number, :melody),
+    with_say(old history, verse.number, :melody),
+  )
+  after.words[word].shade() >= melody_slips
+    and (melody_slips == 0 or not after.words[word].has_cleared())
+}
