@@ -71,12 +71,31 @@ pub fn own_invitation(db: State, user: User, reading_id: Str) -> Seat {
 
 pub data FiledReport { id: Text, author_id: Text, report: Report }
 
+pub spec fn FiledReport.is_saved_in(self, db: State, reading_id: Str) -> Bool {
+  db.reports.row((reading_id, @id)) == Private(@author_id, @report)
+}
+
+// Ids are in the order that reports were made, which settles a tie. No report comes twice.
+pub spec fn are_in_order(filed: [FiledReport]) -> Bool {
+  every j, later in filed {
+    every i in 0..j {
+      earlier = filed[i]
+      earlier.report.heard_at < later.report.heard_at
+        or (earlier.report.heard_at == later.report.heard_at and earlier.id < later.id)
+    }
+  }
+}
+
+// A listener may see their own reports and no others. The student and the tutor may see all.
+spec fn Viewer.may_see(self, db: State, id: Str) -> Bool {
+  db.reports.row((@reading_id, id)) is some(row)
+    and (row.owner == @user_id or @role is :tutor | :student)
+}
+
 // This is the only way for an export to look inside a report, as main.stet claims.
 pub fn open_report(db: State, viewer: Viewer, id: Str) -> FiledReport? {
-  // A listener is given their own reports and no others. The student and the tutor are given all.
-  claim (result is not none)
-    == (db.reports.get((viewer.reading_id, id)) is some(row)
-      and (row.owner == viewer.user_id or viewer.role is :tutor | :student))
+  claim (result is not none) == viewer.may_see(db, id)
+  claim if result is some(filed) { filed.id == id and filed.is_saved_in(db, viewer.reading_id) }
 
   stored = try db.reports.get((viewer.reading_id, id))
   reader =
@@ -84,11 +103,40 @@ pub fn open_report(db: State, viewer: Viewer, id: Str) -> FiledReport? {
   FiledReport { id, author_id: stored.owner, report: try stored.read(reader) }
 }
 
-// All that the viewer may see, in the order that they were heard. Ids are in the order that reports
-// were made, which settles a tie.
+// All that the viewer may see, in the order that they were heard.
 pub fn reports(db: State, viewer: Viewer) -> List<FiledReport> {
+  claim every filed in result {
+    viewer.may_see(db, filed.id) and filed.is_saved_in(db, viewer.reading_id)
+  }
+
+  claim every id: Text {
+    if viewer.may_see(db, id) {
+      any filed in result { filed.id == id }
+    }
+  }
+
+  claim are_in_order(result)
+
   keys = db.reports.all().under(viewer.reading_id).keys()
-  keys.filter_map(key => open_report(db, viewer, key.1)).sorted_by(filed => filed.report.heard_at)
+  prove every j in 0..keys.size {
+    every i in 0..j { keys[i] < keys[j] }
+  }
+
+  prove every j in 0..keys.size {
+    every i in 0..j { keys[i].1 < keys[j].1 }
+  }
+
+  in_order_heard(keys.filter_map(key => open_report(db, viewer, key.1)))
+}
+
+fn in_order_heard(by_id: [FiledReport]) -> List<FiledReport> {
+  proved require every j in 0..by_id.size {
+    every i in 0..j { by_id[i].id < by_id[j].id }
+  }
+
+  claim is_permutation(result, by_id) and are_in_order(result)
+
+  by_id.sorted_by(filed => filed.report.heard_at)
 }
 
 pub type ReportAction = read | correct | delete
