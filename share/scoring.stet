@@ -5,7 +5,7 @@ part scoring_harms
 import ./marks { Kind, Marks, Slip }
 import ./passage { Verse }
 import ./scoring_rules {
-  is_verse_score, is_word_score, last_five, recent_verdicts, slipped, went_wrong, with_say,
+  is_pick, is_verse_score, is_word_score, last_five, recent_verdicts, slipped, went_wrong, with_say,
 }
 
 pub const recent_count = 5
@@ -147,23 +147,7 @@ pub data Run { start: Int, end: Int }
 // `slips` has each verse's count.
 pub fn pick_run(slips: [Int]) -> Run? {
   require slips.all(count => count >= 0)
-
-  // She's only told that there's nothing to practice when no slip counts.
-  claim (result is none) == (every count in slips { count == 0 })
-
-  // It's three verses, or all that there are. No three have more slips, or as many and come
-  // earlier.
-  claim if result is some(run) {
-    0 <= run.start and run.end <= slips.size and run.end - run.start == min(3, slips.size)
-  }
-
-  claim if result is some(run) {
-    every i in 0..slips.size - 2 {
-      rival = slips[i] + slips[i + 1] + slips[i + 2]
-      picked = slips[run.start] + slips[run.start + 1] + slips[run.start + 2]
-      rival < picked or (rival == picked and i >= run.start)
-    }
-  }
+  claim is_pick(result, slips)
 
   if slips.all(count => count == 0) { return none }
   if slips.size <= run_length { return Run { start: 0, end: slips.size } }

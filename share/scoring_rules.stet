@@ -2,7 +2,7 @@
 // code that they judge. Every list of hearings is oldest first.
 import ./marks { Kind }
 import ./passage { Verse }
-import ./scoring { Hearing, ScoredVerse, ScoredWord }
+import ./scoring { Hearing, Run, ScoredVerse, ScoredWord }
 
 // A hearing has a say about a verse that it included, and about its melody only if the listener can
 // judge that.
@@ -107,4 +107,47 @@ pub proof fn cleared_is_once_wrong_and_now_clean(
     == (scored.times_ever_wrong > 0
       and scored.slips(:pronunciation) == 0
       and scored.slips(:melody) == 0)
+}
+
+// ## The verses to practice
+
+// A word that's wrong in both ways has two slips.
+pub spec fn verse_slips(hearings: [Hearing], verse: Verse) -> Int {
+  range_list(0, verse.words.size).sum(word => {
+    recent_slips(hearings, verse.number, word, :pronunciation)
+      + recent_slips(hearings, verse.number, word, :melody)
+  })
+}
+
+pub proof fn verse_has_its_words_slips(scored: ScoredVerse, hearings: [Hearing], verse: Verse) {
+  require is_verse_score(scored, hearings, verse)
+
+  claim scored.all_slips() == verse_slips(hearings, verse)
+
+  prove every word, score in scored.words {
+    score.all_slips()
+      == recent_slips(hearings, verse.number, word, :pronunciation)
+        + recent_slips(hearings, verse.number, word, :melody)
+  } by {
+    slips_are_the_recent_ones(score, hearings, verse.number, word)
+  }
+}
+
+// `slips` has each verse's count.
+pub spec fn is_pick(pick: Run?, slips: [Int]) -> Bool {
+  // She's only told that there's nothing to practice when no slip counts.
+  is_clean = every count in slips { count == 0 }
+  run = pick else return is_clean
+
+  // It's three verses, or all that there are. No three have more slips, or as many and come
+  // earlier.
+  not is_clean
+    and 0 <= run.start
+    and run.end <= slips.size
+    and run.end - run.start == min(3, slips.size)
+    and every i in 0..slips.size - 2 {
+      rival = slips[i] + slips[i + 1] + slips[i + 2]
+      picked = slips[run.start] + slips[run.start + 1] + slips[run.start + 2]
+      rival < picked or (rival == picked and i >= run.start)
+    }
 }

@@ -32,7 +32,9 @@ pub check Viewer {
 // A stranger gets the same answer whether or not the reading exists.
 pub fn viewer_for(db: State, user: User, reading_id: Str, action: Action) -> Viewer {
   claim if succeeds {
-    result.user_id == user.id and result.reading_id == reading_id
+    result.user_id == user.id
+      and result.reading_id == reading_id
+      and db.readings.row(reading_id) == result.reading
   }
 
   claim if succeeds { db.role_of(reading_id, user.id) == result.role }

@@ -57,6 +57,7 @@ pub fn State.role_of(self, reading_id: Str, user_id: Str) -> Role? {
   claim (result == :tutor) == (@readings.get(reading_id) is some(it) and it.tutor_id == user_id)
   claim if result == :student { @members.get((reading_id, user_id)) == :student }
   claim if result == :listener { @members.get((reading_id, user_id)) == :listener }
+  claim if @members.has((reading_id, user_id)) { result is not none }
 
   if @readings.get(reading_id)?.tutor_id == user_id { return :tutor }
   match try @members.get((reading_id, user_id)) {
