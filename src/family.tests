@@ -1,5 +1,5 @@
 // The people and the passage that the scenes share.
-import calls { ExportCall, Seen }
+import calls { Edit, ExportCall, Seen }
 import email { Email }
 import server/scenarios { TestClient }
 import ../share/marks { Kind, Marks, Slip }
@@ -47,9 +47,13 @@ pub fn bring_in(
 ) -> TestClient {
   person = joined(name)
   invite(tutor, id, name, seat)
-  invitation = Seen.of(person.send(Server.invitations.mine())[0])
-  person.send(Server.invitations.accept(invitation, judges_melody))
+  accept(person, judges_melody)
   person
+}
+
+pub fn accept(invitee: TestClient, judges_melody: Bool) {
+  invitation = Seen.of(invitee.send(Server.invitations.mine())[0])
+  invitee.send(Server.invitations.accept(invitation, judges_melody))
 }
 
 pub fn id_of(tutor: TestClient, id: Str, name: Str) -> Text {
@@ -78,6 +82,17 @@ pub fn reporting(listener: TestClient, id: Str, entry: Entry) -> ExportCall<()> 
 
 pub fn report(listener: TestClient, id: Str, marked: Marks, note: Str = "") {
   listener.send(reporting(listener, id, Entry { marks: marked, note }))
+}
+
+pub fn correcting(author: TestClient, id: Str, report_id: Str, entry: Entry) -> ExportCall<Entry> {
+  basis = Seen.of(author.send(Server.readings.one(id)).basis)
+  saved = author.send(Server.reports.one(id, report_id)).entry
+  Server.reports.correct(id, report_id, basis, Edit.of(saved, entry))
+}
+
+pub fn deleting(person: TestClient, id: Str, report_id: Str) -> ExportCall<()> {
+  saved = person.send(Server.reports.one(id, report_id)).entry
+  Server.reports.delete(id, report_id, Seen.of(saved))
 }
 
 pub fn newest_report_id(person: TestClient, id: Str) -> Text {
