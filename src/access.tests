@@ -1,10 +1,10 @@
 import calls { Edit, Seen }
 import server/access_test { Customer }
 import server/request_search
-import server/scenarios { TestClient, anonymous }
+import server/scenarios { Reply, TestClient, anonymous }
 import server/two_worlds
 import ./account { joined }
-import ./family
+import ./family { Family }
 import ./main { play }
 import ./people
 import ./readings
@@ -24,7 +24,7 @@ test "each route keeps families apart" with scenarios {
 test "a listener can't tell whether someone else has reported" with scenarios {
   set_time_limit(5m)
   two_worlds.run(play, worlds => {
-    family.Family { id, ruth, ben, .. } = family.gather()
+    Family { id, ruth, ben, .. } = family.gather()
     stranger = joined("Mal")
     family.report(ben, id, family.heard("12", said: "a1"))
     ruths =
@@ -37,10 +37,67 @@ test "a listener can't tell whether someone else has reported" with scenarios {
   })
 }
 
+test "a listener can't tell that someone else's report was corrected" with scenarios {
+  set_time_limit(5m)
+  keeps_secret((everyone, ruths) => {
+    Family { id, ruth, .. } = everyone
+
+    // It moves to other verses, and from the newest of the reports to the oldest.
+    entry = Entry {
+      marks: family.heard("24", said: "b2"),
+      note: "Rushed",
+      heard_at: Moment.epoch(),
+    }
+
+    ruth.post_call(family.correcting(ruth, id, ruths, entry))
+  })
+}
+
+test "a listener can't tell that someone else's report was deleted" with scenarios {
+  set_time_limit(5m)
+  by_tutor = each(true, false)
+  keeps_secret((everyone, ruths) => {
+    person = if by_tutor { everyone.tova } else { everyone.ruth }
+    person.post_call(family.deleting(person, everyone.id, ruths))
+  })
+}
+
+test "a listener can't tell that someone else changed their answer about melody" with scenarios {
+  set_time_limit(5m)
+  keeps_secret(
+    (everyone, _) => everyone.ruth.post_call(Server.people.set_judges_melody(everyone.id, false))
+  )
+}
+
+// Ben and Ruth have each reported on the same word. The secret is given the id of Ruth's report.
+fn keeps_secret(make_secret: concurrent fn(Family, Str) -> Reply) {
+  two_worlds.run(play, worlds => {
+    everyone = family.gather()
+    Family { id, ruth, ben, .. } = everyone
+    stranger = joined("Mal")
+    family.report(ben, id, family.heard("12", said: "a1"))
+    family.report(ruth, id, family.heard("13", sung: "a1"), note: "Flat")
+    (bens, ruths) = (family.newest_report_id(ben, id), family.newest_report_id(ruth, id))
+    entry = Entry { marks: family.heard("13") }
+    (correcting, deleting) =
+      (family.correcting(ruth, id, ruths, entry), family.deleting(ruth, id, ruths))
+    _ = worlds.secretly(
+      owner: ruth,
+      outsiders: [ben, stranger, anonymous()],
+      () => make_secret(everyone, ruths),
+    )
+
+    // The test can't make up these writes, since they have to quote the report as it was saved.
+    _ = ben.post_call(correcting)
+    _ = ben.post_call(deleting)
+    _ = ben.send(family.correcting(ben, id, bens, entry))
+  })
+}
+
 test "a listener or another invitee can't tell who else is invited" with scenarios {
   set_time_limit(5m)
   two_worlds.run(play, worlds => {
-    family.Family { id, tova, ruth, .. } = family.gather()
+    Family { id, tova, ruth, .. } = family.gather()
     eli = joined("Eli")
     family.invite(tova, id, "Eli", :listener)
     _ = worlds.secretly_either(
