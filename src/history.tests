@@ -6,7 +6,6 @@ import ../share/marks { Kind, Marks, Slip }
 import ../share/passage { Verse }
 import ../share/scoring { Run, ScoredVerse, ScoredWord, Source }
 import ./family { Family }
-import ./invitations
 import ./main { play }
 import ./people
 import ./progress

@@ -35,7 +35,7 @@ export query list(user: User, db: State, id: Text) -> List<ListedReport> {
   access.reports(db, viewer).reversed().map(filed => listed(db, viewer, filed))
 }
 
-fn listed(db: State, viewer: Viewer, filed: FiledReport) -> ListedReport {
+pub fn listed(db: State, viewer: Viewer, filed: FiledReport) -> ListedReport {
   FiledReport { id, author_id, report } = filed
   counts_melody = db.counts_toward_melody(viewer.reading_id, author_id, report)
   ListedReport {

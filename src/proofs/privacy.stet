@@ -1,0 +1,51 @@
+// The steps which show that a listener's list of reports stays the same.
+part of privacy
+
+fn viewer_in(db: State, user: User, id: Str) -> access.Viewer? {
+  access.viewer_for(db, user, id, :open) catch _ { return none }
+}
+
+// The same reports can only be in order in one way.
+proof fn one_order(a: [FiledReport], b: [FiledReport]) {
+  require access.are_in_order(a) and access.are_in_order(b)
+  require every filed in a {
+    any other in b { identical(filed, other) }
+  }
+
+  require every filed in b {
+    any other in a { identical(filed, other) }
+  }
+
+  claim identical(a, b)
+
+  same_members_sorted(
+    a,
+    b,
+    (x, y) => x.report.heard_at < y.report.heard_at
+      or (x.report.heard_at == y.report.heard_at and x.id < y.id),
+  )
+}
+
+// This is code and not a lemma, since a proof only knows that `listed` returns once it has run.
+fn lists_alike(a: State, b: State, viewer: access.Viewer, filed: [FiledReport]) -> ProofOnly<Bool> {
+  proved require identical(a.profiles, b.profiles)
+  proved require every it in filed {
+    a.judges_melody(viewer.reading_id, it.author_id)
+      == b.judges_melody(viewer.reading_id, it.author_id)
+  }
+
+  claim result
+
+  first = filed.map(it => reports.listed(a, viewer, it))
+  second = filed.map(it => reports.listed(b, viewer, it))
+  prove every i, it in filed {
+    reports.listed(a, viewer, it) returns _ and identical(reports.listed(a, viewer, it), first[i])
+  }
+
+  prove every i, it in filed {
+    reports.listed(b, viewer, it) returns _ and identical(reports.listed(b, viewer, it), second[i])
+  }
+
+  prove every i in 0..filed.size { identical(first[i], second[i]) }
+  proof_only(identical(first, second))
+}
