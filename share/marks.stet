@@ -13,6 +13,16 @@ pub data Marks { verses: List<Text> = [], slips: List<Slip> = [] }
 
 // Whether these cover some of the passage's verses, and mark only words that are in those.
 pub fn Marks.fit(self, passage_verses: [Verse]) -> Bool {
+  // The rules and the exports both call this, so only this claim would notice a mistake in it.
+  claim result
+    == (1 <= @verses.size <= passage_verses.size
+      and (every number in @verses {
+        any verse in passage_verses { verse.number == number }
+      })
+      and every slip in @slips {
+        @verses.has(slip.verse) and is_on_a_word(slip, passage_verses)
+      })
+
   // The size comes first, since a list that's padded with repeats would take seconds to search.
   1 <= @verses.size <= passage_verses.size
     and @verses.all(number => passage_verses.any(verse => verse.number == number))
@@ -21,19 +31,55 @@ pub fn Marks.fit(self, passage_verses: [Verse]) -> Bool {
     )
 }
 
+spec fn is_on_a_word(slip: Slip, passage_verses: [Verse]) -> Bool {
+  any verse in passage_verses {
+    verse.number == slip.verse and 0 <= slip.word < verse.words.size
+  }
+}
+
 fn Slip.is_in(self, verse: Verse) -> Bool {
   @verse == verse.number and 0 <= @word < verse.words.size
 }
 
 // The marks that fit the passage, in its order and with no repeats.
 pub fn Marks.tidied(self, passage_verses: [Verse]) -> Marks {
+  claim every number: Text {
+    result.verses.has(number)
+      == (@verses.has(number) and any verse in passage_verses { verse.number == number })
+  }
+
+  claim every slip: Slip {
+    result.slips.has(slip)
+      == (@slips.has(slip) and @verses.has(slip.verse) and is_on_a_word(slip, passage_verses))
+  }
+
   (heard, marked) = (Set.of(@verses), Set.of(@slips))
   var tidy = Marks {}
-  for verse in passage_verses {
+  for at, verse in passage_verses {
+    invariant every slip in @slips {
+      if @verses.has(slip.verse) and is_on_a_word(slip, passage_verses[..at]) {
+        tidy.slips.has(slip)
+      }
+    }
+
     if not heard.has(verse.number) { continue }
     tidy.verses.push(verse.number)
+    spec before_verse = tidy.slips
     for word in 0..verse.words.size {
-      for kind in Kind.all {
+      invariant every slip in before_verse { tidy.slips.has(slip) }
+      invariant every slip in @slips {
+        if slip.verse == verse.number and 0 <= slip.word < word { tidy.slips.has(slip) }
+      }
+
+      spec before_word = tidy.slips
+      for done, kind in Kind.all {
+        invariant every it in before_word { tidy.slips.has(it) }
+        invariant every it in @slips {
+          if it.verse == verse.number and it.word == word and Int(it.kind) < done {
+            tidy.slips.has(it)
+          }
+        }
+
         slip = Slip { verse: verse.number, word, kind }
         if marked.has(slip) { tidy.slips.push(slip) }
       }

@@ -21,6 +21,13 @@ pub data Unreadable { reason: Text }
 // A verse ends with its line, or at a sof pasuq. It may begin with its number, and otherwise
 // follows on from the one before.
 pub fn parse(text: Str) -> List<Verse> fails Unreadable {
+  // If two verses shared a number, a hearing of one would count for both.
+  claim if succeeds {
+    every j in 0..result.size {
+      every i in 0..j { result[i].number != result[j].number }
+    }
+  }
+
   var verses = List<Verse>(), next = Citation { chapter: none, verse: 1 }
   for line in text.replace(sof_pasuq, "{sof_pasuq}\n").lines() {
     var pieces = pieces_of(line)

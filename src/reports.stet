@@ -3,7 +3,7 @@ import calls { Edit, Seen }
 import fields
 import server/backend { Tx, User }
 import server/private_rows { Private }
-import ../share/marks { Marks }
+import ../share/marks { Marks, Slip }
 import ./access { FiledReport, Viewer }
 import ./account
 import ./readings { Basis }
@@ -107,6 +107,22 @@ const basis_changed =
   "The passage or your melody setting has changed. Check your marks, and save again."
 
 fn checked_report(viewer: Viewer, entry: Entry, judged_melody: Bool, now: Moment) -> Report {
+  // Every report that could be true is accepted, and no other.
+  claim succeeds
+    == (entry.marks.fit(viewer.reading.verses)
+      and (judged_melody or every slip in entry.marks.slips { slip.kind is :pronunciation })
+      and (entry.heard_at else now) <= now)
+
+  // No verse or mark is lost or made up.
+  claim if succeeds {
+    result.heard_at == (entry.heard_at else now)
+      and result.judged_melody == judged_melody
+      and (every number: Text {
+        result.marks.verses.has(number) == entry.marks.verses.has(number)
+      })
+      and every slip: Slip { result.marks.slips.has(slip) == entry.marks.slips.has(slip) }
+  }
+
   tidy = entry.marks.tidied(viewer.reading.verses)
   if entry.marks.verses.is_empty() {
     fail calls.invalid("Tick at least one verse that you heard.")
