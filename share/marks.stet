@@ -43,6 +43,7 @@ fn Slip.is_in(self, verse: Verse) -> Bool {
 
 // The marks that fit the passage, in its order and with no repeats.
 pub fn Marks.tidied(self, passage_verses: [Verse]) -> Marks {
+  claim result.verses.size <= passage_verses.size
   claim every number: Text {
     result.verses.has(number)
       == (@verses.has(number) and any verse in passage_verses { verse.number == number })

@@ -57,6 +57,11 @@ pub fn Verse.text(self) -> Text { @words.join(" ").replace("{maqaf} ", maqaf) }
 
 // Marks refer to words by position, so they stay in place as long as this is true.
 pub fn keeps_shape(before: [Verse], after: [Verse], number: Str) -> Bool {
+  // The rules and the exports both call this, so only this claim would notice a mistake in it.
+  claim if before.first_where(it => it.number == number) is some(was) and was.words.size > 0 {
+    result == (after.first_where(it => it.number == number)?.words.size == was.words.size)
+  }
+
   word_count(before, number) == word_count(after, number)
 }
 

@@ -1,6 +1,7 @@
 // What each of `State.rules` means. They compare the State before a change with the State after it.
 import server/private_rows { Private, Reader }
-import ../share/passage
+import ../share/passage { Verse }
+import ./rows { Report }
 import ./state { State }
 
 // ## People
@@ -82,10 +83,48 @@ pub fn marks_fit(before: State, after: State, read_as: fn(Str) -> Reader) -> Boo
 pub fn marks_stay(before: State, after: State, read_as: fn(Str) -> Reader) -> Bool {
   after.readings.all_changes(before.readings, (id, old_reading, new_reading) => {
     (some(was), some(now)) = (old_reading, new_reading) else return true
-    reshaped = was.verses.filter(it => not passage.keeps_shape(was.verses, now.verses, it.number))
-    after.reports.all().under(id).values().all(stored => {
-      report = stored.read(read_as(stored.owner)) else return false
-      not reshaped.any(verse => report.marks.verses.has(verse.number))
-    })
+    keeps_heard_verses(after, id, was.verses, now.verses, read_as)
   })
+}
+
+fn keeps_heard_verses(
+  db: State,
+  id: Str,
+  was: [Verse],
+  now: [Verse],
+  read_as: fn(Str) -> Reader,
+) -> Bool {
+  claim if every verse in was {
+    passage.keeps_shape(was, now, verse.number) or is_unheard(db, id, verse.number)
+  } {
+    result
+  }
+
+  reshaped = was.filter(it => not passage.keeps_shape(was, now, it.number))
+  saved = db.reports.all().under(id).values()
+  prove every stored in saved {
+    any key: (Text, Text) { key.0 == id and identical(db.reports.row(key), some(stored)) }
+  }
+
+  prove every stored in saved {
+    every verse in reshaped {
+      if covers(stored, verse.number) { not is_unheard(db, id, verse.number) }
+    }
+  }
+
+  saved.all(stored => {
+    report = stored.read(read_as(stored.owner)) else return false
+    not reshaped.any(verse => report.marks.verses.has(verse.number))
+  })
+}
+
+pub spec fn is_unheard(db: State, reading_id: Str, number: Str) -> Bool {
+  every key: (Text, Text) {
+    if key.0 == reading_id and db.reports.row(key) is some(stored) { not covers(stored, number) }
+  }
+}
+
+pub spec fn covers(stored: Private<Report>, number: Str) -> Bool {
+  stored.read(private_rows.read_as(stored.owner)) is some(report)
+    and report.marks.verses.has(number)
 }

@@ -1,10 +1,12 @@
 // Starting, correcting and deleting a reading, and what everyone in it may see of it.
 import calls { Edit }
 import server/backend { Tx, User }
+import server/private_rows { Private }
 import ../share/passage { Verse }
 import ./access { Action, Viewer }
 import ./account
-import ./rows { Details, Reading }
+import ./change_rules { covers, is_unheard }
+import ./rows { Details, Reading, Report }
 import ./state { Role, State }
 
 pub data ListedReading { key id: Text, details: Details, role: Role, allowed: List<Action> }
@@ -92,7 +94,45 @@ export mutation update(user: User, edit db: State, id: Text, change: Edit<Setup>
 }
 
 fn check_marks_stay(db: State, viewer: Viewer, new_verses: [Verse]) {
-  heard = Set.of(access.reports(db, viewer).flat_map(filed => filed.report.marks.verses))
+  claim if succeeds and viewer.role is :tutor {
+    every verse in viewer.reading.verses {
+      passage.keeps_shape(viewer.reading.verses, new_verses, verse.number)
+        or is_unheard(db, viewer.reading_id, verse.number)
+    }
+  }
+
+  reports = access.reports(db, viewer)
+  heard = Set.of(reports.flat_map(filed => filed.report.marks.verses))
+  prove every filed in reports {
+    every number in filed.report.marks.verses { heard.has(number) }
+  }
+
+  prove every id: Text {
+    if viewer.role is :tutor and db.reports.row((viewer.reading_id, id)) is some(stored) {
+      any it in reports { it.id == id and stored == Private(it.author_id, it.report) }
+    }
+  }
+
+  prove every id: Text {
+    if viewer.role is :tutor and db.reports.row((viewer.reading_id, id)) is some(stored) {
+      every number: Text {
+        if covers(stored, number) { heard.has(number) }
+      }
+    }
+  }
+
+  prove every key: (Text, Text) {
+    if viewer.role is :tutor
+        and key.0 == viewer.reading_id
+        and db.reports.row(key) is some(stored) {
+      every number: Text {
+        if covers(stored, number) { heard.has(number) }
+      }
+    }
+  } by {
+    prove db.reports.row((viewer.reading_id, key.1)) == db.reports.row(key)
+  }
+
   old_verses = viewer.reading.verses
   for verse in old_verses {
     if heard.has(verse.number) and not passage.keeps_shape(old_verses, new_verses, verse.number) {

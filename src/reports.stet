@@ -113,6 +113,8 @@ fn checked_report(viewer: Viewer, entry: Entry, judged_melody: Bool, now: Moment
       and (judged_melody or every slip in entry.marks.slips { slip.kind is :pronunciation })
       and (entry.heard_at else now) <= now)
 
+  claim if succeeds { result.marks.fit(viewer.reading.verses) }
+
   // No verse or mark is lost or made up.
   claim if succeeds {
     result.heard_at == (entry.heard_at else now)

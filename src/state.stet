@@ -149,21 +149,28 @@ pub State is saved_state.Stored {
     )
     proved require kept_reports
 
-    tx.guard_rule(
+    kept_profiles = tx.keeps_rule(
       "nobody sets someone else's name or address",
       change_rules.only_own_profile(before, after, tx.user_id),
     )
-    tx.guard_rule(
+    proved require kept_profiles
+
+    kept_marks = tx.keeps_rule(
       "a report marks only words in the verses that it covers",
       change_rules.marks_fit(before, after, private_rows.read_as),
     )
-    tx.guard_rule(
+    proved require kept_marks
+
+    kept_verses = tx.keeps_rule(
       "a verse that's been reported on keeps its number and its count of words",
       change_rules.marks_stay(before, after, private_rows.read_as),
     )
-    tx.guard_rule(
+    proved require kept_verses
+
+    kept_deletions = tx.keeps_rule(
       "a deleted reading leaves nothing behind",
       change_rules.nothing_left_behind(before, after),
     )
+    proved require kept_deletions
   }
 }
