@@ -56,31 +56,15 @@ pub fn Marks.tidied(self, passage_verses: [Verse]) -> Marks {
 
   (heard, marked) = (Set.of(@verses), Set.of(@slips))
   var tidy = Marks {}
-  for at, verse in passage_verses {
-    invariant every slip in @slips {
-      if @verses.has(slip.verse) and is_on_a_word(slip, passage_verses[..at]) {
-        tidy.slips.has(slip)
-      }
-    }
-
+  for verse in passage_verses {
     if not heard.has(verse.number) { continue }
     tidy.verses.push(verse.number)
-    spec before_verse = tidy.slips
     for word in 0..verse.words.size {
-      invariant every slip in before_verse { tidy.slips.has(slip) }
       invariant every slip in @slips {
         if slip.verse == verse.number and 0 <= slip.word < word { tidy.slips.has(slip) }
       }
 
-      spec before_word = tidy.slips
-      for done, kind in Kind.all {
-        invariant every it in before_word { tidy.slips.has(it) }
-        invariant every it in @slips {
-          if it.verse == verse.number and it.word == word and Int(it.kind) < done {
-            tidy.slips.has(it)
-          }
-        }
-
+      for kind in Kind.all {
         slip = Slip { verse: verse.number, word, kind }
         if marked.has(slip) { tidy.slips.push(slip) }
       }

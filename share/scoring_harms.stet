@@ -20,7 +20,6 @@ pub fn skipped_verse_is_unchanged(
     identical(with_say(history, verse.number, kind), with_say(old history, verse.number, kind))
   }
 
-  prove every word in 0..verse.words.size { after.words[word] == before.words[word] }
   after == before
 }
 
@@ -40,11 +39,6 @@ pub proof fn slip_shows_until_heard_five_times(
   claim scored.slips(kind) > 0 and scored.shade() > 0 and not scored.has_cleared()
 
   earlier = with_say(history[..at], number, kind)
-  prove identical(history, history[..at] + [history[at]] + history[at + 1..])
-  prove identical(
-    with_say(history, number, kind),
-    earlier + [history[at]] + with_say(history[at + 1..], number, kind),
-  )
   place = earlier.size - max(0, with_say(history, number, kind).size - 5)
   prove identical(last_five(history, number, kind)[place], history[at])
   prove scored.verdicts(kind)[place]

@@ -81,8 +81,6 @@ pub proof fn shade_is_times_wrong(scored: ScoredWord, hearings: [Hearing], numbe
     recent_slips(hearings, number, word, :melody),
   )
   claim 0 <= scored.shade() <= 5
-
-  slips_are_the_recent_ones(scored, hearings, number, word)
 }
 
 pub proof fn cleared_is_once_wrong_and_now_clean(

@@ -124,16 +124,10 @@ pub fn secret_changes_no_reply(
     }
 
     proof one_order(was, now)
-    prove identical(viewer_in(earlier, user, id), some(viewer))
-    prove every filed in was {
-      earlier.counts_toward_melody(id, filed.author_id, filed.report)
-        == db.counts_toward_melody(id, filed.author_id, filed.report)
-    }
 
     _ = lists_alike(earlier, db, viewer, was.reversed())
     prove identical(before, after)
   }
 
-  prove identical(before, after) by { cases query }
   proof_only(identical(before, after))
 }

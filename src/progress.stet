@@ -22,8 +22,6 @@ export query of(user: User, db: State, id: Text) -> Progress {
   viewer = access.viewer_for(db, user, id, :see_progress)
   reports = access.reports(db, viewer)
   hearings = reports.map(filed => as_hearing(db, id, filed))
-  prove are_all_reports(reports, db, id)
-  prove identical(hearings, reports.map(it => hearing_of(db, id, it)))
   add_up(hearings, viewer.reading.verses)
 }
 
@@ -32,12 +30,9 @@ fn add_up(hearings: [Hearing], passage_verses: [Verse]) -> Progress {
 
   verses = passage_verses.map(verse => scoring.score(verse, hearings))
   slips = verses.map(verse => verse.all_slips())
-  prove every i, verse in passage_verses { is_verse_score(verses[i], hearings, verse) }
   prove every i, verse in passage_verses { slips[i] == verse_slips(hearings, verse) } by {
     scoring_rules.verse_has_its_words_slips(verses[i], hearings, verse)
   }
-
-  prove identical(slips, passage_verses.map(verse => verse_slips(hearings, verse)))
 
   Progress { verses, to_practice: scoring.pick_run(slips), hearing_count: hearings.size }
 }

@@ -121,18 +121,6 @@ fn check_marks_stay(db: State, viewer: Viewer, new_verses: [Verse]) {
     }
   }
 
-  prove every key: (Text, Text) {
-    if viewer.role is :tutor
-        and key.0 == viewer.reading_id
-        and db.reports.row(key) is some(stored) {
-      every number: Text {
-        if covers(stored, number) { heard.has(number) }
-      }
-    }
-  } by {
-    prove db.reports.row((viewer.reading_id, key.1)) == db.reports.row(key)
-  }
-
   old_verses = viewer.reading.verses
   for verse in old_verses {
     if heard.has(verse.number) and not passage.keeps_shape(old_verses, new_verses, verse.number) {

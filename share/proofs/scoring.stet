@@ -15,8 +15,6 @@ proof fn word_follows_rules(
 
   all = with_say(hearings, number, :pronunciation)
   recent = last_five(hearings, number, :pronunciation)
-  prove are_from(latest(everyone), recent, number)
-  prove are_from(latest(melody_judges), last_five(hearings, number, :melody), number)
   prove verdicts(everyone, word, :pronunciation)
     == recent_verdicts(hearings, number, word, :pronunciation)
   prove verdicts(melody_judges, word, :melody) == recent_verdicts(hearings, number, word, :melody)
@@ -29,7 +27,6 @@ proof fn faults_agree(parts: [VerseHearing], hearings: [Hearing], number: Str, w
   claim parts.count(it => it.faults(word)) == hearings.count(it => went_wrong(it, number, word))
   claim parts.last_where(it => it.faults(word))?.source.heard_at
     == hearings.last_where(it => went_wrong(it, number, word))?.source.heard_at
-  prove every i, part in parts { part.faults(word) == went_wrong(hearings[i], number, word) }
 }
 
 proof fn narrower_filter(slips: [Slip], wide: fn(Slip) -> Bool, narrow: fn(Slip) -> Bool) {

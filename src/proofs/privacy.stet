@@ -17,13 +17,6 @@ proof fn one_order(a: [FiledReport], b: [FiledReport]) {
   }
 
   claim identical(a, b)
-
-  same_members_sorted(
-    a,
-    b,
-    (x, y) => x.report.heard_at < y.report.heard_at
-      or (x.report.heard_at == y.report.heard_at and x.id < y.id),
-  )
 }
 
 // This is code and not a lemma, since a proof only knows that `listed` returns once it has run.
