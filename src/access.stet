@@ -40,6 +40,18 @@ pub fn viewer_for(db: State, user: User, reading_id: Str, action: Action) -> Vie
   claim if succeeds { db.role_of(reading_id, user.id) == result.role }
   claim if succeeds and action is :see_progress { result.role is not :listener }
 
+  // Nobody who may do something is refused.
+  claim succeeds
+    == (db.readings.has(reading_id)
+      and db.role_of(reading_id, user.id) is some(role)
+      and match action {
+        :open => true
+        :manage => role is :tutor
+        :report => role is :tutor | :listener
+        :see_progress => role is :tutor | :student
+        :leave => role is :student | :listener
+      })
+
   reading = db.readings.get(reading_id) else fail calls.not_found(no_such_reading)
   role = db.role_of(reading_id, user.id) else fail calls.not_found(no_such_reading)
   if refusal(action, role) is some(reason) { fail calls.forbidden(reason) }

@@ -106,6 +106,9 @@ test "a listener or another invitee can't tell who else is invited" with scenari
       () => tova.post_call(Server.invitations.send(id, family.address_of("Ann"), :listener)),
       () => tova.post_call(Server.invitations.send(id, family.address_of("Amy"), :listener)),
     )
+
+    adding = family.reporting(ruth, id, Entry { marks: family.heard("1") })
+    for outsider in [ruth, eli] { _ = outsider.post_call(adding) }
   })
 }
 

@@ -9,12 +9,13 @@ import ./rows { Details, Title }
 // and Eli has been invited to.
 fn is_allowed(user_id: Str, make_edit: fn(edit State)) -> Bool {
   var before = State {}
-  for id in ["noach", "unused"] { before.readings.insert(id, reading_by("tova")) }
+  for id in ["noach", "bo", "unused"] { before.readings.insert(id, reading_by("tova")) }
   before.members.insert(("noach", "maya"), :student)
   for id in ["ruth", "ben"] { before.members.insert(("noach", id), :listener) }
   before.melody_answers.insert(("noach", "ruth"), true)
   before.profiles.insert("eli", Profile { name: "Eli", email: "eli@example.com" })
   before.invitations.insert(("noach", "eli@example.com"), :listener)
+  before.invitations.insert(("bo", "eli@example.com"), :listener)
   before.reports.insert(("noach", "ruths"), report_by("ruth", heard("1", said: "a2")))
 
   var after = copy before, tx = saved_state.fake_tx(user_id, Moment.epoch())
@@ -67,6 +68,8 @@ test "only the tutor invites, and only the invitee answers" {
 test "people join only as they were invited to" {
   expect is_allowed("eli", db => db.members.put(("noach", "eli"), :listener))
   expect not is_allowed("tova", db => db.members.put(("noach", "eli"), :listener))
+  expect not is_allowed("eli", db => db.members.put(("bo", "eli"), :student))
+  expect not is_allowed("eli", db => db.members.put(("unused", "eli"), :listener))
   expect not is_allowed("mal", db => db.members.put(("noach", "mal"), :listener))
   expect not is_allowed("tova", db => {
     db.members.remove(("noach", "maya"))
@@ -125,4 +128,18 @@ test "a verse that's been reported on keeps its number and its count of words" {
 
 test "a deleted reading leaves nothing behind" {
   expect not is_allowed("tova", db => db.readings.remove("noach"))
+  expect may_delete(leaving: none)
+  for rows in Leftover.all { expect not may_delete(leaving: rows) }
+}
+
+type Leftover = reports | members | invitations | melody_answers
+
+fn may_delete(leaving: Leftover?) -> Bool {
+  is_allowed("tova", db => {
+    if leaving != :reports { _ = db.reports.remove_range(:under("noach")) }
+    if leaving != :members { _ = db.members.remove_range(:under("noach")) }
+    if leaving != :invitations { _ = db.invitations.remove_range(:under("noach")) }
+    if leaving != :melody_answers { _ = db.melody_answers.remove_range(:under("noach")) }
+    db.readings.remove("noach")
+  })
 }
