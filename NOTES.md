@@ -7,7 +7,7 @@ A *reading* is one student's passage, with her tutor and her family listeners. A
 Each has the answer that the app gives today.
 
 - **Do two people who hear the same run-through make one hearing or two?** Two. Each report is a hearing.
-- **Which five hearings make a melody score?** The last five of that word by people who can judge melody. Otherwise five hearings by someone who can't would wipe out a melody problem that nobody has heard her fix. For the same reason, a word's overall shade is never lighter than its melody shade.
+- **Which five hearings make a melody score?** The last five of that word by people who can judge melody. Otherwise five hearings by someone who can't would wipe out a melody problem that nobody has heard her fix. For the same reason, a word's overall shade is never lighter than its melody shade. The two aren't added, so a melody slip from before the last five hearings and a newer slip of pronunciation make a shade of 1, though both count toward the pick.
 - **What if someone changes their answer about melody?** A report counts toward melody only if its listener could judge melody when they made it, and still says so. Nothing is erased, so a wrong answer can be taken back.
 - **Is a word that's wrong in both ways one slip or two?** It went wrong once, for its shade. It's two slips when verses are picked.
 - **May listeners see the shading and the picked verses?** No, since those give away other people's reports.

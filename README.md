@@ -12,32 +12,54 @@ Create an account with the code that `stet run` prints in place of mail, and cho
 
 ## What's proved
 
+The proofs cover calls that return, so they don't rule out a panic. They take Stet's word for who is signed in, and for how its store keeps rows.
+
 For every mutation, including any that's added later:
 - Only its tutor changes or deletes a reading, invites people, or removes someone else.
-- People join only by an invitation to their own address, in the role that it names.
+- People join only by an invitation to the address in their profile, in the role that it names. Nobody sets someone else's name or address.
 - Only the tutor and the listeners report, and only in their own names.
 - Only its author changes a report, and only its author or the tutor deletes it.
 - Only you say whether you can judge melody.
+- A report covers at least one of the passage's verses, and marks only words in those that it covers.
+- A verse that's been reported on keeps its number and its count of words.
+- A deleted reading leaves no reports, people, invitations or melody answers behind.
+
+Those rules are also checked on every change. They're about changes, so they say nothing of rows that another release saved.
+
+About making a report:
+- The check that a new or corrected report goes through accepts it just when its marks fit the passage, its time isn't in the future, and it has melody marks only if melody was judged. That check loses no verse or mark, and adds none.
+- No two verses of a passage that's read share a number.
 
 About who sees reports:
 - A query or a mutation can look inside a saved report through only one function. That gives a listener just their own, and the student and the tutor all of their reading's.
+- Adding, correcting or deleting someone else's report, or changing their melody answer, makes no difference to what a listener or a stranger gets from a query about that reading or their own account, even a refusal. This covers the nine queries that src/privacy.stet lists, which are all that there are today. It says nothing of timing.
 
-About the scores, given a list of hearings:
+About the progress, from the saved reports to what `progress.of` returns:
+- The student and the tutor get it, and nobody else does.
+- It's made from each of the reading's saved reports, once, in the order that they were heard. Ties go by id.
+- A word's pronunciation score is its slips in the last five hearings that included it. Its melody score is its slips in the last five of those whose listener could judge melody then, and still says so.
+- Its shade is how often it went wrong in its last five hearings, or its melody score if that's more.
+- It has cleared just when it once slipped, and no slip of either kind still counts.
+- A verse's slips are those of its words, of both kinds. The pick is the earliest three verses in a row with the most, or all of a shorter passage. Nothing is picked just when no slip counts.
+
+About what a score must never do:
+- A word that slipped stays shaded, and isn't called cleared, until five later hearings have judged it for that kind of slip.
 - A hearing that leaves out a verse makes no difference to that verse's scores.
-- A hearing by someone who can't judge melody makes no difference to any melody score, and a report is treated as such a hearing whenever its author says that they can't.
-- No three verses in a row have more slips than the three that are picked, and nothing is picked only when there are no slips. Counting each verse's slips is only tested.
-- A word that has cleared has no slip in either of its scores.
+- The melody marks of someone who can't judge melody make no difference to any score. A word that has no other marks is never shaded or called cleared.
+- Nor does such a person's hearing change a melody score, lighten a word below its melody shade, or clear a word whose melody slip still counts.
 
 ## What's only tested
 
-- Four more rules are checked on every change: that marks fit the passage, that a heard verse keeps its shape, that a deleted reading leaves no reports or people behind, and that nobody sets another's name or address.
-- That no reply tells a listener about someone else's report, or a stranger about a reading. Ids begin with a counter, so they do hint at how busy the whole server is.
-- Putting hearings in order, using the last five, and each word's counts and shade.
-- Dividing a passage, the limit of one student, mail, and everything on the page, including stale screens, lost replies, races and a restart.
+- That adding, correcting and deleting a report, or changing a melody answer, saves what was asked for, and that ids follow the order of reporting. src/history.tests plays drawn histories of those through the server, with people leaving, verses moving and restarts, and compares the progress and each person's list with a model.
+- That a mutation's reply tells a listener nothing about someone else's new, corrected or deleted report, or their melody answer. The tests can't try the last step of resetting a password.
+- That a stranger learns nothing else of a reading, and that a listener can't tell who else is invited. Ids begin with a counter, so they do hint at how busy the whole server is.
+- That the address in a profile is one that its owner confirmed.
+- The limit of one student, which the store also checks on every change.
+- Dividing a passage, mail, and everything on the page, including how it draws the scores, stale screens, lost replies, races and a restart.
 
 ## Finding your way
 
-Start at share/scoring.stet for the scores, src/state.stet and src/change_rules.stet for the data and its rules, and src/access.stet for who may see and do what. The other files in src/ export what the screens in site/src/ call.
+Start at share/scoring.stet for the scores, src/state.stet and src/change_rules.stet for the data and its rules, and src/access.stet for who may see and do what. share/scoring_rules.stet says what a score means, share/scoring_harms.stet what it must never do, and src/privacy.stet what stays secret. Most other files in src/ export what the screens in site/src/ call.
 
 The page uses Stet's look, data table, dialogs, menus, tabs and toasts. It leaves out tooltips, since a phone can't hover, so a word's history opens in a dialog. It leaves out the range slider, since the verses that someone heard needn't be in one run. A reading's sections are links and not tabs, so that each has an address. No font is included, so trope marks depend on the device's Hebrew fonts.
 

@@ -41,6 +41,11 @@ test "someone who can't judge melody doesn't change its score either way" {
   expect after("m").shade() == 0 and not after("m").has_cleared()
 }
 
+test "a melody slip that's older than the last five doesn't add to a newer slip's shade" {
+  expect after("MPccc").shade() == 2
+  expect after("MPcccc").shade() == 1 and after("MPcccc").all_slips() == 2
+}
+
 test "a word clears after five clean hearings by people who could tell" {
   expect after(each("PCCCCC", "Pccccc", "MCcCcCCC")).has_cleared()
   expect not after(each("", "CCCCCC", "PCCCC", "MCCCCc", "PCCCCCM", "P-----")).has_cleared()

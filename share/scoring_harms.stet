@@ -23,7 +23,7 @@ pub fn skipped_verse_is_unchanged(
   after == before
 }
 
-// Until five more people who could tell have heard the word, it's shaded and hasn't cleared.
+// A word that slipped is shaded, and hasn't cleared, until five later hearings have judged it.
 pub proof fn slip_shows_until_heard_five_times(
   scored: ScoredWord,
   history: [Hearing],

@@ -40,7 +40,7 @@ pub fn viewer_for(db: State, user: User, reading_id: Str, action: Action) -> Vie
   claim if succeeds { db.role_of(reading_id, user.id) == result.role }
   claim if succeeds and action is :see_progress { result.role is not :listener }
 
-  // Nobody who may do something is refused.
+  // Just these people are let in, so refusing everyone wouldn't do.
   claim succeeds
     == (db.readings.has(reading_id)
       and db.role_of(reading_id, user.id) is some(role)

@@ -1,5 +1,5 @@
-// Proves that no query tells a listener or a stranger anything about someone else's report, or
-// their answer about melody. Nothing calls this code.
+// Proves that no query about a reading tells a listener or a stranger anything of someone else's
+// report in it, or their answer about melody. Nothing calls this code.
 part proofs/privacy
 
 import server/backend { User }

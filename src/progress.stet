@@ -1,8 +1,8 @@
 // What all of a reading's reports add up to. It's worked out afresh each time, so a report that's
 // corrected or deleted leaves nothing behind.
 import server/backend { User }
-import ../share/scoring { Hearing, Run, ScoredVerse, Source }
 import ../share/passage { Verse }
+import ../share/scoring { Hearing, Run, ScoredVerse, Source }
 import ../share/scoring_rules { is_pick, is_verse_score, verse_slips }
 import ./access { FiledReport }
 import ./account
@@ -12,6 +12,8 @@ pub data Progress { verses: List<ScoredVerse>, to_practice: Run?, hearing_count:
 
 export query of(user: User, db: State, id: Text) -> Progress {
   claim succeeds == (db.readings.has(id) and db.role_of(id, user.id) is some(:tutor | :student))
+
+  // The reply is what the reading's saved reports add up to.
   claim if succeeds {
     db.readings.row(id) is some(reading) and any filed: List<FiledReport> {
       are_all_reports(filed, db, id)
