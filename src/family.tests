@@ -30,6 +30,11 @@ pub fn start_reading(tutor: TestClient, title: Title = "Noach") -> Text {
   tutor.send(Server.readings.start(readings.Setup { details, passage: six_verses }))
 }
 
+pub fn rewriting(tutor: TestClient, id: Str, passage: Str) -> ExportCall<readings.Setup> {
+  saved = tutor.send(Server.readings.setup(id))
+  Server.readings.update(id, Edit.of(saved, readings.Setup { ..saved, passage }))
+}
+
 pub fn address_of(name: Str) -> Email {
   Email.read("{name}@example.com") else panic("a test's names have no spaces")
 }

@@ -76,6 +76,20 @@ test "a listener who gives up melody on another device is asked to look again" {
   })
 }
 
+test "marks that come back after a reload aren't saved unread on a passage that has changed" {
+  play(() => {
+    Family { id, tova, ruth, .. } = gather()
+    tab = ruth.open_tab("/readings/{id}/listen")
+    tab.click("a2")
+    _ = tova.send(family.rewriting(tova, id, "new a1 a2 a3"))
+    wait(2s)
+    tab.reload()
+    if tab.is_visible("Continue here") { tab.click("Continue here") }
+    tab.click("Save report")
+    expect ruth.send(Server.reports.list(id)).is_empty()
+  })
+}
+
 test "the table has a listener's own reports, or all of them for the student, as they were heard" {
   play(() => {
     Family { id, maya, ruth, ben, .. } = gather()
