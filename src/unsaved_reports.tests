@@ -1,0 +1,63 @@
+// What becomes of marks that haven't been saved yet, whatever interrupts the person who made them.
+import test_tabs { BrowserTab, css }
+import server/scenarios { TestClient, wait }
+import ./family { Family, gather }
+import ./main { play }
+import ./people
+import ./reports
+
+with scenarios, test_tabs
+
+type Interruption = stay | reload | link_and_back | close_and_reopen
+type Change = nothing | passage | melody_off | melody_on
+
+// Gives the tab that they end up in. `meanwhile` runs while they're away.
+fn interrupt(
+  person: TestClient,
+  tab: BrowserTab,
+  how: Interruption,
+  meanwhile: fn(),
+) -> BrowserTab {
+  address = tab.address()
+  wait(2s)
+  if how is :link_and_back { tab.click("Passage") }
+  if how is :close_and_reopen { tab.close() }
+  meanwhile()
+  wait(2s)
+  if how is :reload { tab.reload() }
+  if how is :link_and_back { tab.back() }
+  back = if how is :close_and_reopen { person.open_tab(address) } else { copy tab }
+  if back.is_visible("Continue here") { back.click("Continue here") }
+  back
+}
+
+fn make(change: Change, everyone: Family, listener: TestClient) {
+  Family { id, tova, .. } = everyone
+  match change {
+    :nothing => {}
+    :passage => _ = tova.send(family.rewriting(tova, id, "a1 a2 a3\nnew b1 b2"))
+    :melody_off => listener.send(Server.people.set_judges_melody(id, false))
+    :melody_on => listener.send(Server.people.set_judges_melody(id, true))
+  }
+}
+
+test "a new report is kept, and is stopped once just if what it rests on has changed" {
+  set_time_limit(2m)
+  play(() => {
+    (how, change) = (each(Interruption.all), each(Change.all))
+    everyone = gather()
+    listener = if change is :melody_on { everyone.ben } else { everyone.ruth }
+    listing = Server.reports.list(everyone.id)
+    first = listener.open_tab("/readings/{everyone.id}/listen")
+    first.click("b1")
+    tab = interrupt(listener, first, how, () => make(change, everyone, listener))
+    expect tab.is_visible("1 verse, 1 slip")
+    tab.click("Save report")
+    if change is not :nothing {
+      expect listener.send(listing).is_empty() and tab.has_text(css("form"), "changed")
+      tab.click("Save report")
+    }
+
+    expect listener.send(listing).map(it => it.pronunciation_slips) == [1]
+  })
+}
