@@ -7,7 +7,7 @@ import ./account { joined }
 import ./invitations
 import ./people
 import ./readings
-import ./reports { Entry }
+import ./reports { Entry, NewEntry }
 import ./rows { Details, Seat, Title }
 
 // Each word says where it is, so b2 is the second word of verse 2.
@@ -82,7 +82,7 @@ fn slips_at(words: Str, kind: Kind) -> List<Slip> {
 }
 
 pub fn reporting(listener: TestClient, id: Str, entry: Entry) -> ExportCall<()> {
-  Server.reports.add(id, Seen.of(listener.send(Server.readings.one(id)).basis), entry)
+  Server.reports.add(id, NewEntry { basis: listener.send(Server.readings.one(id)).basis, entry })
 }
 
 pub fn report(listener: TestClient, id: Str, marked: Marks, note: Str = "") {

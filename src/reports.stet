@@ -69,18 +69,14 @@ export query one(user: User, db: State, id: Text, report_id: Text) -> OpenReport
   }
 }
 
-export mutation add(
-  user: User,
-  edit db: State,
-  edit tx: Tx,
-  id: Text,
-  seen: Seen<Basis>,
-  entry: Entry,
-) {
+// The basis is part of what the form edits, so that a draft remembers it through a reload.
+pub data NewEntry { basis: Basis, entry: Entry }
+
+export mutation add(user: User, edit db: State, edit tx: Tx, id: Text, new: NewEntry) {
   viewer = access.viewer_for(db, user, id, :report)
   basis = readings.basis_for(db, user, viewer)
-  seen.check_unchanged(basis, message: basis_changed)
-  report = checked_report(viewer, entry, basis.judges_melody, tx.now)
+  Seen.of(new.basis).check_unchanged(basis, message: basis_changed)
+  report = checked_report(viewer, new.entry, basis.judges_melody, tx.now)
   db.reports.insert((id, tx.new_id()), Private(user.id, report))
 }
 

@@ -8,22 +8,26 @@ import widgets/toasts
 import ../../share/marks { Marks }
 import ../../share/passage { Verse }
 import ../../src/readings
-import ../../src/reports { Entry }
+import ../../src/reports { Entry, NewEntry }
 import ./marking_sheet { MarkingSheet }
 import ./reading_layout { ReadingLayout }
 
 view NewReport(id: Text) at "/readings/{id}/listen" in ReadingLayout {
   live reading = await Server.readings.one(id)
-  live decision = calls.deciding_on(@reading.basis)
-  var draft = Draft.of(Entry {})
-  live is_blank = @draft.value() == Entry {}
+  var draft = Draft<NewEntry>.blank().preset((edit new) => new.basis.set(@reading.basis))
+  live is_blank = @draft.entry.value() == Entry {}
 
   <form
     class="full-form"
     edits={edit @draft}
     key={id}
     on.submit={
-      await Server.reports.add(id, @decision.seen, form)
+      await Server.reports.add(id, form) catch error {
+        // They've now been asked to look again, so the next press saves.
+        if error.code == "changed_elsewhere" { @draft.basis.set(@reading.basis) }
+        fail error
+      }
+
       form.reset()
       toasts.show("Your report is saved. Thank you for listening.", kind: :success)
       router.push("/readings/{id}/reports")
@@ -37,12 +41,12 @@ view NewReport(id: Text) at "/readings/{id}/listen" in ReadingLayout {
     </hgroup>
     <drafts.Autosave name="report"/>
     <ReportFields
-      draft={edit @draft}
+      draft={edit @draft.entry}
       verses={@reading.verses}
       judges_melody={@reading.basis.judges_melody}
     />
     <footer class="save-bar">
-      <Tally marked={@draft.marks.value() else Marks {}}/>
+      <Tally marked={@draft.entry.marks.value() else Marks {}}/>
       <button
         type="button"
         class="ghost"
