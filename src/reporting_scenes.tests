@@ -136,6 +136,18 @@ test "a listener corrects a report, which keeps its time, and the tutor deletes 
   })
 }
 
+test "a correction's marks survive a reload" {
+  play(() => {
+    Family { id, ruth, .. } = gather()
+    report(ruth, id, heard("1"))
+    tab = ruth.open_tab("/readings/{id}/reports/{newest_report_id(ruth, id)}/correct")
+    tab.click("b1")
+    wait(2s)
+    tab.reload()
+    expect tab.is_visible("2 verses, 1 slip")
+  })
+}
+
 test "Discard asks first, and then leaves nothing for the next report" {
   play(() => {
     Family { id, ruth, .. } = gather()
