@@ -61,3 +61,26 @@ test "a new report is kept, and is stopped once just if what it rests on has cha
     expect listener.send(listing).map(it => it.pronunciation_slips) == [1]
   })
 }
+
+test "a correction is kept, and is stopped once just if what it rests on has changed" {
+  set_time_limit(2m)
+  play(() => {
+    (how, change) = (each(Interruption.all), each(Change.all))
+    everyone = gather()
+    listener = if change is :melody_on { everyone.ben } else { everyone.ruth }
+    listing = Server.reports.list(everyone.id)
+    family.report(listener, everyone.id, family.heard("1"))
+    report_id = family.newest_report_id(listener, everyone.id)
+    first = listener.open_tab("/readings/{everyone.id}/reports/{report_id}/correct")
+    first.click("b1")
+    tab = interrupt(listener, first, how, () => make(change, everyone, listener))
+    expect tab.is_visible("2 verses, 1 slip")
+    tab.click("Save changes")
+    if change is not :nothing {
+      expect listener.send(listing)[0].verses == "1" and tab.has_text(css("form"), "changed")
+      tab.click("Save changes")
+    }
+
+    expect listener.send(listing).map(it => it.pronunciation_slips) == [1]
+  })
+}
