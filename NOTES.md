@@ -43,7 +43,7 @@ What counts:
 - Someone who leaves or is removed loses all access, but their reports stay and still count.
 - A shade is a count of hearings from 0 to 5, and not a share of them. A verse that nobody has heard, or judged for melody, says so.
 - Marking a word ticks its verse, and unticking a verse drops its marks.
-- If the passage or their melody answer changes after someone has begun a report, even one that they left and came back to, they're asked to look again before it's saved.
+- If the passage or their melody answer changes after someone has begun to mark, they're asked to look again before it's saved. Unsaved marks stay on the device, so that holds after a reload too.
 - A report that was made without judging melody can't be given melody marks later.
 - A tutor starts out able to judge melody. A listener is asked when they accept.
 - Words that a maqaf joins are marked separately. A paseq joins the word before it, and paragraph signs are dropped.

@@ -1,4 +1,4 @@
-import calls { Edit, Seen }
+import calls { Seen }
 import server/access_test { Customer }
 import server/request_search
 import server/scenarios { Reply, TestClient, anonymous }
@@ -149,9 +149,7 @@ fn correct_and_delete_a_report(author: TestClient, id: Str) {
   first = Entry { marks: family.heard("3"), heard_at: Moment.epoch() }
   author.send(family.reporting(author, id, first))
   report_id = author.send(Server.reports.list(id)).reversed()[0].id
-  basis = Seen.of(author.send(Server.readings.one(id)).basis)
-  change = Edit.of(first, Entry { ..first, note: "Better" })
-  second = author.send(Server.reports.correct(id, report_id, basis, change))
+  second = author.send(family.correcting(author, id, report_id, Entry { ..first, note: "Better" })).entry
   author.send(Server.reports.delete(id, report_id, Seen.of(second)))
 }
 

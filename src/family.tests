@@ -7,7 +7,7 @@ import ./account { joined }
 import ./invitations
 import ./people
 import ./readings
-import ./reports { Entry, NewEntry }
+import ./reports { Entry, Sheet }
 import ./rows { Details, Seat, Title }
 
 // Each word says where it is, so b2 is the second word of verse 2.
@@ -81,18 +81,21 @@ fn slips_at(words: Str, kind: Kind) -> List<Slip> {
     .map(word => Slip { verse: "{word[0] - 'a' + 1}", word: Int(word[1]) - Int('1'), kind })
 }
 
+fn sheet_of(listener: TestClient, id: Str, entry: Entry) -> Sheet {
+  Sheet { entry, marked_on: listener.send(Server.readings.one(id)).basis }
+}
+
 pub fn reporting(listener: TestClient, id: Str, entry: Entry) -> ExportCall<()> {
-  Server.reports.add(id, NewEntry { basis: listener.send(Server.readings.one(id)).basis, entry })
+  Server.reports.add(id, sheet_of(listener, id, entry))
 }
 
 pub fn report(listener: TestClient, id: Str, marked: Marks, note: Str = "") {
   listener.send(reporting(listener, id, Entry { marks: marked, note }))
 }
 
-pub fn correcting(author: TestClient, id: Str, report_id: Str, entry: Entry) -> ExportCall<Entry> {
-  basis = Seen.of(author.send(Server.readings.one(id)).basis)
-  saved = author.send(Server.reports.one(id, report_id)).entry
-  Server.reports.correct(id, report_id, basis, Edit.of(saved, entry))
+pub fn correcting(author: TestClient, id: Str, report_id: Str, entry: Entry) -> ExportCall<Sheet> {
+  saved = Sheet { entry: author.send(Server.reports.one(id, report_id)).entry }
+  Server.reports.correct(id, report_id, Edit.of(saved, sheet_of(author, id, entry)))
 }
 
 pub fn deleting(person: TestClient, id: Str, report_id: Str) -> ExportCall<()> {

@@ -168,7 +168,7 @@ fn Model.correct(edit self, at: Int, sheet: Sheet) {
   was = copy @kept[at]
   if @has_left(was.author) { return }
   (client, entry, sent_at) = (@client(was.author), @entry(sheet, was.judged_melody), Clock.now())
-  saved = client.send(family.correcting(client, @everyone.id, was.id, entry))
+  saved = client.send(family.correcting(client, @everyone.id, was.id, entry)).entry
   @kept[at] = Kept {
     ..was,
     marks: entry.marks,

@@ -84,7 +84,6 @@ test "marks that come back after a reload aren't saved unread on a passage that 
     _ = tova.send(family.rewriting(tova, id, "new a1 a2 a3"))
     wait(2s)
     tab.reload()
-    if tab.is_visible("Continue here") { tab.click("Continue here") }
     tab.click("Save report")
     expect ruth.send(Server.reports.list(id)).is_empty()
   })

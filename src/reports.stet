@@ -69,14 +69,23 @@ export query one(user: User, db: State, id: Text, report_id: Text) -> OpenReport
   }
 }
 
-// The basis is part of what the form edits, so that a draft remembers it through a reload.
-pub data NewEntry { basis: Basis, entry: Entry }
+// What a report's form edits. `marked_on` is none until they tick or tap something. It's in here so
+// that a draft remembers it through a reload.
+pub data Sheet { entry: Entry = Entry {}, marked_on: Basis? = none }
 
-export mutation add(user: User, edit db: State, edit tx: Tx, id: Text, new: NewEntry) {
+fn Sheet.check_basis(self, current: Basis, saved: Marks) {
+  if @marked_on is none and @entry.marks == saved { return }
+  Seen.of(@marked_on).check_unchanged(
+    current,
+    message: "The passage or your melody setting has changed. Check your marks, and save again.",
+  )
+}
+
+export mutation add(user: User, edit db: State, edit tx: Tx, id: Text, sheet: Sheet) {
   viewer = access.viewer_for(db, user, id, :report)
   basis = readings.basis_for(db, user, viewer)
-  Seen.of(new.basis).check_unchanged(basis, message: basis_changed)
-  report = checked_report(viewer, new.entry, basis.judges_melody, tx.now)
+  sheet.check_basis(basis, saved: Marks {})
+  report = checked_report(viewer, sheet.entry, basis.judges_melody, tx.now)
   db.reports.insert((id, tx.new_id()), Private(user.id, report))
 }
 
@@ -88,19 +97,16 @@ export mutation correct(
   edit tx: Tx,
   id: Text,
   report_id: Text,
-  seen: Seen<Basis>,
-  change: Edit<Entry>,
-) -> Entry {
+  change: Edit<Sheet>,
+) -> Sheet {
   viewer = access.viewer_for(db, user, id, :open)
   saved = access.report(db, viewer, report_id, :correct).report
-  seen.check_unchanged(readings.basis_for(db, user, viewer), message: basis_changed)
-  report = checked_report(viewer, change.over(entry_of(saved)), saved.judged_melody, tx.now)
+  sheet = change.over(Sheet { entry: entry_of(saved) })
+  sheet.check_basis(readings.basis_for(db, user, viewer), saved.marks)
+  report = checked_report(viewer, sheet.entry, saved.judged_melody, tx.now)
   db.reports.put((id, report_id), Private(user.id, report))
-  entry_of(report)
+  Sheet { entry: entry_of(report) }
 }
-
-const basis_changed =
-  "The passage or your melody setting has changed. Check your marks, and save again."
 
 fn checked_report(viewer: Viewer, entry: Entry, judged_melody: Bool, now: Moment) -> Report {
   // Every report that could be true is accepted, and no other.

@@ -54,12 +54,8 @@ test "only its author corrects a report, and only they or the tutor delete it" w
     report(ruth, id, heard("1"))
     report_id = newest_report_id(ruth, id)
     first = ruth.send(Server.reports.one(id, report_id)).entry
-    basis = Seen.of(ruth.send(Server.readings.one(id)).basis)
-    correcting = Server.reports.correct(id, report_id, basis, Edit.of(first, Entry {
-      ..first,
-      note: "Lovely",
-    }))
-
+    correcting = family.correcting(ruth, id, report_id, Entry { ..first, note: "Lovely" })
+    from_old_form = family.correcting(ruth, id, report_id, Entry { ..first, note: "Fine" })
     deleting = Server.reports.delete(id, report_id, Seen.of(first))
     expect tova.send(correcting) fails e and e.kind is :forbidden
     expect maya.send(correcting) fails e and e.kind is :forbidden
@@ -68,12 +64,8 @@ test "only its author corrects a report, and only they or the tutor delete it" w
     expect ben.send(deleting) fails e and e.kind is :not_found
 
     // Once it has changed, a screen that still shows the first version can do neither.
-    second = ruth.send(correcting)
-    expect ruth.send(Server.reports.correct(id, report_id, basis, Edit.of(first, Entry {
-      ..first,
-      note: "Fine",
-    }))) fails e and e.code == "changed_elsewhere"
-
+    second = ruth.send(correcting).entry
+    expect ruth.send(from_old_form) fails e and e.code == "changed_elsewhere"
     expect tova.send(deleting) fails e and e.code == "changed_elsewhere"
     tova.send(Server.reports.delete(id, report_id, Seen.of(second)))
     expect ruth.send(Server.reports.list(id)).is_empty()
@@ -86,6 +78,22 @@ test "a form that had no melody pen isn't taken for a clean melody" with scenari
     from_old_form = reporting(ben, id, Entry { marks: heard("1") })
     ben.send(Server.people.set_judges_melody(id, true))
     expect ben.send(from_old_form) fails e and e.message.contains("melody setting has changed")
+  })
+}
+
+test "new marks have to say what they were made on, though a new note needn't" with scenarios {
+  play(() => {
+    Family { id, ruth, .. } = gather()
+    unstamped = Sheet { entry: Entry { marks: heard("1", said: "a1") } }
+    expect ruth.send(Server.reports.add(id, unstamped)) fails e and e.code == "changed_elsewhere"
+
+    report(ruth, id, heard("1"))
+    report_id = newest_report_id(ruth, id)
+    saved = Sheet { entry: ruth.send(Server.reports.one(id, report_id)).entry }
+    expect ruth.send(Server.reports.correct(id, report_id, Edit.of(saved, unstamped))) fails e
+      and e.code == "changed_elsewhere"
+    noted = Sheet { entry: Entry { ..saved.entry, note: "Lovely" } }
+    expect ruth.send(Server.reports.correct(id, report_id, Edit.of(saved, noted))) == noted
   })
 }
 
@@ -118,9 +126,7 @@ test "a report's melody is listed only if its author could judge it, and still c
     // Correcting a report doesn't change what its author was listening for.
     report_id = newest_report_id(ben, id)
     first = ben.send(Server.reports.one(id, report_id)).entry
-    basis = Seen.of(ben.send(Server.readings.one(id)).basis)
-    change = Edit.of(first, Entry { ..first, note: "Lovely" })
-    _ = ben.send(Server.reports.correct(id, report_id, basis, change))
+    _ = ben.send(family.correcting(ben, id, report_id, Entry { ..first, note: "Lovely" }))
     expect tova.send(Server.reports.list(id)).count(it => it.melody_slips is none) == 2
   })
 }

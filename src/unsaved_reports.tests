@@ -26,9 +26,7 @@ fn interrupt(
   wait(2s)
   if how is :reload { tab.reload() }
   if how is :link_and_back { tab.back() }
-  back = if how is :close_and_reopen { person.open_tab(address) } else { copy tab }
-  if back.is_visible("Continue here") { back.click("Continue here") }
-  back
+  if how is :close_and_reopen { person.open_tab(address) } else { copy tab }
 }
 
 fn make(change: Change, everyone: Family, listener: TestClient) {
@@ -82,5 +80,19 @@ test "a correction is kept, and is stopped once just if what it rests on has cha
     }
 
     expect listener.send(listing).map(it => it.pronunciation_slips) == [1]
+  })
+}
+
+test "a correction that's canceled or saved leaves no draft" {
+  play(() => {
+    Family { id, ruth, .. } = gather()
+    family.report(ruth, id, family.heard("1"))
+    tab = ruth.open_tab("/readings/{id}/reports/{family.newest_report_id(ruth, id)}/correct")
+    tab.click("b1")
+    wait(2s)
+    (button, tally) = each(("Cancel", "1 verse, 0 slips"), ("Save changes", "2 verses, 1 slip"))
+    tab.click(button)
+    tab.click("Correct it")
+    expect tab.is_visible(tally) and not tab.has_text(css("main"), "hasn't been saved")
   })
 }

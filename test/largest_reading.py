@@ -43,7 +43,7 @@ def report(reading_id, verses, slipped_verses):
     slips = [dict(verse=str(verse), word=0, kind="melody") for verse in slipped_verses]
     marks = dict(verses=[str(verse) for verse in verses], slips=slips)
     basis = dict(revision=1, judges_melody=True)
-    call("reports/add", id=reading_id, new=dict(basis=basis, entry=dict(marks=marks)))
+    call("reports/add", id=reading_id, sheet=dict(marked_on=basis, entry=dict(marks=marks)))
 
 
 def check_year_of_hearings(reading_id):

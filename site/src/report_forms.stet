@@ -1,20 +1,18 @@
 // The screens for reporting a hearing, and for correcting a report.
-import calls
 import drafts
 import editing { Draft }
 import router
 import widgets/dialog
 import widgets/toasts
 import ../../share/marks { Marks }
-import ../../share/passage { Verse }
-import ../../src/readings
-import ../../src/reports { Entry, NewEntry }
+import ../../src/readings { OpenReading }
+import ../../src/reports { Entry, Sheet }
 import ./marking_sheet { MarkingSheet }
 import ./reading_layout { ReadingLayout }
 
 view NewReport(id: Text) at "/readings/{id}/listen" in ReadingLayout {
   live reading = await Server.readings.one(id)
-  var draft = Draft<NewEntry>.blank().preset((edit new) => new.basis.set(@reading.basis))
+  var draft = Draft.of(Sheet {})
   live is_blank = @draft.entry.value() == Entry {}
 
   <form
@@ -24,7 +22,7 @@ view NewReport(id: Text) at "/readings/{id}/listen" in ReadingLayout {
     on.submit={
       await Server.reports.add(id, form) catch error {
         // They've now been asked to look again, so the next press saves.
-        if error.code == "changed_elsewhere" { @draft.basis.set(@reading.basis) }
+        if error.code == "changed_elsewhere" { @draft.marked_on.set(@reading.basis) }
         fail error
       }
 
@@ -41,8 +39,8 @@ view NewReport(id: Text) at "/readings/{id}/listen" in ReadingLayout {
     </hgroup>
     <drafts.Autosave name="report"/>
     <ReportFields
-      draft={edit @draft.entry}
-      verses={@reading.verses}
+      draft={edit @draft}
+      reading={@reading}
       judges_melody={@reading.basis.judges_melody}
     />
     <footer class="save-bar">
@@ -75,8 +73,7 @@ view CorrectReport(
 ) at "/readings/{id}/reports/{report_id}/correct" in ReadingLayout {
   live reading = await Server.readings.one(id)
   live report = await Server.reports.one(id, report_id)
-  live decision = calls.deciding_on(@reading.basis)
-  var draft = Draft.of(@report.entry)
+  var draft = Draft.of(Sheet { entry: @report.entry })
 
   fn close() { router.push("/readings/{id}/reports/{report_id}") }
 
@@ -85,52 +82,62 @@ view CorrectReport(
     edits={edit @draft}
     key={report_id}
     on.submit={
-      await Server.reports.correct(id, report_id, @decision.seen, form)
+      await Server.reports.correct(id, report_id, form) catch error {
+        if error.code == "changed_elsewhere" { @draft.marked_on.set(@reading.basis) }
+        fail error
+      }
+
       close()
     }
   >
     <h2>"Correct your report"</h2>
+    <drafts.Autosave name="correction"/>
     <ReportFields
       draft={edit @draft}
-      verses={@reading.verses}
+      reading={@reading}
       judges_melody={@report.judged_melody}
     />
     <footer class="save-bar">
-      <Tally marked={@draft.marks.value() else Marks {}}/>
-      <button type="button" class="ghost" on.click={close()}>"Cancel"</button>
+      <Tally marked={@draft.entry.marks.value() else Marks {}}/>
+      <button type="button" class="ghost" on.click={form.reset(); close()}>"Cancel"</button>
       <button class="primary">"Save changes"</button>
     </footer>
   </form>
 }
 
-view ReportFields(edit draft: Draft<Entry>, verses: List<Verse>, judges_melody: Bool) {
-  live marked = @draft.marks.value() else Marks {}
-  live possible = (if judges_melody { @marked } else { @marked.without_melody() }).tidied(verses)
+view ReportFields(edit draft: Draft<Sheet>, reading: OpenReading, judges_melody: Bool) {
+  live marked = @draft.entry.marks.value() else Marks {}
+  live possible = (if judges_melody { @marked } else { @marked.without_melody() }).tidied(reading.verses)
+
+  fn mark(new_marks: Marks) {
+    if @draft.marked_on.value() is none { @draft.marked_on.set(reading.basis) }
+    @draft.entry.marks.set(new_marks)
+  }
 
   // If the passage or the melody setting changes, a mark may be left that can't be seen or undone.
   task drop_impossible_marks {
     run while @possible != @marked
 
-    @draft.marks.set(@possible)
+    @draft.entry.marks.set(@possible)
   }
 
   <MarkingSheet
-    verses={verses}
+    verses={reading.verses}
     marked={@possible}
     judges_melody={judges_melody}
-    on.mark={@draft.marks.set(value)}
+    on.mark={mark(value)}
   />
   <div class="columns">
     <div class="wide">
       <label>
         "A note for the student and the tutor (optional)"
-        <textarea dir="auto" value={edit @draft.note}></textarea>
+        <textarea dir="auto" value={edit @draft.entry.note}></textarea>
       </label>
     </div>
     <div>
       <label>
         "When, if it wasn't just now"
-        <input type="datetime-local" value={edit @draft.heard_at}/>
+        <input type="datetime-local" value={edit @draft.entry.heard_at}/>
       </label>
     </div>
   </div>
