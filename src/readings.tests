@@ -71,6 +71,16 @@ test "the tutor corrects the passage, and marks stay on their words" with scenar
   })
 }
 
+test "an edit that would leave a mark on another word is refused" with scenarios {
+  play(() => {
+    Family { id, tova, ruth, .. } = gather()
+    report(ruth, id, heard("123", said: "a2 b1"))
+    moved = each("a2 a3 a4\nb1 b2\nc1 c2", "a1 a2 a3\nc1 c2\nb1 b2")
+    expect tova.send(family.rewriting(tova, id, moved)) fails e
+      and e.message.contains("has been reported on")
+  })
+}
+
 test "a passage that changes under someone's form isn't saved over, or marked unread"
     with scenarios {
   play(() => {
