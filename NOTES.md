@@ -29,7 +29,7 @@ Who may do what:
 
 What counts:
 - A report covers at least one verse of the passage, and marks only words in the verses that it covers.
-- A verse that someone has reported on keeps its number and its count of words, so that marks stay in their places.
+- A verse that someone has reported on keeps its number and its count of words, and no edit moves one of its words, so that marks stay on their words.
 - A word is judged only by hearings that included it, and by the last five of those.
 - A listener who says that they can't judge melody never counts toward a melody score, for better or for worse.
 - The verses to practice are the three in a row with the most slips that still count.
@@ -48,7 +48,7 @@ What counts:
 - A tutor starts out able to judge melody. A listener is asked when they accept.
 - Words that a maqaf joins are marked separately. A paseq joins the word before it, and paragraph signs are dropped.
 - A verse can be numbered as 12:3, 3 or (ג). A passage has up to 250 verses, of up to 80 words each.
-- The tutor can respell a word that has marks, and the marks stay with it.
+- The tutor can respell a word that has marks, and the marks stay with it. An edit is taken for a move, and refused, if the old spelling turns up in a new place in the same save.
 - Listeners don't see who else is in the reading, apart from the student and the tutor.
 - An invitation lasts until it's answered or withdrawn. Inviting the same address again mails it again, and a tutor can send 40 invitations a day, in UTC.
 - Reports can still be made once the date of the service has passed.

@@ -55,7 +55,7 @@ pub fn as_text(verses: [Verse]) -> Text {
 
 pub fn Verse.text(self) -> Text { @words.join(" ").replace("{maqaf} ", maqaf) }
 
-// Marks refer to words by position, so they stay in place as long as this is true.
+// Marks refer to words by position, so each still has a word as long as this is true.
 pub fn keeps_shape(before: [Verse], after: [Verse], number: Str) -> Bool {
   // The rules and the exports both call this, so only this claim would notice a mistake in it.
   claim if before.first_where(it => it.number == number) is some(was) and was.words.size > 0 {
@@ -67,6 +67,26 @@ pub fn keeps_shape(before: [Verse], after: [Verse], number: Str) -> Bool {
 
 pub fn word_count(verses: [Verse], number: Str) -> Int {
   verses.first_where(verse => verse.number == number)?.words.size else 0
+}
+
+// The verses that have lost a word to another place, which would leave its marks behind. A word
+// that's gone from its place and hasn't turned up in a new one is taken to have been respelled.
+pub fn with_moved_words(before: [Verse], after: [Verse]) -> List<Text> {
+  arrived = Set.of(after.flat_map(verse => verse.words_unlike(before)))
+  before
+    .filter(verse => verse.words_unlike(after).any(word => arrived.has(word)))
+    .map(verse => verse.number)
+}
+
+// Its words that the other version doesn't have in the same place.
+fn Verse.words_unlike(self, other_version: [Verse]) -> List<Text> {
+  other = other_version.first_where(verse => verse.number == @number) else return @words
+  var unlike = List<Text>()
+  for position, word in @words {
+    if other.words.get(position) != word { unlike.push(word) }
+  }
+
+  unlike
 }
 
 // A passage may be a transliteration instead.

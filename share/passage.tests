@@ -42,3 +42,13 @@ test "a passage that's opened for editing and saved is unchanged" (choices: List
 }
 
 expect as_in_scroll("הָאָֽרֶץ׃") == "הארץ" and as_in_scroll("בָּרָ֣א") == "ברא"
+
+test "a word has moved only if it has left its place and turned up in a new one" {
+  before = parse("a b a\nc d")
+  expect with_moved_words(before, parse("b a a\nc d")) == ["1"]
+  expect with_moved_words(before, parse("a d a\nc b")) == ["1", "2"]
+
+  // These respell a word to match another, respell one of a pair, and add a refrain.
+  kept = each("a a a\nc d", "x b a\nc d", "a b a\nc d\na b a", "2 c d\n1 a b a")
+  expect with_moved_words(before, parse(kept)).is_empty()
+}

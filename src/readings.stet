@@ -131,6 +131,14 @@ fn check_marks_stay(db: State, viewer: Viewer, new_verses: [Verse]) {
       )
     }
   }
+
+  moved = passage.with_moved_words(old_verses, new_verses)
+  if moved.first_where(number => heard.has(number)) is some(number) {
+    fail calls.invalid(
+      "Verse {number} has been reported on, so its words can't move. If you're only respelling them, save one at a time.",
+      field: "passage",
+    )
+  }
 }
 
 export mutation delete(user: User, edit db: State, id: Text) {

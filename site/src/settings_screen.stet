@@ -15,7 +15,7 @@ view SettingsScreen(id: Text) at "/readings/{id}/settings" in ReadingLayout {
     <div class="card stack">
       <h2>"Passage and details"</h2>
       <p class="muted">
-        "You can correct spellings and add verses at any time. A verse that someone has reported on keeps its number and its count of words."
+        "You can correct spellings and add verses at any time. A verse that someone has reported on keeps its number and its count of words, and its words can't move."
       </p>
       <div><a class="button" href="/readings/{id}/settings/passage">"Edit the reading"</a></div>
     </div>
