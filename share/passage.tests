@@ -52,3 +52,10 @@ test "a word has moved only if it has left its place and turned up in a new one"
   kept = each("a a a\nc d", "x b a\nc d", "a b a\nc d\na b a", "2 c d\n1 a b a")
   expect with_moved_words(before, parse(kept)).is_empty()
 }
+
+// Numbers 10:35 is between inverted nuns, and Deuteronomy 5:10 ends inside a qere's brackets.
+test "a verse's number is read after a sign that's left over from the verse before" {
+  expect numbers("(לד) המחנה׃ \u{5c6} (לה) ויהי") == ["34", "35"]
+  expect words("(לד) המחנה׃ \u{5c6} (לה) ויהי") == ["המחנה׃", "ויהי"]
+  expect numbers("5:10 [מצותי׃] 6:4 שמע") == ["5:10", "6:4"]
+}
