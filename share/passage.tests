@@ -59,3 +59,29 @@ test "a verse's number is read after a sign that's left over from the verse befo
   expect words("(לד) המחנה׃ \u{5c6} (לה) ויהי") == ["המחנה׃", "ויהי"]
   expect numbers("5:10 [מצותי׃] 6:4 שמע") == ["5:10", "6:4"]
 }
+
+data Printed { skipped: Bool, style: u8, words: (u8, u8?), signs_after: (u8, u8), ends_line: Bool }
+
+test "printed verses are read back with their numbers and words, whatever is between them" (
+  first: Printed,
+  rest: List<Printed>,
+) {
+  spellings: [Str] = ["אוֹר", "לא", "(הוצא)", "[היצא]", "yom"]
+  signs: [Str] = ["", "]", "\u{5c6}", "\u{5c0}", "*", "ס", `{פ}`, "(ס)", "\u{200f}"]
+  var text = "", expected = List<Verse>(), number = 0
+  for verse in [first] + rest[..min(rest.size, 20)] {
+    number += if verse.skipped { 2 } else { 1 }
+    citations: [Text] = ["{number}", "{number}.", "({number})", "({hebrew_number(number)})"]
+    var spoken = [some(verse.words.0), verse.words.1].filter_map(
+      choice => Text(spellings[Int(try choice) % spellings.size])
+    )
+    spoken[spoken.size - 1] += "׃"
+    (near, far) = verse.signs_after
+    text += "{citations[Int(verse.style) % citations.size]} {spoken.join(" ")}"
+    text += "{signs[Int(near) % signs.size]} {signs[Int(far) % signs.size]}"
+    text += if verse.ends_line { "\n" } else { " " }
+    expected.push(Verse { number: "{number}", words: spoken })
+  }
+
+  expect parse(text) == expected
+}
