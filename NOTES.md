@@ -47,7 +47,7 @@ What counts:
 - A report that was made without judging melody can't be given melody marks later.
 - A tutor starts out able to judge melody. A listener is asked when they accept.
 - Words that a maqaf joins are marked separately. A paseq joins the word before it, and paragraph signs are dropped.
-- A verse can be numbered as 12:3, 3 or (ג). A passage has up to 250 verses, of up to 80 words each.
+- A verse can be numbered as 12:3, 3 or (ג), though (ס) and (פ) are taken for paragraph signs. A passage has up to 250 verses, of up to 80 words each.
 - The tutor can respell a word that has marks, and the marks stay with it. An edit is taken for a move, and refused, if the old spelling turns up in a new place in the same save.
 - Listeners don't see who else is in the reading, apart from the student and the tutor.
 - An invitation lasts until it's answered or withdrawn. Inviting the same address again mails it again, and a tutor can send 40 invitations a day, in UTC.

@@ -30,7 +30,7 @@ pub fn parse(text: Str) -> List<Verse> fails Unreadable {
 
   var verses = List<Verse>(), next = Citation { chapter: none, verse: 1 }
   for line in text.replace(sof_pasuq, "{sof_pasuq}\n").lines() {
-    var pieces = pieces_of(line)
+    var pieces = without_leading_signs(pieces_of(line))
     if pieces.first() is some(first) and read_citation(first, next) is some(citation) {
       next = copy citation
       _ = pieces.remove(0)
@@ -127,6 +127,12 @@ fn pieces_of(line: Str) -> List<Text> {
   unicode.words(spaced)
     .map(piece => Text(unicode.trim_where(piece, unicode.is_default_ignorable)))
     .filter(piece => not piece.is_empty() and not paragraph_signs.has(piece))
+}
+
+// A bracket or an inverted nun that follows a sof pasuq would hide the next verse's number.
+fn without_leading_signs(pieces: [Text]) -> List<Text> {
+  start = pieces.find_where(piece => piece.chars.any(c => unicode.is_letter(c) or c.is_digit()))
+  copy pieces[(start else pieces.size)..]
 }
 
 // Nobody can slip on a piece that has no letters, such as a paseq, so it joins the word before it.
