@@ -43,6 +43,9 @@ test "a passage that's opened for editing and saved is unchanged" (choices: List
 
 expect as_in_scroll("הָאָֽרֶץ׃") == "הארץ" and as_in_scroll("בָּרָ֣א") == "ברא"
 
+// Text that's copied from a PDF often has one character for a letter and its point.
+expect as_in_scroll("\u{fb31}\u{fb2a}\u{fb4b}ם") == "בשום"
+
 test "a word has moved only if it has left its place and turned up in a new one" {
   before = parse("a b a\nc d")
   expect with_moved_words(before, parse("b a a\nc d")) == ["1"]
