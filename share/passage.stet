@@ -97,7 +97,7 @@ pub fn Verse.is_hebrew(self) -> Bool {
 // A scroll has no vowels, trope or punctuation.
 pub fn as_in_scroll(word: Str) -> Text {
   var letters = ""
-  for c in word.chars {
+  for c in unicode.nfd(word).chars {
     if unicode.is_letter(c) { letters.push_char(c) }
   }
 
