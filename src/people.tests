@@ -4,6 +4,7 @@ import ./account { joined }
 import ./family { Family, gather, id_of, invite, start_reading }
 import ./invitations
 import ./main { play }
+import ./reports
 
 test "an invited relative says whether they know the melody, and joins" with scenarios, test_tabs {
   play(() => {
@@ -39,6 +40,20 @@ test "a student accepts or declines, and isn't asked about melody" with scenario
     maya.click(answer)
     expect maya.is_visible("You're chanting") == (answer == "Accept")
     expect tova.send(Server.people.list(id)).invited.is_empty()
+  })
+}
+
+test "a listener who comes back as the student isn't taken to have given up melody"
+    with scenarios, test_tabs {
+  play(() => {
+    tova = joined("Tova")
+    id = start_reading(tova)
+    maya = family.bring_in(tova, id, "Maya", :listener)
+    family.report(maya, id, family.heard("1", sung: "a1"))
+    maya.send(Server.people.leave(id))
+    invite(tova, id, "Maya", :student)
+    maya.open_tab("/").click("Accept")
+    expect maya.send(Server.reports.list(id))[0].melody_slips == 1
   })
 }
 
