@@ -36,6 +36,13 @@ pub fn only_own_melody_answer(before: State, after: State, user_id: Str) -> Bool
   })
 }
 
+// Nobody else is asked, so any other answer would be one that they never gave.
+pub fn only_reporters_answer(before: State, after: State) -> Bool {
+  after.melody_answers.all_changes(before.melody_answers, ((reading_id, person_id), _, answer) => {
+    answer is none or after.role_of(reading_id, person_id) is some(:tutor | :listener)
+  })
+}
+
 // ## Readings
 
 pub fn only_own_readings(before: State, after: State, user_id: Str) -> Bool {

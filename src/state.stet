@@ -137,6 +137,12 @@ pub State is saved_state.Stored {
     )
     proved require kept_answers
 
+    kept_answerers = tx.keeps_rule(
+      "only the tutor and listeners answer about melody",
+      change_rules.only_reporters_answer(before, after),
+    )
+    proved require kept_answerers
+
     kept_authors = tx.keeps_rule(
       "only the tutor and listeners report, in their own names",
       change_rules.reports_in_own_name(before, after, tx.user_id),

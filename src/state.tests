@@ -88,6 +88,16 @@ test "only you say whether you can judge melody" {
   expect not is_allowed("tova", db => db.melody_answers.remove(("noach", "ruth")))
 }
 
+test "only the tutor and listeners answer about melody" {
+  for id in ["tova", "ben"] {
+    expect is_allowed(id, db => db.melody_answers.put(("noach", id), false))
+  }
+
+  for id in ["maya", "eli"] {
+    expect not is_allowed(id, db => db.melody_answers.put(("noach", id), false))
+  }
+}
+
 fn may_save(user_id: Str, report_id: Str, report: Private<Report>) -> Bool {
   is_allowed(user_id, db => db.reports.put(("noach", report_id), report))
 }
