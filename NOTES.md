@@ -25,7 +25,7 @@ Who may do what:
 - Nobody joins a reading without an invitation to their own address, or in another role than it names.
 - Only the tutor and the listeners report, and only in their own names.
 - Only its author changes a report. Only its author or the tutor deletes it.
-- Only you say whether you can judge melody.
+- Only you say whether you can judge melody, and only while you're the tutor or a listener.
 
 What counts:
 - A report covers at least one verse of the passage, and marks only words in the verses that it covers.

@@ -19,7 +19,7 @@ For every mutation, including any that's added later:
 - People join only by an invitation to the address in their profile, in the role that it names. Nobody sets someone else's name or address.
 - Only the tutor and the listeners report, and only in their own names.
 - Only its author changes a report, and only its author or the tutor deletes it.
-- Only you say whether you can judge melody.
+- Only you say whether you can judge melody, and only while you're the tutor or a listener.
 - A report covers at least one of the passage's verses, and marks only words in those that it covers.
 - A verse that's been reported on keeps its number and its count of words.
 - A deleted reading leaves no reports, people, invitations or melody answers behind.

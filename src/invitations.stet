@@ -87,7 +87,7 @@ export mutation accept(
   seen.check_unchanged(shown(db, id, seat))
   db.invitations.remove((id, db.email_of(user.id)))
   db.members.put((id, user.id), seat)
-  db.melody_answers.put((id, user.id), judges_melody)
+  if seat is :listener { db.melody_answers.put((id, user.id), judges_melody) }
 }
 
 export mutation decline(user: User, edit db: State, id: Text) {
