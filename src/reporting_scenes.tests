@@ -42,6 +42,7 @@ test "there's no melody pen without an ear for it, and the student has no form" 
     Family { id, maya, ben, .. } = gather()
     expect not ben.open_tab("/readings/{id}/listen").is_visible("Melody")
     expect not maya.open_tab("/readings/{id}").is_visible("Report a hearing")
+    expect not maya.open_tab("/readings/{id}/listen").is_visible("Save report")
   })
 }
 
