@@ -46,6 +46,26 @@ test "there's no melody pen without an ear for it, and the student has no form" 
   })
 }
 
+test "a form's address shows it to just those who may save it" {
+  set_time_limit(2m)
+  play(() => {
+    Family { id, tova, maya, ruth, ben } = gather()
+    report(ruth, id, heard("1"))
+    everyone = [("Tova", tova), ("Maya", maya), ("Ruth", copy ruth), ("Ben", ben)]
+    (path, may_save) = each(
+      (Text("listen"), "Tova Ruth Ben"),
+      ("reports/{newest_report_id(ruth, id)}/correct", "Ruth"),
+      ("people", "Tova"),
+      ("settings/passage", "Tova"),
+    )
+
+    shown_to = everyone.filter(
+      ((_, person)) => person.open_tab("/readings/{id}/{path}").is_visible(css("main form"))
+    )
+    expect shown_to.map(((name, _)) => Text(name)).join(" ") == may_save
+  })
+}
+
 test "marks survive a reload, and are saved once whatever the network does" {
   play(() => {
     Family { id, ruth, .. } = gather()
