@@ -15,6 +15,10 @@ view NewReport(id: Text) at "/readings/{id}/listen" in ReadingLayout {
   var draft = Draft.of(Sheet {})
   live is_blank = @draft.entry.value() == Entry {}
 
+  if not @reading.allowed.has(:report) {
+    <p class="empty">"Reports come from the people who hear you."</p>
+    return
+  }
   <form
     class="full-form"
     edits={edit @draft}
@@ -77,6 +81,10 @@ view CorrectReport(
 
   fn close() { router.push("/readings/{id}/reports/{report_id}") }
 
+  if not @report.may_correct {
+    <p class="empty">"Only the listener who made a report can correct it."</p>
+    return
+  }
   <form
     class="full-form"
     edits={edit @draft}
