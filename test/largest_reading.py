@@ -1,5 +1,6 @@
 #!/usr/bin/env python3
-"""Runs the longest passage, with a year of daily hearings, through the built server."""
+"""Runs the longest passage, with a year of daily hearings, through the built server. Then it tries
+to fill the server."""
 import json
 import os
 import re
@@ -33,10 +34,19 @@ def wait_for_log(pattern):
     raise SystemExit(f"The server never logged {pattern}.")
 
 
-def join():
-    account = dict(name="Tova", email="tova@example.com", password="a-long-password")
+def join(name):
+    account = dict(name=name, email=f"{name}@example.com", password="a-long-password")
     call("account/join", **account)
-    call("account/join", **account, code=wait_for_log(r"code to join.*?mail: +(\S+)")[1])
+    code = wait_for_log(rf"{name}@example.com.*?code to join.*?mail: +(\S+)")[1]
+    call("account/join", **account, code=code)
+
+
+def setup_of(passage):
+    return dict(details=dict(student_name="Maya", title="Matot-Masei"), passage=passage)
+
+
+def start(passage):
+    return call("readings/start", entered=setup_of(passage))
 
 
 def report(reading_id, verses, slipped_verses):
@@ -67,17 +77,35 @@ def check_padded_report_is_refused(reading_id):
         raise SystemExit("A padded report was accepted.")
 
 
+HUGE_PASSAGE = "\n".join([" ".join(["a" * 60] * 80)] * VERSES)
+
+
+def check_is_stopped(save_a_megabyte):
+    try:
+        for _ in range(30):
+            save_a_megabyte()
+    except urllib.error.HTTPError as refusal:
+        assert "no room left" in json.load(refusal)["message"]
+    else:
+        raise SystemExit("One account saved 30 MB.")
+
+
+def check_nobody_fills_the_server():
+    join("starter")
+    check_is_stopped(lambda: start(HUGE_PASSAGE))
+
+
 with open("log", "w") as log:
     settings = {**os.environ, "SMTP": "log"}
     server = subprocess.Popen([os.environ["PROGRAM"]], env=settings, stdout=log, stderr=log)
 try:
     wait_for_log("listening on")
-    join()
+    join("tova")
     passage = "\n".join([" ".join(["בְּרֵאשִׁית"] * WORDS)] * VERSES)
-    details = dict(student_name="Maya", title="Matot-Masei")
-    reading_id = call("readings/start", entered=dict(details=details, passage=passage))
+    reading_id = start(passage)
     check_year_of_hearings(reading_id)
     check_padded_report_is_refused(reading_id)
+    check_nobody_fills_the_server()
 finally:
     server.terminate()
     server.wait()
