@@ -49,11 +49,14 @@ def start(passage):
     return call("readings/start", entered=setup_of(passage))
 
 
-def report(reading_id, verses, slipped_verses):
-    slips = [dict(verse=str(verse), word=0, kind="melody") for verse in slipped_verses]
+def sheet_of(verses, slipped_verses, words=(0,)):
+    slips = [dict(verse=str(v), word=word, kind="melody") for v in slipped_verses for word in words]
     marks = dict(verses=[str(verse) for verse in verses], slips=slips)
-    basis = dict(revision=1, judges_melody=True)
-    call("reports/add", id=reading_id, sheet=dict(marked_on=basis, entry=dict(marks=marks)))
+    return dict(marked_on=dict(revision=1, judges_melody=True), entry=dict(marks=marks))
+
+
+def report(reading_id, verses, slipped_verses):
+    call("reports/add", id=reading_id, sheet=sheet_of(verses, slipped_verses))
 
 
 def check_year_of_hearings(reading_id):
@@ -78,6 +81,20 @@ def check_padded_report_is_refused(reading_id):
 
 
 HUGE_PASSAGE = "\n".join([" ".join(["a" * 60] * 80)] * VERSES)
+HUGE_SHEET = sheet_of(range(1, VERSES + 1), range(1, VERSES + 1), range(80))
+
+
+def grow_a_reading():
+    reading_id = start("a")
+    was = call("readings/setup", id=reading_id)
+    call("readings/update", id=reading_id, change=dict(was=was, now=setup_of(HUGE_PASSAGE)))
+
+
+def grow_a_report(reading_id):
+    report(reading_id, [1], [])
+    ids = dict(id=reading_id, report_id=call("reports/list", id=reading_id)[0]["id"])
+    was = dict(entry=call("reports/one", **ids)["entry"])
+    call("reports/correct", **ids, change=dict(was=was, now=HUGE_SHEET))
 
 
 def check_is_stopped(save_a_megabyte):
@@ -91,8 +108,19 @@ def check_is_stopped(save_a_megabyte):
 
 
 def check_nobody_fills_the_server():
-    join("starter")
-    check_is_stopped(lambda: start(HUGE_PASSAGE))
+    """Each of these is a way to add data. Each account starts with room, whatever the last did."""
+    ways = dict(
+        starter=lambda _: start(HUGE_PASSAGE),
+        editor=lambda _: grow_a_reading(),
+        reporter=lambda reading_id: call("reports/add", id=reading_id, sheet=HUGE_SHEET),
+        corrector=grow_a_report,
+    )
+    for name, save_a_megabyte in ways.items():
+        join(name)
+        reading_id = start(HUGE_PASSAGE)
+        check_is_stopped(lambda: save_a_megabyte(reading_id))
+        call("readings/delete", id=reading_id)
+        start(HUGE_PASSAGE)
 
 
 with open("log", "w") as log:
@@ -105,6 +133,8 @@ try:
     reading_id = start(passage)
     check_year_of_hearings(reading_id)
     check_padded_report_is_refused(reading_id)
+    for _ in range(50):  # The same tutor still has room for a large class.
+        start(passage)
     check_nobody_fills_the_server()
 finally:
     server.terminate()
