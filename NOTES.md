@@ -51,4 +51,5 @@ What counts:
 - The tutor can respell a word that has marks, and the marks stay with it. An edit is taken for a move, and refused, if the old spelling turns up in a new place in the same save.
 - Listeners don't see who else is in the reading, apart from the student and the tutor.
 - An invitation lasts until it's answered or withdrawn. Inviting the same address again mails it again, and a tutor can send 40 invitations a day, in UTC.
+- One account's readings and reports can take up to about 25 MB, which is over a hundred of the longest portions, or some ten thousand ordinary reports. After that it has to delete some before it adds more.
 - Reports can still be made once the date of the service has passed.

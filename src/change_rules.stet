@@ -135,3 +135,18 @@ pub spec fn covers(stored: Private<Report>, number: Str) -> Bool {
   stored.read(private_rows.read_as(stored.owner)) is some(report)
     and report.marks.verses.has(number)
 }
+
+// ## Room
+
+// Anyone can make an account, so without a limit one could fill the server for every family. This
+// is over a hundred of the longest portions, or some ten thousand ordinary reports.
+const max_bytes_each = 25_000_000
+
+// Only their own rows count, or a refusal would tell a listener about other people's reports.
+pub fn within_share(before: State, after: State, user_id: Str) -> Bool {
+  bytes_of(after, user_id) <= max(max_bytes_each, bytes_of(before, user_id))
+}
+
+fn bytes_of(db: State, user_id: Str) -> Int {
+  Int(db.readings.sum_by(it => it.tutor, user_id)) + db.reports.sum_by(it => it.author, user_id)
+}

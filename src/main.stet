@@ -19,6 +19,7 @@ import ./state { database }
 
 // No query or mutation can look inside a saved report, except through access.open_report.
 claim never uses private_rows.read_as except [access.open_report, state.State.rules]
+claim never uses private_rows.Private.read_for_index except [state.ReportIndexes.add_keys]
 
 fn main() {
   system.private_file_modes()  // so that this machine's other users can't read what it saves

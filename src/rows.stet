@@ -29,3 +29,14 @@ pub data Report { marks: Marks, judged_melody: Bool, heard_at: Moment, note: Not
 
 // How many invitations someone sent, on the last day in UTC that they sent any.
 pub data MailCount { day: time.Date, sent: Int }
+
+// ## Sizes
+// These are about what a row takes of the server's memory, in bytes.
+
+pub fn Reading.bytes(self) -> Size {
+  1_000 + @verses.sum(verse => 50 + verse.words.sum(word => 25 + word.size))
+}
+
+pub fn Report.bytes(self) -> Size {
+  200 + @note.size + 50 * (@marks.verses.size + @marks.slips.size)
+}

@@ -10,7 +10,17 @@ import ./rows { MailCount, Profile, Reading, Report, Seat }
 pub data ReadingIndexes { tutor: store.Index<Text> }
 
 pub ReadingIndexes is store.Indexes<Text, Reading> {
-  fn add_keys(edit self, _id: Text, reading: Reading) { @tutor.add(reading.tutor_id) }
+  fn add_keys(edit self, _id: Text, reading: Reading) {
+    @tutor.add_amount(reading.tutor_id, reading.bytes())
+  }
+}
+
+pub data ReportIndexes { author: store.Index<Text> }
+
+pub ReportIndexes is store.Indexes<(Text, Text), Private<Report>> {
+  fn add_keys(edit self, _key: (Text, Text), stored: Private<Report>) {
+    @author.add_amount(stored.owner, stored.read_for_index(@author).bytes())
+  }
 }
 
 pub data MemberIndexes { user: store.Index<Text>, student_of: store.Index<Text> }
@@ -45,7 +55,8 @@ pub type State {
   pub melody_answers: store.Table<(Text, Text), Bool> = store.Table(),
 
   // By reading and id. A report's owner is its author.
-  pub reports: store.Table<(Text, Text), Private<Report>> = store.Table(),
+  pub reports: store.Table<(Text, Text), Private<Report>, store.InMemory, ReportIndexes> =
+    store.Table(),
 }
 
 pub State is store.Tables
@@ -178,5 +189,12 @@ pub State is saved_state.Stored {
       change_rules.nothing_left_behind(before, after),
     )
     proved require kept_deletions
+
+    // No export tests this first, so this message is what the person is shown.
+    tx.guard_rule(
+      "nobody saves more than their share",
+      change_rules.within_share(before, after, tx.user_id),
+      message: "Your account has no room left. Delete some of your old readings or reports first.",
+    )
   }
 }

@@ -153,3 +153,23 @@ fn may_delete(leaving: Leftover?) -> Bool {
     db.readings.remove("noach")
   })
 }
+
+test "nobody saves more than their share, though someone who is over it may still cut down" {
+  // Each of these takes a little over a megabyte.
+  large = Reading {
+    ..reading_by("tova"),
+    verses: [Verse { number: "1", words: ["a".repeat(1_000_000)] }],
+  }
+
+  var (full, over) = (State {}, State {})
+  for i in 0..24 { full.readings.insert("{i}", large) }
+  for i in 0..30 { over.readings.insert("{i}", large) }
+  expect change_rules.within_share(State {}, full, "tova")
+  expect not is_allowed("tova", db => for i in 0..25 { db.readings.insert("{i}", large) })
+  expect change_rules.within_share(full, over, "ruth")
+
+  var less = copy over
+  less.readings.remove("0")
+  expect change_rules.within_share(over, less, "tova")
+  expect not change_rules.within_share(less, over, "tova")
+}
