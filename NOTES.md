@@ -22,7 +22,7 @@ Who may see what:
 Who may do what:
 - Anyone with an account can start a reading, and is then its tutor. A reading has one tutor, and at most one student.
 - Only the tutor changes the passage, invites people, removes others or deletes the reading.
-- Nobody joins a reading without an invitation to their own address, or in another role than it names.
+- Nobody joins a reading without an invitation to their own address, or in another role than it names. An address is only theirs once they've confirmed it.
 - Only the tutor and the listeners report, and only in their own names.
 - Only its author changes a report. Only its author or the tutor deletes it.
 - Only you say whether you can judge melody, and only while you're the tutor or a listener.

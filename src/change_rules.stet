@@ -1,4 +1,5 @@
 // What each of `State.rules` means. They compare the State before a change with the State after it.
+import server/members { Members }
 import server/private_rows { Private, Reader }
 import ../share/passage { Verse }
 import ./rows { Report }
@@ -8,6 +9,14 @@ import ./state { State }
 
 pub fn only_own_profile(before: State, after: State, user_id: Str) -> Bool {
   after.profiles.all_changes(before.profiles, (id, _, _) => id == user_id)
+}
+
+// Invitations go by a profile's address, so anyone who could choose theirs could take another's.
+pub fn addresses_are_confirmed(before: State, after: State, accounts: Members) -> Bool {
+  after.profiles.all_changes(before.profiles, (id, old_profile, new_profile) => {
+    address = new_profile?.email else return true
+    address == old_profile?.email or accounts.by_name(address)?.id == id
+  })
 }
 
 pub fn only_tutor_invites(before: State, after: State, user_id: Str) -> Bool {

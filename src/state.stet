@@ -172,6 +172,11 @@ pub State is saved_state.Stored {
     )
     proved require kept_profiles
 
+    tx.guard_rule(
+      "a profile's address is one that its owner has confirmed",
+      change_rules.addresses_are_confirmed(before, after, tx.members),
+    )
+
     kept_marks = tx.keeps_rule(
       "a report marks only words in the verses that it covers",
       change_rules.marks_fit(before, after, private_rows.read_as),

@@ -43,9 +43,16 @@ fn report_by(author_id: Str, marked: Marks) -> Private<Report> {
 }
 
 test "nobody sets someone else's name or address" {
-  profile = Profile { name: "Ruth", email: "ruth@example.com" }
-  expect is_allowed("ruth", db => db.profiles.put("ruth", profile))
-  expect not is_allowed("tova", db => db.profiles.put("ruth", profile))
+  profile = Profile { name: "Elijah", email: "eli@example.com" }
+  expect is_allowed("eli", db => db.profiles.put("eli", profile))
+  expect not is_allowed("tova", db => db.profiles.put("eli", profile))
+}
+
+// Every scene that has someone join shows that a confirmed address is allowed.
+test "nobody takes an address that they haven't confirmed" {
+  id = each("eli", "mal")
+  profile = Profile { name: "Maya", email: "maya@example.com" }
+  expect not is_allowed(id, db => db.profiles.put(id, profile))
 }
 
 test "only its tutor starts, changes or deletes a reading" {
