@@ -21,7 +21,7 @@ For every mutation, including any that's added later:
 - Only its author changes a report, and only its author or the tutor deletes it.
 - Only you say whether you can judge melody, and only while you're the tutor or a listener.
 - A report covers at least one of the passage's verses, and marks only words in those that it covers.
-- A verse that's been reported on keeps its number and its count of words.
+- A verse that's been reported on keeps its number and its count of words. That its words don't move is only tested.
 - A deleted reading leaves no reports, people, invitations or melody answers behind.
 
 Those rules are also checked on every change. They're about changes, so they say nothing of rows that another release saved.
@@ -31,7 +31,7 @@ About making a report:
 - No two verses of a passage that's read share a number.
 
 About who sees reports:
-- A query or a mutation can look inside a saved report through only one function. That gives a listener just their own, and the student and the tutor all of their reading's.
+- A query or a mutation can look inside a saved report through only one function. That gives a listener just their own, and the student and the tutor all of their reading's. The store's rules can look inside too, and an index keeps the total size of each person's reports.
 - Adding, correcting or deleting someone else's report, or changing their melody answer, makes no difference to what a listener or a stranger gets from a query about that reading or their own account, even a refusal. This covers the nine queries that src/privacy.stet lists, which are all that there are today. It says nothing of timing.
 
 About the progress, from the saved reports to what `progress.of` returns:
@@ -52,9 +52,10 @@ About what a score must never do:
 
 - That adding, correcting and deleting a report, or changing a melody answer, saves what was asked for, and that ids follow the order of reporting. src/history.tests plays drawn histories of those through the server, with people leaving, verses moving and restarts, and compares the progress and each person's list with a model.
 - That a mutation's reply tells a listener nothing about someone else's new, corrected or deleted report, or their melody answer. The tests can't try the last step of resetting a password.
-- That a stranger learns nothing else of a reading, and that a listener can't tell who else is invited. Ids begin with a counter, so they do hint at how busy the whole server is.
-- That the address in a profile is one that its owner confirmed.
-- The limit of one student, which the store also checks on every change.
+- That a stranger learns nothing else of a reading, and that a listener can't tell who else is invited. An id shows when it was made, and whether the server made another in the same millisecond.
+- That the address in a profile is one that its owner confirmed, the limit of one student, and the limit on what one account saves. The store also checks those three on every change.
+- That no edit of the passage parts a word from its mark. src/passage_edits.tests draws edits to try.
+- That unsaved marks come back after a reload, and that their first save is stopped if the passage or the melody answer has changed.
 - Dividing a passage, mail, and everything on the page, including how it draws the scores, stale screens, lost replies, races and a restart.
 
 ## Finding your way
@@ -69,5 +70,6 @@ Stet's pages are experimental, and `stet doc KNOWN.pages` lists their known bugs
 For a hosting service, run `stet release --verify --target x86_64-linux-gnu` and then `stet deploy docker`, which adds a Dockerfile and out/backup. Ship everything in out/, and give it these settings. `stet doc DEPLOY BACKUPS` has the rest.
 - HOST=0.0.0.0 serves other machines, and PORT is 8080 by default. HOSTS lists the names that people call it by, separated by commas, such as notes.example.com or a router's nas.lan or nas.fritz.box. The server refuses any other, apart from an address or a local name such as localhost.
 - STET_BEHIND_PROXY=https says that a proxy in front of it handles TLS. With no proxy, as on a local network, set it to `none`. Passwords and cookies then travel unencrypted.
+- Anyone with an email address can join, and each account can save about 25 MB, all of which is kept in memory. Nothing limits how many accounts one person makes.
 - DATA is the folder that it saves in, which has to be on a disk that lasts. After the first start, set DATA_THERE=1, so that it won't start empty if that disk is missing. Back it up with `out/backup --from FOLDER --to NEW_FOLDER`, and never with cp.
 - SMTP is the mail relay's HOST:PORT, and SMTP_LOGIN is user:password@HOST if it needs a login. MAIL_FROM is the sender's address, and SITE_URL is where a mail's links lead. The server starts without these, but nobody can join until they're set. To try a build on your own machine, SMTP=log prints the mail.
