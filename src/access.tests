@@ -149,7 +149,8 @@ fn correct_and_delete_a_report(author: TestClient, id: Str) {
   first = Entry { marks: family.heard("3"), heard_at: Moment.epoch() }
   author.send(family.reporting(author, id, first))
   report_id = author.send(Server.reports.list(id)).reversed()[0].id
-  second = author.send(family.correcting(author, id, report_id, Entry { ..first, note: "Better" })).entry
+  second =
+    author.send(family.correcting(author, id, report_id, Entry { ..first, note: "Better" })).entry
   author.send(Server.reports.delete(id, report_id, Seen.of(second)))
 }
 

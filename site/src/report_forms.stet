@@ -100,14 +100,19 @@ view CorrectReport(
   >
     <h2>"Correct your report"</h2>
     <drafts.Autosave name="correction"/>
-    <ReportFields
-      draft={edit @draft}
-      reading={@reading}
-      judges_melody={@report.judged_melody}
-    />
+    <ReportFields draft={edit @draft} reading={@reading} judges_melody={@report.judged_melody}/>
     <footer class="save-bar">
       <Tally marked={@draft.entry.marks.value() else Marks {}}/>
-      <button type="button" class="ghost" on.click={form.reset(); close()}>"Cancel"</button>
+      <button
+        type="button"
+        class="ghost"
+        on.click={
+          form.reset()
+          close()
+        }
+      >
+        "Cancel"
+      </button>
       <button class="primary">"Save changes"</button>
     </footer>
   </form>
@@ -115,7 +120,8 @@ view CorrectReport(
 
 view ReportFields(edit draft: Draft<Sheet>, reading: OpenReading, judges_melody: Bool) {
   live marked = @draft.entry.marks.value() else Marks {}
-  live possible = (if judges_melody { @marked } else { @marked.without_melody() }).tidied(reading.verses)
+  live possible =
+    (if judges_melody { @marked } else { @marked.without_melody() }).tidied(reading.verses)
 
   fn mark(new_marks: Marks) {
     if @draft.marked_on.value() is none { @draft.marked_on.set(reading.basis) }
