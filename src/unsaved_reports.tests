@@ -96,3 +96,15 @@ test "a correction that's canceled or saved leaves no draft" {
     expect tab.is_visible(tally) and not tab.has_text(css("main"), "hasn't been saved")
   })
 }
+
+test "opening a report whose verses have since been reordered isn't taken for marking it" {
+  play(() => {
+    Family { id, tova, ruth, .. } = gather()
+    family.report(ruth, id, family.heard("12", said: "a1 b1"))
+    _ = tova.send(family.rewriting(tova, id, "2 b1 b2\n1 a1 a2 a3"))
+    tab = ruth.open_tab("/readings/{id}/reports/{family.newest_report_id(ruth, id)}/correct")
+    tab.type("A note for the student and the tutor (optional)", "Lovely")
+    tab.click("Save changes")
+    expect ruth.send(Server.reports.list(id))[0].note == "Lovely"
+  })
+}
