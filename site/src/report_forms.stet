@@ -130,7 +130,8 @@ view ReportFields(edit draft: Draft<Sheet>, reading: OpenReading, judges_melody:
 
   // If the passage or the melody setting changes, a mark may be left that can't be seen or undone.
   task drop_impossible_marks {
-    run while @possible != @marked
+    run while @possible.verses.size < @marked.verses.size
+      or @possible.slips.size < @marked.slips.size
 
     @draft.entry.marks.set(@possible)
   }
