@@ -1,25 +1,15 @@
 # Notes
 
-A *reading* is one student's passage, with her tutor and her family listeners. A *report* is what one person says about one hearing.
+A *reading* is one student's passage, with her tutor and her family listeners. A *report* is what one person says that they heard. A *run-through* is one chanting that several people can report on. A *hearing* is all of a run-through's reports together, or any other report by itself.
 
 ## Open questions
 
-Each has the answer that the app gives today.
-
-- **May anyone make an account and start a reading?** Yes. Each account's data and invitations are limited, but someone who makes many accounts could still fill the server, or have it mail strangers the 200 characters of their own name and a student's. The alternative is that only approved tutors start readings.
-- **What if the tutor replaces a marked word with a different one?** It's taken for a respelling, and keeps its marks, even if the whole verse is replaced by a new one with as many words. That lets a transliteration be swapped for the Hebrew. The alternative is to ask the tutor whether to keep them.
-- **What if the tutor renumbers a verse while someone is marking it?** If nobody has reported on it yet, that's allowed, and their unsaved marks in it are dropped, or stay with whichever verse now has its number. They're only told when they press Save. The alternative is to give verses ids that outlast their numbers.
-- **When was a report heard, if it was begun one day and saved on another?** When it was saved, unless they enter a time, so it can count as newer than hearings that came after it. The alternative is the time of the first tap.
-- **Do two people who hear the same run-through make one hearing or two?** Two. Each report is a hearing.
-- **Which five hearings make a melody score?** The last five of that word by people who can judge melody. Otherwise five hearings by someone who can't would wipe out a melody problem that nobody has heard her fix. For the same reason, a word's overall shade is never lighter than its melody shade, so it can be shaded though its last five hearings were clean, which the brief doesn't say. The two aren't added, so a melody slip from before the last five hearings and a newer slip of pronunciation make a shade of 1, though both count toward the pick.
-- **What if someone changes their answer about melody?** A report counts toward melody only if its listener could judge melody when they made it, and still says so. Nothing is erased, so a wrong answer can be taken back.
-- **Is a word that's wrong in both ways one slip or two?** It went wrong once, for its shade. It's two slips when verses are picked.
-- **May listeners see the shading and the picked verses?** No, since those give away other people's reports.
+None. The earlier ones are under "Decided", at the end.
 
 ## Rules that must always hold
 
 Who may see what:
-- A family listener sees the passage and their own reports, and nothing that comes from anyone else's.
+- A family listener sees the passage, each run-through's time and verses, and their own reports. They learn nothing of anyone else's report, not even that there is one.
 - The student and the tutor see everything in their reading.
 - Nobody else sees anything of a reading. Someone who is invited sees only its title, and the student's and the tutor's names.
 
@@ -29,19 +19,32 @@ Who may do what:
 - Nobody joins a reading without an invitation to their own address, or in another role than it names. An address is only theirs once they've confirmed it.
 - Only the tutor and the listeners report, and only in their own names.
 - Only its author changes a report. Only its author or the tutor deletes it.
+- Only the student or the tutor starts a run-through, and nobody edits one. The tutor can delete any, and the student one that has no reports.
 - Only you say whether you can judge melody, and only while you're the tutor or a listener.
 
 What counts:
 - A report covers at least one verse of the passage, and marks only words in the verses that it covers.
 - A verse that someone has reported on keeps its number and its count of words, and no edit moves one of its words, so that marks stay on their words.
+- Each person has at most one report in a run-through, and it has the run-through's time.
+- However many people report on a run-through, it counts once, and one person's clean report never hides another's mark. With no reports, it isn't a hearing.
 - A word is judged only by hearings that included it, and by the last five of those.
-- A listener who says that they can't judge melody never counts toward a melody score, for better or for worse.
+- A listener who says that they can't judge melody never counts toward a melody score, for better or for worse, even by sharing a run-through with someone who can.
 - The verses to practice are the three in a row with the most slips that still count.
 - A word has cleared when it once slipped, and no slip of either kind still counts.
 
 ## Other rules
 
-- Hearings are ordered by when they were heard, and then by when they were reported. None can be in the future.
+- Hearings are ordered by when they were heard, and then by when the run-through was started or the separate report was first saved. None can be in the future.
+- A run-through is of the verses from its first to its last, as the passage stood when it was started. Its time is then, unless an earlier one is entered. They're listed newest first.
+- A run-through includes a word if any of its reports covers that verse, and the word slipped, once for each kind, if any of them marks it. For melody, only the reports that count toward melody have a say.
+- A word's history has a line for each hearing that counts, which names who marked the word and who heard it clean.
+- A new report has to say which run-through it was, or that it was separate, if one that its author hasn't reported on has a time in the last 24 hours. Otherwise it's separate unless they choose one. The form shows the newest three, and has the rest in a list.
+- Choosing a run-through ticks its verses, if none is ticked yet. Only what's ticked counts, even outside its verses.
+- A second report in a run-through is refused, and its author is told to correct the first.
+- A correction can move a report into or out of a run-through. One that's moved out keeps its time, unless another is entered.
+- The choice is kept with unsaved marks. If that run-through has been deleted, the save is stopped until they choose again.
+- A deleted run-through's reports stay, with their time, as separate hearings. Run-throughs stay if the student leaves, and go when the reading is deleted.
+- A run-through never stops an edit of the passage. A verse number that's gone drops out of it for good, even if a later verse gets that number, and one that has lost every verse stays.
 - If several runs of verses tie, the earliest is picked. A passage of under three verses is picked whole, and nothing is picked when no slip counts.
 - Verses are "in a row" when they're next to each other in the passage, whatever their numbers.
 - Someone who leaves or is removed loses all access, but their reports stay and still count.
@@ -56,5 +59,16 @@ What counts:
 - Listeners don't see who else is in the reading, apart from the student and the tutor.
 - An address with a slash or with letters outside ASCII can have an account, but can't be invited.
 - An invitation lasts until it's answered or withdrawn. Inviting the same address again mails it again, and a tutor can send 40 invitations a day, in UTC.
-- One account's readings and reports can take up to about 25 MB, which is over a hundred of the longest portions, or some ten thousand ordinary reports. After that it has to delete some before it adds more.
+- One account's readings, reports and the run-throughs that it started can take up to about 25 MB, which is over a hundred of the longest portions, or some ten thousand ordinary reports. After that it has to delete some before it adds more.
 - Reports can still be made once the date of the service has passed.
+
+### Decided
+
+- Anyone may make an account and start a reading. Each account's data and invitations are limited, but the number of accounts isn't.
+- A marked word that the tutor replaces with a different one is taken for a respelling, and keeps its marks, even if the whole verse is replaced by one with as many words. That lets a transliteration be swapped for the Hebrew.
+- The tutor may renumber a verse that nobody has reported on, even while someone is marking it. Their unsaved marks in it are dropped, or stay with whichever verse now has its number, and they're told when they press Save.
+- A separate report is dated when it's saved, unless a time is entered, even if it was begun on another day.
+- A melody score is from the word's last five hearings by people who can judge melody. A word's shade is never lighter than its melody shade, so it can be shaded though its last five hearings were clean. The two aren't added, so an older melody slip and a newer slip of pronunciation make a shade of 1, though both count toward the pick.
+- A report counts toward melody only if its listener could judge melody when they made it, and still says so. Nothing is erased, so a wrong answer can be taken back.
+- A word that's wrong in both ways went wrong once, for its shade. It's two slips when verses are picked.
+- Listeners don't see the shading or the picked verses, since those give away other people's reports.
