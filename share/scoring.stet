@@ -5,15 +5,22 @@ part scoring_harms
 import ./marks { Kind, Marks, Slip }
 import ./passage { Verse }
 import ./scoring_rules {
-  is_pick, is_verse_score, is_word_score, last_five, recent_verdicts, slipped, went_wrong, with_say,
+  is_pick, is_source, is_verse_score, is_word_score, last_five, recent_verdicts, slipped,
+  went_wrong, with_say,
 }
 
 pub const recent_count = 5
 const run_length = 3
 
-// A report, as it counts today. Every list of these is oldest first.
-pub data Hearing { source: Source, marks: Marks, judges_melody: Bool }
-pub data Source { listener: Text, heard_at: Moment }
+// One chanting, with all that was reported of it. Every list of these is oldest first.
+pub data Hearing { heard_at: Moment, opinions: List<Opinion> }
+
+// A report, as it counts today.
+pub data Opinion { listener: Text, marks: Marks, judges_melody: Bool }
+
+// Who had a say about one kind of slip in one verse, and the positions of the words they marked.
+pub data Source { heard_at: Moment, judges: List<Judge> }
+pub data Judge { listener: Text, marked: List<Int> }
 
 pub data ScoredWord {
   // Whether it slipped in each of the hearings that count, oldest first.
@@ -34,43 +41,55 @@ pub data ScoredVerse {
 
 // ## Which hearings count
 
-// What one hearing says about one verse.
-data VerseHearing { source: Source, slips: List<Slip> }
+// What one hearing says about one verse, from those who have a say about some kind of slip in it.
+data VerseHearing { heard_at: Moment, opinions: List<VerseOpinion> }
+data VerseOpinion { listener: Text, slips: List<Slip> }
 
-// Whether this says just what the whole hearing does about each of the verse's words.
-spec fn VerseHearing.is_from(self, hearing: Hearing, number: Str) -> Bool {
-  @source == hearing.source and every word: Int {
-    @slips.any(slip => slip.word == word) == went_wrong(hearing, number, word)
-      and every kind: Kind {
-        @slips.any(slip => slip.word == word and slip.kind == kind)
-          == slipped(hearing, number, word, kind)
-      }
+// Whether this says just what the whole report does about each of the verse's words.
+spec fn VerseOpinion.is_from(self, opinion: Opinion, number: Str) -> Bool {
+  @listener == opinion.listener and every word: Int {
+    every kind: Kind {
+      @slips.any(slip => slip.word == word and slip.kind == kind)
+        == scoring_rules.marked(opinion, number, word, kind)
+    }
   }
 }
 
-spec fn are_from(parts: [VerseHearing], hearings: [Hearing], number: Str) -> Bool {
-  parts.size == hearings.size and every i, part in parts { part.is_from(hearings[i], number) }
+spec fn VerseHearing.is_from(self, hearing: Hearing, number: Str, kind: Kind) -> Bool {
+  judges = scoring_rules.judges_in(hearing, number, kind)
+  @heard_at == hearing.heard_at
+    and @opinions.size == judges.size
+    and every i, part in @opinions { part.is_from(judges[i], number) }
 }
 
-fn Hearing.of_verse(self, number: Str) -> VerseHearing? {
+spec fn are_from(parts: [VerseHearing], hearings: [Hearing], number: Str, kind: Kind) -> Bool {
+  parts.size == hearings.size and every i, part in parts { part.is_from(hearings[i], number, kind) }
+}
+
+fn Opinion.of_verse(self, number: Str, kind: Kind) -> VerseOpinion? {
+  claim (result is not none) == scoring_rules.can_judge(self, number, kind)
   claim if result is some(part) { part.is_from(self, number) }
 
-  if not @marks.verses.has(number) { return none }
+  if (kind is :melody and not @judges_melody) or not @marks.verses.has(number) { return none }
   slips = @marks.slips.filter(
     slip => slip.verse == number and (slip.kind is :pronunciation or @judges_melody)
   )
-  VerseHearing { source: @source, slips }
+  VerseOpinion { listener: @listener, slips }
+}
+
+fn Hearing.of_verse(self, number: Str, kind: Kind) -> VerseHearing? {
+  claim (result is not none) == scoring_rules.has_say(self, number, kind)
+  claim if result is some(part) { part.is_from(self, number, kind) }
+
+  opinions = @opinions.filter_map(opinion => opinion.of_verse(number, kind))
+  if opinions.is_empty() { none } else { VerseHearing { heard_at: @heard_at, opinions } }
 }
 
 // The hearings that have a say about this kind of slip in a verse.
 fn judges_of(hearings: [Hearing], number: Str, kind: Kind) -> List<VerseHearing> {
-  claim are_from(result, with_say(hearings, number, kind), number)
+  claim are_from(result, with_say(hearings, number, kind), number, kind)
 
-  hearings.filter_map(hearing => if kind is :melody and not hearing.judges_melody {
-    none
-  } else {
-    hearing.of_verse(number)
-  })
+  hearings.filter_map(hearing => hearing.of_verse(number, kind))
 }
 
 fn latest(hearings: [VerseHearing]) -> [VerseHearing] {
@@ -96,8 +115,8 @@ pub fn score(verse: Verse, hearings: [Hearing]) -> ScoredVerse {
   ScoredVerse {
     verse,
     words: List.filled_by(verse.words.size, word => score_word(word, everyone, melody_judges)),
-    pronunciation_sources: latest(everyone).map(hearing => hearing.source),
-    melody_sources: latest(melody_judges).map(hearing => hearing.source),
+    pronunciation_sources: latest(everyone).map(hearing => hearing.source(:pronunciation)),
+    melody_sources: latest(melody_judges).map(hearing => hearing.source(:melody)),
   }
 }
 
@@ -107,15 +126,30 @@ fn score_word(word: Int, everyone: [VerseHearing], melody_judges: [VerseHearing]
     melody: verdicts(melody_judges, word, :melody),
     times_wrong: latest(everyone).count(hearing => hearing.faults(word)),
     times_ever_wrong: everyone.count(hearing => hearing.faults(word)),
-    last_wrong: everyone.last_where(hearing => hearing.faults(word))?.source.heard_at,
+    last_wrong: everyone.last_where(hearing => hearing.faults(word))?.heard_at,
   }
 }
 
 fn verdicts(judges: [VerseHearing], word: Int, kind: Kind) -> List<Bool> {
-  latest(judges).map(hearing => hearing.slips.any(slip => slip.word == word and slip.kind == kind))
+  latest(judges).map(hearing => hearing.has_slip(word, kind))
 }
 
-fn VerseHearing.faults(self, word: Int) -> Bool { @slips.any(slip => slip.word == word) }
+fn VerseHearing.has_slip(self, word: Int, kind: Kind) -> Bool {
+  @opinions.any(opinion => opinion.slips.any(slip => slip.word == word and slip.kind == kind))
+}
+
+fn VerseHearing.faults(self, word: Int) -> Bool {
+  @opinions.any(opinion => opinion.slips.any(slip => slip.word == word))
+}
+
+fn VerseHearing.source(self, kind: Kind) -> Source {
+  judges = @opinions.map(opinion => Judge {
+    listener: opinion.listener,
+    marked: opinion.slips.filter(slip => slip.kind == kind).map(slip => slip.word),
+  })
+
+  Source { heard_at: @heard_at, judges }
+}
 
 pub fn ScoredWord.verdicts(self, kind: Kind) -> [Bool] {
   match kind {

@@ -2,20 +2,32 @@
 // is a slip of pronunciation, M of melody, B of both and C is clean. Without one, p is a slip and c
 // is clean. A dash is a hearing that had slips, but only of another verse.
 fn after(history: Str) -> ScoredWord {
+  scored(history.bytes.map(letter => "{Char(letter)}").join(" ")).words[0]
+}
+
+// Here spaces divide the hearings, and each letter is one person's report, under that name.
+fn scored(history: Str) -> ScoredVerse {
   var hearings = List<Hearing>()
-  for hour, letter in history.bytes {
-    verse: Text = if letter == '-' { "2" } else { "1" }
-    var slips = List<Slip>()
-    if letter is 'P' | 'p' | 'B' | '-' { slips.push(Slip { verse, word: 0, kind: :pronunciation }) }
-    if letter is 'M' | 'm' | 'B' | '-' { slips.push(Slip { verse, word: 0, kind: :melody }) }
+  for hour, letters in history.words().list() {
     hearings.push(Hearing {
-      source: Source { listener: "Ruth", heard_at: Moment.epoch() + 1h * hour },
-      marks: Marks { verses: [verse], slips },
-      judges_melody: letter is not 'a'..='z',
+      heard_at: Moment.epoch() + 1h * hour,
+      opinions: letters.bytes.map(opinion_for),
     })
   }
 
-  score(Verse { number: "1", words: ["word"] }, hearings).words[0]
+  score(Verse { number: "1", words: ["word"] }, hearings)
+}
+
+fn opinion_for(letter: u8) -> Opinion {
+  verse: Text = if letter == '-' { "2" } else { "1" }
+  var slips = List<Slip>()
+  if letter is 'P' | 'p' | 'B' | '-' { slips.push(Slip { verse, word: 0, kind: :pronunciation }) }
+  if letter is 'M' | 'm' | 'B' | '-' { slips.push(Slip { verse, word: 0, kind: :melody }) }
+  Opinion {
+    listener: "{Char(letter)}",
+    marks: Marks { verses: [verse], slips },
+    judges_melody: letter is not 'a'..='z',
+  }
 }
 
 test "a word is shaded by its last five hearings" {
@@ -51,6 +63,24 @@ test "a word clears after five clean hearings by people who could tell" {
   expect not after(each("", "CCCCCC", "PCCCC", "MCCCCc", "PCCCCCM", "P-----")).has_cleared()
   expect after("PBCCCCC").times_ever_wrong == 2
   expect after("PBCCCCC").last_wrong == Moment.epoch() + 1h
+}
+
+test "several reports of one hearing count once, and no clean one hides a mark" {
+  word = copy scored(each("PCCCCC", "cccccP", "PPp")).words[0]
+  expect word.pronunciation == [true] and word.shade() == 1 and not word.has_cleared()
+  expect scored("PM").words[0].shade() == 1 and scored("PM").words[0].all_slips() == 2
+}
+
+test "a shared hearing judges melody only if someone who can has covered the verse" {
+  expect scored("M -c -c -c -c -c").words[0].melody == [true]
+  expect scored("Cm cM").words[0].melody == [false, true]
+}
+
+test "a hearing names those who had a say, with what each marked" {
+  verse = scored("Pc-M")
+  said = verse.pronunciation_sources[0].judges.map(it => "{it.listener}{it.marked.size}")
+  sung = verse.melody_sources[0].judges.map(it => "{it.listener}{it.marked.size}")
+  expect said == ["P1", "c0", "M0"] and sung == ["P0", "M1"]
 }
 
 test "the three verses with the most slips are picked, and the earliest of a tie" {

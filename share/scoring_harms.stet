@@ -12,7 +12,10 @@ pub fn skipped_verse_is_unchanged(
 ) -> Bool {
   claim result
 
-  if at > history.size or hearing.marks.verses.has(verse.number) { return true }
+  if at > history.size or hearing.opinions.any(it => it.marks.verses.has(verse.number)) {
+    return true
+  }
+
   before = score(verse, history)
   history.insert(at, hearing)
   after = score(verse, history)
@@ -54,9 +57,11 @@ pub proof fn unfaulted_word_is_plain(
 ) {
   require is_word_score(scored, history, number, word)
   require every hearing in history {
-    every slip in hearing.marks.slips {
-      if slip.verse == number and slip.word == word {
-        slip.kind is :melody and not hearing.judges_melody
+    every opinion in hearing.opinions {
+      every slip in opinion.marks.slips {
+        if slip.verse == number and slip.word == word {
+          slip.kind is :melody and not opinion.judges_melody
+        }
       }
     }
   }
@@ -77,7 +82,8 @@ pub fn melody_is_unchanged_by_non_judge(
 ) -> Bool {
   claim result
 
-  if at > history.size or word >= verse.words.size or hearing.judges_melody { return true }
+  if at > history.size or word >= verse.words.size { return true }
+  if hearing.opinions.any(it => it.judges_melody) { return true }
   before = score(verse, history)
   history.insert(at, hearing)
   score(verse, history).words[word].melody == before.words[word].melody
@@ -88,20 +94,28 @@ pub fn non_judges_melody_marks_are_ignored(
   verse: Verse,
   edit history: List<Hearing>,
   at: Size,
+  who: Size,
 ) -> Bool {
   claim result
 
-  if at >= history.size or history[at].judges_melody { return true }
+  if at >= history.size or who >= history[at].opinions.size { return true }
+  if history[at].opinions[who].judges_melody { return true }
   before = score(verse, history)
-  history[at].marks.slips.retain(slip => slip.kind is not :melody)
+  history[at].opinions[who].marks.slips.retain(slip => slip.kind is not :melody)
   after = score(verse, history)
-  spec marked = (old history)[at]
+  spec marked = (old history)[at].opinions[who]
   proof narrower_filter(
     marked.marks.slips,
     slip => slip.kind is not :melody,
     slip => slip.verse == verse.number and (slip.kind is :pronunciation or marked.judges_melody),
   )
-  prove identical(history[at].of_verse(verse.number), marked.of_verse(verse.number))
+  prove every kind: Kind {
+    identical(
+      history[at].opinions[who].of_verse(verse.number, kind),
+      marked.of_verse(verse.number, kind),
+    )
+  }
+
   prove every kind: Kind {
     identical(judges_of(history, verse.number, kind), judges_of(old history, verse.number, kind))
   }
@@ -119,7 +133,8 @@ pub fn melody_problem_outlasts_non_judge(
 ) -> Bool {
   claim result
 
-  if at > history.size or word >= verse.words.size or hearing.judges_melody { return true }
+  if at > history.size or word >= verse.words.size { return true }
+  if hearing.opinions.any(it => it.judges_melody) { return true }
   melody_slips = score(verse, history).words[word].slips(:melody)
   history.insert(at, hearing)
   after = score(verse, history)

@@ -2,12 +2,21 @@
 // code that they judge. Every list of hearings is oldest first.
 import ./marks { Kind }
 import ./passage { Verse }
-import ./scoring { Hearing, Run, ScoredVerse, ScoredWord }
+import ./scoring { Hearing, Opinion, Run, ScoredVerse, ScoredWord, Source }
 
-// A hearing has a say about a verse that it included, and about its melody only if the listener can
+// A report has a say about a verse that it covers, and about its melody only if the listener can
 // judge that.
+pub spec fn can_judge(opinion: Opinion, number: Str, kind: Kind) -> Bool {
+  opinion.marks.verses.has(number) and (kind is :pronunciation or opinion.judges_melody)
+}
+
+pub spec fn judges_in(hearing: Hearing, number: Str, kind: Kind) -> [Opinion] {
+  hearing.opinions.filter(opinion => can_judge(opinion, number, kind))
+}
+
+// A hearing has a say if any of its reports does.
 pub spec fn has_say(hearing: Hearing, number: Str, kind: Kind) -> Bool {
-  hearing.marks.verses.has(number) and (kind is :pronunciation or hearing.judges_melody)
+  any opinion in hearing.opinions { can_judge(opinion, number, kind) }
 }
 
 pub spec fn with_say(hearings: [Hearing], number: Str, kind: Kind) -> [Hearing] {
@@ -19,10 +28,15 @@ pub spec fn last_five(hearings: [Hearing], number: Str, kind: Kind) -> [Hearing]
   judges[max(0, judges.size - 5)..]
 }
 
-pub spec fn slipped(hearing: Hearing, number: Str, word: Int, kind: Kind) -> Bool {
-  has_say(hearing, number, kind) and any slip in hearing.marks.slips {
+pub spec fn marked(opinion: Opinion, number: Str, word: Int, kind: Kind) -> Bool {
+  can_judge(opinion, number, kind) and any slip in opinion.marks.slips {
     slip.verse == number and slip.word == word and slip.kind == kind
   }
+}
+
+// A word slipped, once for each kind, if any of a hearing's reports marks it.
+pub spec fn slipped(hearing: Hearing, number: Str, word: Int, kind: Kind) -> Bool {
+  any opinion in hearing.opinions { marked(opinion, number, word, kind) }
 }
 
 pub spec fn went_wrong(hearing: Hearing, number: Str, word: Int) -> Bool {
@@ -41,15 +55,32 @@ pub spec fn is_word_score(scored: ScoredWord, hearings: [Hearing], number: Str, 
     and scored.times_wrong == recent.count(hearing => went_wrong(hearing, number, word))
     and scored.times_ever_wrong == ever.count(hearing => went_wrong(hearing, number, word))
     and scored.last_wrong
-      == ever.last_where(hearing => went_wrong(hearing, number, word))?.source.heard_at
+      == ever.last_where(hearing => went_wrong(hearing, number, word))?.heard_at
+}
+
+// It names everyone who had a say, with just the words that each marked.
+pub spec fn is_source(source: Source, hearing: Hearing, number: Str, kind: Kind) -> Bool {
+  judges = judges_in(hearing, number, kind)
+  source.heard_at == hearing.heard_at
+    and source.judges.size == judges.size
+    and every i, judge in source.judges {
+      judge.listener == judges[i].listener and every word: Int {
+        judge.marked.has(word) == marked(judges[i], number, word, kind)
+      }
+    }
+}
+
+pub spec fn are_sources(sources: [Source], hearings: [Hearing], number: Str, kind: Kind) -> Bool {
+  recent = last_five(hearings, number, kind)
+  sources.size == recent.size
+    and every i, source in sources { is_source(source, recent[i], number, kind) }
 }
 
 pub spec fn is_verse_score(scored: ScoredVerse, hearings: [Hearing], verse: Verse) -> Bool {
   number = verse.number
   scored.verse == verse
-    and scored.pronunciation_sources
-      == last_five(hearings, number, :pronunciation).map(it => it.source)
-    and scored.melody_sources == last_five(hearings, number, :melody).map(it => it.source)
+    and are_sources(scored.pronunciation_sources, hearings, number, :pronunciation)
+    and are_sources(scored.melody_sources, hearings, number, :melody)
     and scored.words.size == verse.words.size
     and every word, score in scored.words { is_word_score(score, hearings, number, word) }
 }

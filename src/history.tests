@@ -4,7 +4,7 @@ import calls { Edit, Seen }
 import server/scenarios { TestClient, kill, start }
 import ../share/marks { Kind, Marks, Slip }
 import ../share/passage { Verse }
-import ../share/scoring { Run, ScoredVerse, ScoredWord, Source }
+import ../share/scoring { Judge, Run, ScoredVerse, ScoredWord, Source }
 import ./family { Family }
 import ./main { play }
 import ./people
@@ -223,9 +223,11 @@ fn Model.score(self, verse: Verse) -> ScoredVerse {
     has_ear = kept.judged_melody and @judges_melody[Int(kept.author)]
     is_recent = pronunciation_sources.size < 5
     is_recent_melody = has_ear and melody_sources.size < 5
-    source = Source { listener: kept.author.label, heard_at: kept.heard_at }
-    if is_recent { pronunciation_sources.insert(0, source) }
-    if is_recent_melody { melody_sources.insert(0, source) }
+    if is_recent {
+      pronunciation_sources.insert(0, source_of([kept], verse, :pronunciation))
+    }
+
+    if is_recent_melody { melody_sources.insert(0, source_of([kept], verse, :melody)) }
     for position, edit word in words {
       slip = Slip { verse: verse.number, word: position, kind: :pronunciation }
       said_wrong = kept.marks.slips.has(slip)
@@ -241,6 +243,21 @@ fn Model.score(self, verse: Verse) -> ScoredVerse {
   }
 
   ScoredVerse { verse, words, pronunciation_sources, melody_sources }
+}
+
+fn source_of(judges: [Kept], verse: Verse, kind: Kind) -> Source {
+  positions = List.filled_by(verse.words.size, word => Int(word))
+  Source {
+    heard_at: judges[0].heard_at,
+    judges: judges.map(kept => Judge {
+      listener: kept.author.label,
+      marked: positions.filter(word => kept.marks.slips.has(Slip {
+        verse: verse.number,
+        word,
+        kind,
+      })),
+    }),
+  }
 }
 
 fn worst_three(verses: [ScoredVerse]) -> Run? {

@@ -2,7 +2,7 @@
 // corrected or deleted leaves nothing behind.
 import server/backend { User }
 import ../share/passage { Verse }
-import ../share/scoring { Hearing, Run, ScoredVerse, Source }
+import ../share/scoring { Hearing, Opinion, Run, ScoredVerse }
 import ../share/scoring_rules { is_pick, is_verse_score, verse_slips }
 import ./access { FiledReport }
 import ./account
@@ -41,16 +41,17 @@ fn add_up(hearings: [Hearing], passage_verses: [Verse]) -> Progress {
 
 fn as_hearing(db: State, reading_id: Str, filed: FiledReport) -> Hearing {
   claim identical(result, hearing_of(db, reading_id, filed))
-  claim if not db.judges_melody(reading_id, filed.author_id) { not result.judges_melody }
+  claim if not db.judges_melody(reading_id, filed.author_id) {
+    not result.opinions[0].judges_melody
+  }
 
-  Hearing {
-    source: Source {
-      listener: account.name_of(db, filed.author_id),
-      heard_at: filed.report.heard_at,
-    },
+  opinion = Opinion {
+    listener: account.name_of(db, filed.author_id),
     marks: filed.report.marks,
     judges_melody: db.counts_toward_melody(reading_id, filed.author_id, filed.report),
   }
+
+  Hearing { heard_at: filed.report.heard_at, opinions: [opinion] }
 }
 
 // ## What the claims mean
@@ -69,14 +70,13 @@ spec fn are_all_reports(filed: [FiledReport], db: State, reading_id: Str) -> Boo
 // A report counts toward melody only if its author could judge that then, and still says so.
 spec fn hearing_of(db: State, reading_id: Str, filed: FiledReport) -> Hearing {
   FiledReport { author_id, report, .. } = filed
-  Hearing {
-    source: Source {
-      listener: db.profiles.row(author_id)?.name else "",
-      heard_at: report.heard_at,
-    },
+  opinion = Opinion {
+    listener: db.profiles.row(author_id)?.name else "",
     marks: report.marks,
     judges_melody: report.judged_melody and db.melody_answers.row((reading_id, author_id)) == true,
   }
+
+  Hearing { heard_at: report.heard_at, opinions: [opinion] }
 }
 
 spec fn Progress.follows_from(self, hearings: [Hearing], passage_verses: [Verse]) -> Bool {

@@ -9,8 +9,8 @@ proof fn word_follows_rules(
   melody_judges: [VerseHearing],
 ) {
   require max(everyone.size, melody_judges.size) <= Size.max_items()
-  require are_from(everyone, with_say(hearings, number, :pronunciation), number)
-  require are_from(melody_judges, with_say(hearings, number, :melody), number)
+  require are_from(everyone, with_say(hearings, number, :pronunciation), number, :pronunciation)
+  require are_from(melody_judges, with_say(hearings, number, :melody), number, :melody)
   claim is_word_score(score_word(word, everyone, melody_judges), hearings, number, word)
 
   all = with_say(hearings, number, :pronunciation)
@@ -23,10 +23,10 @@ proof fn word_follows_rules(
 }
 
 proof fn faults_agree(parts: [VerseHearing], hearings: [Hearing], number: Str, word: Size) {
-  require are_from(parts, hearings, number)
+  require are_from(parts, hearings, number, :pronunciation)
   claim parts.count(it => it.faults(word)) == hearings.count(it => went_wrong(it, number, word))
-  claim parts.last_where(it => it.faults(word))?.source.heard_at
-    == hearings.last_where(it => went_wrong(it, number, word))?.source.heard_at
+  claim parts.last_where(it => it.faults(word))?.heard_at
+    == hearings.last_where(it => went_wrong(it, number, word))?.heard_at
 }
 
 proof fn narrower_filter(slips: [Slip], wide: fn(Slip) -> Bool, narrow: fn(Slip) -> Bool) {

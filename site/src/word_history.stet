@@ -19,13 +19,13 @@ pub view WordHistory(scored: ScoredVerse, word: Int, on.close) {
           <Icon name={icons.x}/>
         </button>
       </div>
-      <Verdicts kind={:pronunciation} score={score} sources={scored.pronunciation_sources}/>
-      <Verdicts kind={:melody} score={score} sources={scored.melody_sources}/>
+      <Verdicts kind={:pronunciation} word={word} score={score} sources={scored.pronunciation_sources}/>
+      <Verdicts kind={:melody} word={word} score={score} sources={scored.melody_sources}/>
     </div>
   </dialog.Dialog>
 }
 
-view Verdicts(kind: Kind, score: ScoredWord, sources: List<Source>) {
+view Verdicts(kind: Kind, word: Int, score: ScoredWord, sources: List<Source>) {
   <div>
     <h3>
       if sources.is_empty() {
@@ -43,10 +43,19 @@ view Verdicts(kind: Kind, score: ScoredWord, sources: List<Source>) {
           } else {
             <span class="badge success">"Clean"</span>
           }
-          <span>{source.listener}</span>
+          <span>{who_said_what(source, word)}</span>
           <small class="muted">{locale.date_time(source.heard_at)}</small>
         </li>
       }
     </ul>
   </div>
+}
+
+fn who_said_what(source: Source, word: Int) -> Text {
+  marked_by = source.judges.filter(it => it.marked.has(word)).map(it => it.listener)
+  clean_to = source.judges.filter(it => not it.marked.has(word)).map(it => it.listener)
+
+  // If they all agree, the line's badge says what they heard.
+  if marked_by.is_empty() or clean_to.is_empty() { return (marked_by + clean_to).join(", ") }
+  "{marked_by.join(", ")} marked it. {clean_to.join(", ")} heard it clean."
 }
