@@ -6,7 +6,7 @@ import server/private_rows { Private }
 import ./rows { Reading, Report, Seat }
 import ./state { Role, State }
 
-pub type Action = open | manage | report | see_progress | leave
+pub type Action = open | manage | report | see_progress | manage_run_throughs | leave
 
 // Gives the reason that someone may not, or none if they may. The first row that matches wins.
 table refusal(action: Action, role: Role) -> Str? {
@@ -17,6 +17,8 @@ table refusal(action: Action, role: Role) -> Str? {
   :report       | _         => none
   :see_progress | :listener => "Only the student and the tutor can see that."
   :see_progress | _         => none
+  :manage_run_throughs | :listener => "Only the student and the tutor can start or delete a run-through."
+  :manage_run_throughs | _         => none
   :leave        | :tutor    => "A tutor can't leave a reading, but can delete it."
   :leave        | _         => none
 }
@@ -48,7 +50,7 @@ pub fn viewer_for(db: State, user: User, reading_id: Str, action: Action) -> Vie
         :open => true
         :manage => role is :tutor
         :report => role is :tutor | :listener
-        :see_progress => role is :tutor | :student
+        :see_progress | :manage_run_throughs => role is :tutor | :student
         :leave => role is :student | :listener
       })
 

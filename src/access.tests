@@ -130,6 +130,8 @@ fn set_up_family(name: Str) -> Customer {
     family.report(person, id, family.heard("12", said: "a1"), note: "A note of {name}")
   }
 
+  _ = family.run_through(student, id, "1-3", at: Moment.epoch())
+
   // These work only once, so the test needs to be shown them.
   correct_and_delete_a_report(listener, id)
   newcomer = family.bring_in(tutor, id, "new-{name}", :listener)
@@ -159,5 +161,6 @@ const not_for_listeners = """
   /_calls/* except /_calls/account/* /_calls/reset/* /_calls/session /_calls/sign_out
   /_calls/invitations/mine /_calls/invitations/accept /_calls/invitations/decline
   /_calls/readings/mine /_calls/readings/one /_calls/readings/start
-  /_calls/reports/* /_calls/people/leave /_calls/people/set_judges_melody
+  /_calls/reports/* /_calls/run_throughs/list
+  /_calls/people/leave /_calls/people/set_judges_melody
   """

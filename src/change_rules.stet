@@ -63,6 +63,7 @@ pub fn nothing_left_behind(before: State, after: State) -> Bool {
   after.readings.all_changes(before.readings, (id, _, reading) => {
     if reading is not none { return true }
     after.reports.count_under(id) == 0
+      and after.run_throughs.count_under(id) == 0
       and after.members.count_under(id) == 0
       and after.invitations.count_under(id) == 0
       and after.melody_answers.count_under(id) == 0
@@ -145,6 +146,21 @@ pub spec fn covers(stored: Private<Report>, number: Str) -> Bool {
     and report.marks.verses.has(number)
 }
 
+// ## Run-throughs
+
+pub fn run_throughs_in_own_name(before: State, after: State, user_id: Str) -> Bool {
+  after.run_throughs.all_changes(before.run_throughs, ((reading_id, _), old_row, new_row) => {
+    (none, some(started)) = (old_row, new_row) else return true
+    started.starter_id == user_id and before.role_of(reading_id, user_id) is some(:tutor | :student)
+  })
+}
+
+pub fn run_throughs_stay(before: State, after: State) -> Bool {
+  after.run_throughs.all_changes(before.run_throughs, (_, old_row, new_row) => {
+    old_row is none or new_row is none or new_row == old_row
+  })
+}
+
 // ## Room
 
 // Anyone can make an account, so without a limit one could fill the server for every family. This
@@ -157,5 +173,7 @@ pub fn within_share(before: State, after: State, user_id: Str) -> Bool {
 }
 
 fn bytes_of(db: State, user_id: Str) -> Int {
-  Int(db.readings.sum_by(it => it.tutor, user_id)) + db.reports.sum_by(it => it.author, user_id)
+  Int(db.readings.sum_by(it => it.tutor, user_id))
+    + db.reports.sum_by(it => it.author, user_id)
+    + db.run_throughs.sum_by(it => it.starter, user_id)
 }

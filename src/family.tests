@@ -8,6 +8,7 @@ import ./invitations
 import ./people
 import ./readings
 import ./reports { Entry, Sheet }
+import ./run_throughs
 import ./rows { Details, Seat, Title }
 
 // Each word says where it is, so b2 is the second word of verse 2.
@@ -105,4 +106,10 @@ pub fn deleting(person: TestClient, id: Str, report_id: Str) -> ExportCall<()> {
 
 pub fn newest_report_id(person: TestClient, id: Str) -> Text {
   person.send(Server.reports.list(id))[0].id
+}
+
+// `run_through(maya, id, "1-3")` starts one of verses 1 to 3, and gives its id.
+pub fn run_through(starter: TestClient, id: Str, verses: Str, at: Moment? = none) -> Text {
+  (first, some(last)) = verses.cut('-') else panic("a test names the first and the last verse")
+  starter.send(Server.run_throughs.start(id, first, last, at))
 }

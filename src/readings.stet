@@ -144,6 +144,7 @@ fn check_marks_stay(db: State, viewer: Viewer, new_verses: [Verse]) {
 export mutation delete(user: User, edit db: State, id: Text) {
   _ = access.viewer_for(db, user, id, :manage)
   _ = db.reports.remove_range(:under(id))
+  _ = db.run_throughs.remove_range(:under(id))
   _ = db.melody_answers.remove_range(:under(id))
   _ = db.invitations.remove_range(:under(id))
   _ = db.members.remove_range(:under(id))

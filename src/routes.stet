@@ -10,6 +10,7 @@ import ./progress
 import ./readings
 import ./reports
 import ./reset
+import ./run_throughs
 import ./state { database }
 
 // To keep one user from filling the server, add `calls_per_tenant` (`stet doc OVERLOAD`).
@@ -28,6 +29,7 @@ pub fn add(edit router: backend.Router) {
   readings.add_routes(edit router)
   reports.add_routes(edit router)
   reset.add_routes(edit router)
+  run_throughs.add_routes(edit router)
   backend.add_sign_out(edit router, database)
   router.background(() => account_mail.send_codes(database))
   router.background(() => account_mail.send_links(database))

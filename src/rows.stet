@@ -27,6 +27,9 @@ pub type Seat = student | listener
 pub data Report { marks: Marks, judged_melody: Bool, heard_at: Moment, note: Note }
   where judged_melody or marks.count(:melody) == 0
 
+// One chanting, which several people can report on. `verses` has their numbers.
+pub data RunThrough { starter_id: Text, verses: List<Text>, heard_at: Moment }
+
 // How many invitations someone sent, on the last day in UTC that they sent any.
 pub data MailCount { day: time.Date, sent: Int }
 
@@ -40,3 +43,5 @@ pub fn Reading.bytes(self) -> Size {
 pub fn Report.bytes(self) -> Size {
   200 + @note.size + 50 * (@marks.verses.size + @marks.slips.size)
 }
+
+pub fn RunThrough.bytes(self) -> Size { 300 + 50 * @verses.size }

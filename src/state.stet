@@ -5,7 +5,7 @@ import server/private_rows { Private }
 import server/saved_state
 import server/store
 import ./change_rules
-import ./rows { MailCount, Profile, Reading, Report, Seat }
+import ./rows { MailCount, Profile, Reading, Report, RunThrough, Seat }
 
 pub data ReadingIndexes { tutor: store.Index<Text> }
 
@@ -20,6 +20,14 @@ pub data ReportIndexes { author: store.Index<Text> }
 pub ReportIndexes is store.Indexes<(Text, Text), Private<Report>> {
   fn add_keys(edit self, _key: (Text, Text), stored: Private<Report>) {
     @author.add_amount(stored.owner, stored.read_for_index(@author).bytes())
+  }
+}
+
+pub data RunThroughIndexes { starter: store.Index<Text> }
+
+pub RunThroughIndexes is store.Indexes<(Text, Text), RunThrough> {
+  fn add_keys(edit self, _key: (Text, Text), run_through: RunThrough) {
+    @starter.add_amount(run_through.starter_id, run_through.bytes())
   }
 }
 
@@ -56,6 +64,10 @@ pub type State {
 
   // By reading and id. A report's owner is its author.
   pub reports: store.Table<(Text, Text), Private<Report>, store.InMemory, ReportIndexes> =
+    store.Table(),
+
+  // By reading and id.
+  pub run_throughs: store.Table<(Text, Text), RunThrough, store.InMemory, RunThroughIndexes> =
     store.Table(),
 }
 
@@ -116,6 +128,7 @@ pub State is saved_state.Stored {
       invitations: _,
       melody_answers: _,
       reports: _,
+      run_throughs: _,
     } = after
 
     kept_readings = tx.keeps_rule(
@@ -189,6 +202,16 @@ pub State is saved_state.Stored {
     )
     proved require kept_verses
 
+    kept_starters = tx.keeps_rule(
+      "only the student and the tutor start a run-through, in their own names",
+      change_rules.run_throughs_in_own_name(before, after, tx.user_id),
+    )
+    proved require kept_starters
+
+    kept_run_throughs =
+      tx.keeps_rule("a run-through isn't edited", change_rules.run_throughs_stay(before, after))
+    proved require kept_run_throughs
+
     kept_deletions = tx.keeps_rule(
       "a deleted reading leaves nothing behind",
       change_rules.nothing_left_behind(before, after),
@@ -199,7 +222,7 @@ pub State is saved_state.Stored {
     tx.guard_rule(
       "nobody saves more than their share",
       change_rules.within_share(before, after, tx.user_id),
-      message: "Your account has no room left. Delete some of your old readings or reports first.",
+      message: "Your account has no room left. Delete some of your old readings, reports or run-throughs first.",
     )
   }
 }

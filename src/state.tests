@@ -17,6 +17,7 @@ fn is_allowed(user_id: Str, make_edit: fn(edit State)) -> Bool {
   before.invitations.insert(("noach", "eli@example.com"), :listener)
   before.invitations.insert(("bo", "eli@example.com"), :listener)
   before.reports.insert(("noach", "ruths"), report_by("ruth", heard("1", said: "a2")))
+  before.run_throughs.insert(("noach", "empty"), run_through_by("maya"))
 
   var after = copy before, tx = saved_state.fake_tx(user_id, Moment.epoch())
   make_edit(edit after)
@@ -40,6 +41,10 @@ fn report_by(author_id: Str, marked: Marks) -> Private<Report> {
     heard_at: Moment.epoch(),
     note: "",
   })
+}
+
+fn run_through_by(starter_id: Str) -> RunThrough {
+  RunThrough { starter_id, verses: ["1", "2"], heard_at: Moment.epoch() }
 }
 
 test "nobody sets someone else's name or address" {
@@ -143,17 +148,38 @@ test "a verse that's been reported on keeps its number and its count of words" {
   expect not may_rewrite(each("z a b\nc", "a\nc", "5 a b\nc"))
 }
 
+fn may_put(user_id: Str, id: Str, run_through: RunThrough) -> Bool {
+  is_allowed(user_id, db => db.run_throughs.put(("noach", id), run_through))
+}
+
+test "only the student and the tutor start a run-through, in their own names" {
+  for id in ["tova", "maya"] { expect may_put(id, "new", run_through_by(id)) }
+  for id in ["ruth", "eli"] { expect not may_put(id, "new", run_through_by(id)) }
+  expect not may_put("tova", "new", run_through_by("maya"))
+}
+
+test "a run-through isn't edited" {
+  saved = run_through_by("maya")
+  edited = each(
+    RunThrough { ..saved, verses: ["1"] },
+    RunThrough { ..saved, heard_at: Moment.epoch() - 1h },
+    RunThrough { ..saved, starter_id: "tova" },
+  )
+  expect not may_put(each("tova", "maya"), "empty", edited)
+}
+
 test "a deleted reading leaves nothing behind" {
   expect not is_allowed("tova", db => db.readings.remove("noach"))
   expect may_delete(leaving: none)
   for rows in Leftover.all { expect not may_delete(leaving: rows) }
 }
 
-type Leftover = reports | members | invitations | melody_answers
+type Leftover = reports | run_throughs | members | invitations | melody_answers
 
 fn may_delete(leaving: Leftover?) -> Bool {
   is_allowed("tova", db => {
     if leaving != :reports { _ = db.reports.remove_range(:under("noach")) }
+    if leaving != :run_throughs { _ = db.run_throughs.remove_range(:under("noach")) }
     if leaving != :members { _ = db.members.remove_range(:under("noach")) }
     if leaving != :invitations { _ = db.invitations.remove_range(:under("noach")) }
     if leaving != :melody_answers { _ = db.melody_answers.remove_range(:under("noach")) }
@@ -179,4 +205,15 @@ test "nobody saves more than their share, though someone who is over it may stil
   less.readings.remove("0")
   expect change_rules.within_share(over, less, "tova")
   expect not change_rules.within_share(less, over, "tova")
+}
+
+test "a run-through counts toward its starter's share, and nobody else's" {
+  // Each of these takes a little over a megabyte.
+  large = RunThrough { ..run_through_by("maya"), verses: List.filled(20_000, "1") }
+  var db = State {}
+  for i in 0..24 { db.run_throughs.insert(("noach", "{i}"), large) }
+  expect change_rules.within_share(State {}, db, "maya")
+  db.run_throughs.insert(("noach", "last"), large)
+  expect not change_rules.within_share(State {}, db, "maya")
+  expect change_rules.within_share(State {}, db, "tova")
 }
