@@ -156,8 +156,9 @@ pub fn run_throughs_in_own_name(before: State, after: State, user_id: Str) -> Bo
 }
 
 pub fn run_throughs_stay(before: State, after: State) -> Bool {
-  after.run_throughs.all_changes(before.run_throughs, (_, old_row, new_row) => {
-    old_row is none or new_row is none or new_row == old_row
+  after.run_throughs.all_changes(before.run_throughs, ((reading_id, _), old_row, new_row) => {
+    (some(was), some(now)) = (old_row, new_row) else return true
+    now == was or after.readings.read(reading_id, it => now == was.within(it.verses)) == true
   })
 }
 

@@ -90,6 +90,14 @@ export mutation update(user: User, edit db: State, id: Text, change: Edit<Setup>
   revision = if verses == saved.verses { saved.revision } else { saved.revision + 1 }
   updated = Reading { tutor_id: saved.tutor_id, details: entered.details, verses, revision }
   db.readings.put(id, updated)
+
+  // This is saved, so that a later verse with the same number isn't taken for one that she chanted.
+  for key in db.run_throughs.all().under(id).keys() {
+    was = db.run_throughs.get(key) else continue
+    now = was.within(verses)
+    if now != was { db.run_throughs.put(key, now) }
+  }
+
   setup_of(updated)
 }
 

@@ -30,6 +30,19 @@ pub data Report { marks: Marks, judged_melody: Bool, heard_at: Moment, note: Not
 // One chanting, which several people can report on. `verses` has their numbers.
 pub data RunThrough { starter_id: Text, verses: List<Text>, heard_at: Moment }
 
+// The verse numbers that aren't in the passage drop out.
+pub fn RunThrough.within(self, passage_verses: [Verse]) -> RunThrough {
+  // The rules and the exports both call this, so only these claims would notice a mistake in it.
+  claim result.starter_id == @starter_id and result.heard_at == @heard_at
+  claim every number: Text {
+    result.verses.has(number)
+      == (@verses.has(number) and any verse in passage_verses { verse.number == number })
+  }
+
+  verses = @verses.filter(number => passage_verses.any(verse => verse.number == number))
+  RunThrough { ..self, verses }
+}
+
 // How many invitations someone sent, on the last day in UTC that they sent any.
 pub data MailCount { day: time.Date, sent: Int }
 

@@ -56,6 +56,20 @@ test "its first and last verse go by the passage's order" {
   })
 }
 
+test "a run-through never stops an edit, and the numbers that are gone drop out for good" {
+  play(() => {
+    Family { id, tova, maya, .. } = gather()
+    other_id = family.start_reading(tova)
+    _ = run_through(tova, other_id, "4-6")
+    for verses in ["1-3", "4-6", "6-6"] { _ = run_through(maya, id, verses) }
+    _ = tova.send(family.rewriting(tova, id, "1 a1\n3 c1 c2\n4 d2 d1\n5 e1 e2"))
+    expect listed_verses(maya, id) == ["", "4–5", "1–3"]
+    _ = tova.send(family.rewriting(tova, id, family.six_verses))
+    expect listed_verses(maya, id) == ["", "4–5", "1, 3"]
+    expect listed_verses(tova, other_id) == ["4–6"]
+  })
+}
+
 test "run-throughs stay when the student leaves, and don't stop the reading being deleted" {
   play(() => {
     Family { id, tova, maya, .. } = gather()

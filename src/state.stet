@@ -208,8 +208,10 @@ pub State is saved_state.Stored {
     )
     proved require kept_starters
 
-    kept_run_throughs =
-      tx.keeps_rule("a run-through isn't edited", change_rules.run_throughs_stay(before, after))
+    kept_run_throughs = tx.keeps_rule(
+      "a run-through isn't edited, apart from losing the verses that are gone",
+      change_rules.run_throughs_stay(before, after),
+    )
     proved require kept_run_throughs
 
     kept_deletions = tx.keeps_rule(

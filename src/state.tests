@@ -158,7 +158,7 @@ test "only the student and the tutor start a run-through, in their own names" {
   expect not may_put("tova", "new", run_through_by("maya"))
 }
 
-test "a run-through isn't edited" {
+test "a run-through isn't edited, apart from losing the verses that are gone" {
   saved = run_through_by("maya")
   edited = each(
     RunThrough { ..saved, verses: ["1"] },
@@ -166,6 +166,14 @@ test "a run-through isn't edited" {
     RunThrough { ..saved, starter_id: "tova" },
   )
   expect not may_put(each("tova", "maya"), "empty", edited)
+
+  left = each("1", "2")
+  is_accepted = is_allowed("tova", db => {
+    db.readings.put("noach", Reading { ..reading_by("tova"), verses: passage.parse("a b") })
+    db.run_throughs.put(("noach", "empty"), RunThrough { ..saved, verses: [left] })
+  })
+
+  expect is_accepted == (left == "1")
 }
 
 test "a deleted reading leaves nothing behind" {
