@@ -155,6 +155,12 @@ fn in_order_heard(by_id: [FiledReport]) -> List<FiledReport> {
   by_id.sorted_by(filed => filed.report.heard_at)
 }
 
+// Gives the id of the user's own report in a run-through.
+pub fn own_report_in(db: State, user: User, run_through_id: Str) -> Text? {
+  (key, _) = try db.reports.find(it => it.author_in_run_through, (user.id, run_through_id))
+  key.1
+}
+
 pub type ReportAction = read | correct | delete
 
 table report_rules(action: ReportAction, role: Role, is_author: Bool) -> Str? {

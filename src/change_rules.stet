@@ -162,6 +162,15 @@ pub fn run_throughs_stay(before: State, after: State) -> Bool {
   })
 }
 
+pub fn reports_take_the_time(before: State, after: State, read_as: fn(Str) -> Reader) -> Bool {
+  after.reports.all_changes(before.reports, ((reading_id, _), _, new_report) => {
+    written = new_report else return true
+    report = written.read(read_as(written.owner)) else return false
+    id = report.run_through_id else return true
+    after.run_throughs.get((reading_id, id))?.heard_at == report.heard_at
+  })
+}
+
 // ## Room
 
 // Anyone can make an account, so without a limit one could fill the server for every family. This

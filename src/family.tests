@@ -113,3 +113,12 @@ pub fn run_through(starter: TestClient, id: Str, verses: Str, at: Moment? = none
   (first, some(last)) = verses.cut('-') else panic("a test names the first and the last verse")
   starter.send(Server.run_throughs.start(id, first, last, at))
 }
+
+pub fn report_on(listener: TestClient, id: Str, run_through_id: Str, marked: Marks) {
+  entry = Entry { marks: marked, occasion: :run_through(run_through_id) }
+  listener.send(reporting(listener, id, entry))
+}
+
+pub fn report_separately(listener: TestClient, id: Str, marked: Marks) {
+  listener.send(reporting(listener, id, Entry { marks: marked, occasion: :separate }))
+}

@@ -8,13 +8,29 @@ import ./access { FiledReport, Viewer }
 import ./account
 import ./readings { Basis }
 import ./rows { Note, Report }
+import ./run_throughs
 import ./state { State }
 
-// What a listener fills in. With no time, they heard it just now.
-pub data Entry { marks: Marks = Marks {}, note: Note = "", heard_at: Moment? = none }
+// Which hearing a report is about.
+pub type Occasion = separate | run_through(id: Text)
 
-fn entry_of(report: Report) -> Entry {
-  Entry { marks: report.marks, note: report.note, heard_at: report.heard_at }
+// What a listener fills in. With no time, they heard it just now. `occasion` is none until they
+// answer.
+pub data Entry {
+  marks: Marks = Marks {},
+  note: Note = "",
+  heard_at: Moment? = none,
+  occasion: Occasion? = none,
+}
+
+fn entry_of(db: State, reading_id: Str, report: Report) -> Entry {
+  occasion: Occasion = if db.run_through_of(reading_id, report) is some(id) {
+    :run_through(id)
+  } else {
+    :separate
+  }
+
+  Entry { marks: report.marks, note: report.note, heard_at: report.heard_at, occasion }
 }
 
 pub data ListedReport {
@@ -62,7 +78,7 @@ export query one(user: User, db: State, id: Text, report_id: Text) -> OpenReport
   filed = access.report(db, viewer, report_id, :read)
   OpenReport {
     summary: listed(db, viewer, filed),
-    entry: entry_of(filed.report),
+    entry: entry_of(db, id, filed.report),
     judged_melody: filed.report.judged_melody,
     may_correct: viewer.report_refusal(filed, :correct) is none,
     may_delete: viewer.report_refusal(filed, :delete) is none,
@@ -85,7 +101,15 @@ export mutation add(user: User, edit db: State, edit tx: Tx, id: Text, sheet: Sh
   viewer = access.viewer_for(db, user, id, :report)
   basis = readings.basis_for(db, user, viewer)
   sheet.check_basis(basis, saved: Marks {})
-  report = checked_report(viewer, sheet.entry, basis.judges_melody, tx.now)
+  if sheet.entry.occasion is none and run_throughs.any_awaits_report(db, user, viewer, tx.now) {
+    fail calls.invalid(
+      "Choose which run-through this was, or that it was a separate hearing.",
+      field: "occasion",
+    )
+  }
+
+  entry = in_its_run_through(db, user, viewer, sheet.entry, report_id: none)
+  report = checked_report(viewer, entry, basis.judges_melody, tx.now)
   db.reports.insert((id, tx.new_id()), Private(user.id, report))
 }
 
@@ -101,11 +125,45 @@ export mutation correct(
 ) -> Sheet {
   viewer = access.viewer_for(db, user, id, :open)
   saved = access.report(db, viewer, report_id, :correct).report
-  sheet = change.over(Sheet { entry: entry_of(saved) })
+  was = entry_of(db, id, saved)
+  sheet = change.over(Sheet { entry: was })
   sheet.check_basis(readings.basis_for(db, user, viewer), saved.marks)
-  report = checked_report(viewer, sheet.entry, saved.judged_melody, tx.now)
+  entry = in_its_run_through(db, user, viewer, sheet.entry.after(was), report_id)
+  report = checked_report(viewer, entry, saved.judged_melody, tx.now)
   db.reports.put((id, report_id), Private(user.id, report))
-  Sheet { entry: entry_of(report) }
+  Sheet { entry: entry_of(db, id, report) }
+}
+
+// A report only moves if they say so, and one that's moved out of a run-through keeps its time
+// unless they enter another.
+fn Entry.after(self, was: Entry) -> Entry {
+  var entry = copy self
+  if @occasion is none { entry.occasion = was.occasion }
+  if @heard_at is none and was.occasion is some(:run_through(_)) { entry.heard_at = was.heard_at }
+  entry
+}
+
+// Gives the entry its run-through's time, if it has one. `report_id` is the report being corrected.
+fn in_its_run_through(
+  db: State,
+  user: User,
+  viewer: Viewer,
+  entry: Entry,
+  report_id: Str?,
+) -> Entry {
+  some(:run_through(id)) = entry.occasion else return entry
+  run_through = db.run_throughs.get((viewer.reading_id, id)) else fail calls.invalid(
+    "That run-through has been deleted. Choose another, or a separate hearing.",
+    field: "occasion",
+  )
+  if access.own_report_in(db, user, id) is some(own_id) and own_id != report_id {
+    fail calls.invalid(
+      "You've already reported on that run-through. Correct your first report instead.",
+      field: "occasion",
+    )
+  }
+
+  Entry { ..entry, heard_at: run_through.heard_at }
 }
 
 fn checked_report(viewer: Viewer, entry: Entry, judged_melody: Bool, now: Moment) -> Report {
@@ -121,6 +179,9 @@ fn checked_report(viewer: Viewer, entry: Entry, judged_melody: Bool, now: Moment
   claim if succeeds {
     result.heard_at == (entry.heard_at else now)
       and result.judged_melody == judged_melody
+      and (every id: Text {
+        (result.run_through_id == id) == (entry.occasion == :run_through(id))
+      })
       and (every number: Text {
         result.marks.verses.has(number) == entry.marks.verses.has(number)
       })
@@ -145,11 +206,12 @@ fn checked_report(viewer: Viewer, entry: Entry, judged_melody: Bool, now: Moment
     fail calls.invalid("That time hasn't come yet.", field: "heard_at")
   }
 
-  Report { marks: tidy, judged_melody, heard_at, note: entry.note }
+  run_through_id: Text? = if entry.occasion is some(:run_through(id)) { id } else { none }
+  Report { marks: tidy, judged_melody, heard_at, note: entry.note, run_through_id }
 }
 
 export mutation delete(user: User, edit db: State, id: Text, report_id: Text, seen: Seen<Entry>) {
   viewer = access.viewer_for(db, user, id, :open)
-  seen.check_unchanged(entry_of(access.report(db, viewer, report_id, :delete).report))
+  seen.check_unchanged(entry_of(db, id, access.report(db, viewer, report_id, :delete).report))
   db.reports.remove((id, report_id))
 }

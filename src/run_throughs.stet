@@ -4,7 +4,7 @@ import fields
 import server/backend { Tx, User }
 import ../share/marks { Marks }
 import ../share/passage { Verse }
-import ./access
+import ./access { Viewer }
 import ./rows { RunThrough }
 import ./state { State }
 
@@ -27,6 +27,17 @@ export query list(user: User, db: State, id: Text) -> List<ListedRunThrough> {
     verses: Marks { verses: row.verses }.verse_ranges(viewer.reading.verses),
     verse_numbers: row.verses,
   })
+}
+
+// While this is true, a new report has to say which hearing it's about.
+pub fn any_awaits_report(db: State, user: User, viewer: Viewer, now: Moment) -> Bool {
+  for row in db.run_throughs.all().under(viewer.reading_id) {
+    if row.read(it => it.is_recent(now)) and access.own_report_in(db, user, row.key().1) is none {
+      return true
+    }
+  }
+
+  false
 }
 
 // With no time, it's starting now.

@@ -15,11 +15,19 @@ pub ReadingIndexes is store.Indexes<Text, Reading> {
   }
 }
 
-pub data ReportIndexes { author: store.Index<Text> }
+pub data ReportIndexes {
+  author: store.Index<Text>,
+  author_in_run_through: store.Index<(Text, Text)>,
+}
 
 pub ReportIndexes is store.Indexes<(Text, Text), Private<Report>> {
   fn add_keys(edit self, _key: (Text, Text), stored: Private<Report>) {
     @author.add_amount(stored.owner, stored.read_for_index(@author).bytes())
+
+    // Each person has at most one report in a run-through.
+    if stored.read_for_index(@author_in_run_through).run_through_id is some(id) {
+      @author_in_run_through.add_unique((stored.owner, id))
+    }
   }
 }
 
@@ -103,6 +111,12 @@ pub fn State.counts_toward_melody(self, reading_id: Str, author_id: Str, report:
   claim result == (report.judged_melody and @melody_answers.get((reading_id, author_id)) == true)
 
   report.judged_melody and @judges_melody(reading_id, author_id)
+}
+
+// Gives the id of the run-through that a report is in, or none if it's a separate hearing.
+pub fn State.run_through_of(self, reading_id: Str, report: Report) -> Text? {
+  id = try report.run_through_id
+  if @run_throughs.has((reading_id, id)) { id } else { none }
 }
 
 pub const database = saved_state.Database<State>.new()
@@ -213,6 +227,12 @@ pub State is saved_state.Stored {
       change_rules.run_throughs_stay(before, after),
     )
     proved require kept_run_throughs
+
+    kept_times = tx.keeps_rule(
+      "a report joins only its reading's run-throughs, and takes their time",
+      change_rules.reports_take_the_time(before, after, private_rows.read_as),
+    )
+    proved require kept_times
 
     kept_deletions = tx.keeps_rule(
       "a deleted reading leaves nothing behind",

@@ -34,12 +34,13 @@ fn reading_by(tutor_id: Str, title: Title = "Noach") -> Reading {
   Reading { tutor_id, details, verses }
 }
 
-fn report_by(author_id: Str, marked: Marks) -> Private<Report> {
+fn report_by(author_id: Str, marked: Marks, run_through_id: Text? = none) -> Private<Report> {
   Private(author_id, Report {
     marks: marked,
     judged_melody: true,
     heard_at: Moment.epoch(),
     note: "",
+    run_through_id,
   })
 }
 
@@ -174,6 +175,23 @@ test "a run-through isn't edited, apart from losing the verses that are gone" {
   })
 
   expect is_accepted == (left == "1")
+}
+
+test "a report joins only its reading's run-throughs, and takes their time" {
+  expect may_save("ben", "new", report_by("ben", heard("1"), "empty"))
+  expect not may_save("ben", "new", report_by("ben", heard("1"), "missing"))
+  (reading_id, heard_at) = each(("bo", Moment.epoch()), ("noach", Moment.epoch() - 1h))
+  expect not is_allowed("tova", db => {
+    db.run_throughs.put((reading_id, "new"), RunThrough { ..run_through_by("tova"), heard_at })
+    db.reports.put(("noach", "new"), report_by("tova", heard("1"), "new"))
+  })
+}
+
+test "the store takes only one report from each person in a run-through" {
+  var db = State {}
+  db.reports.insert(("noach", "first"), report_by("ruth", heard("1"), "monday"))
+  expect db.reports.has_conflict(("noach", "second"), report_by("ruth", heard("2"), "monday"))
+  expect not db.reports.has_conflict(("noach", "second"), report_by("ben", heard("1"), "monday"))
 }
 
 test "a deleted reading leaves nothing behind" {
