@@ -14,21 +14,23 @@ import ./rows { Details, Seat, Title }
 // Each word says where it is, so b2 is the second word of verse 2.
 pub const six_verses = "a1 a2 a3\nb1 b2\nc1 c2\nd1 d2\ne1 e2\nf1 f2"
 
+pub const six_even_verses = "a1 a2 a3\nb1 b2 b3\nc1 c2 c3\nd1 d2 d3\ne1 e2 e3\nf1 f2 f3"
+
 // Tova tutors Maya. Ruth and Ben listen, and Ben can't judge melody.
 pub data Family { id: Text, tova: TestClient, maya: TestClient, ruth: TestClient, ben: TestClient }
 
-pub fn gather() -> Family {
+pub fn gather(passage: Str = six_verses) -> Family {
   tova = joined("Tova")
-  id = start_reading(tova)
+  id = start_reading(tova, passage: passage)
   maya = bring_in(tova, id, "Maya", :student)
   ruth = bring_in(tova, id, "Ruth", :listener)
   ben = bring_in(tova, id, "Ben", :listener, judges_melody: false)
   Family { id, tova, maya, ruth, ben }
 }
 
-pub fn start_reading(tutor: TestClient, title: Title = "Noach") -> Text {
+pub fn start_reading(tutor: TestClient, title: Title = "Noach", passage: Str = six_verses) -> Text {
   details = Details { student_name: "Maya", title, service_date: none }
-  tutor.send(Server.readings.start(readings.Setup { details, passage: six_verses }))
+  tutor.send(Server.readings.start(readings.Setup { details, passage }))
 }
 
 pub fn rewriting(tutor: TestClient, id: Str, passage: Str) -> ExportCall<readings.Setup> {

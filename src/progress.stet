@@ -16,14 +16,16 @@ export query of(user: User, db: State, id: Text) -> Progress {
   // The reply is what the reading's saved reports add up to.
   claim if succeeds {
     db.readings.row(id) is some(reading) and any filed: List<FiledReport> {
-      are_all_reports(filed, db, id)
-        and result.follows_from(filed.map(it => hearing_of(db, id, it)), reading.verses)
+      are_all_reports(filed, db, id) and any hearings: List<Hearing> {
+        are_hearings(hearings, filed.map(it => placed_by_rule(db, id, it)))
+          and result.follows_from(hearings, reading.verses)
+      }
     }
   }
 
   viewer = access.viewer_for(db, user, id, :see_progress)
   reports = access.reports(db, viewer)
-  hearings = reports.map(filed => as_hearing(db, id, filed))
+  hearings = into_hearings(reports.map(filed => placed(db, id, filed)))
   add_up(hearings, viewer.reading.verses)
 }
 
@@ -39,10 +41,23 @@ fn add_up(hearings: [Hearing], passage_verses: [Verse]) -> Progress {
   Progress { verses, to_practice: scoring.pick_run(slips), hearing_count: hearings.size }
 }
 
-fn as_hearing(db: State, reading_id: Str, filed: FiledReport) -> Hearing {
-  claim identical(result, hearing_of(db, reading_id, filed))
-  claim if not db.judges_melody(reading_id, filed.author_id) {
-    not result.opinions[0].judges_melody
+// ## From reports to hearings
+
+// Reports that share a place are one hearing, and hearings go in the order of their places. It has
+// the time and the id of a run-through or of a separate report, and whether it's a run-through.
+type Place = (Moment, Text, Bool)
+
+data Placed { place: Place, opinion: Opinion }
+
+fn placed(db: State, reading_id: Str, filed: FiledReport) -> Placed {
+  claim identical(result, placed_by_rule(db, reading_id, filed))
+  claim if not db.judges_melody(reading_id, filed.author_id) { not result.opinion.judges_melody }
+
+  place: Place = if filed.report.run_through_id is some(id)
+      and db.run_throughs.get((reading_id, id)) is some(run_through) {
+    (run_through.heard_at, id, true)
+  } else {
+    (filed.report.heard_at, filed.id, false)
   }
 
   opinion = Opinion {
@@ -51,7 +66,18 @@ fn as_hearing(db: State, reading_id: Str, filed: FiledReport) -> Hearing {
     judges_melody: db.counts_toward_melody(reading_id, filed.author_id, filed.report),
   }
 
-  Hearing { heard_at: filed.report.heard_at, opinions: [opinion] }
+  Placed { place, opinion }
+}
+
+fn into_hearings(reports: [Placed]) -> List<Hearing> {
+  claim are_hearings(result, reports)
+
+  var opinions = Map<Place, List<Opinion>>()
+  for report in reports {
+    opinions.get_or_insert(report.place, []).push(report.opinion)
+  }
+
+  opinions.keys().sorted().map(place => Hearing { heard_at: place.0, opinions: opinions[place] })
 }
 
 // ## What the claims mean
@@ -67,16 +93,36 @@ spec fn are_all_reports(filed: [FiledReport], db: State, reading_id: Str) -> Boo
     }
 }
 
-// A report counts toward melody only if its author could judge that then, and still says so.
-spec fn hearing_of(db: State, reading_id: Str, filed: FiledReport) -> Hearing {
-  FiledReport { author_id, report, .. } = filed
+// A report is in a run-through until that's deleted. It counts toward melody only if its author
+// could judge that then, and still says so.
+spec fn placed_by_rule(db: State, reading_id: Str, filed: FiledReport) -> Placed {
+  FiledReport { id, author_id, report } = filed
   opinion = Opinion {
     listener: db.profiles.row(author_id)?.name else "",
     marks: report.marks,
     judges_melody: report.judged_melody and db.melody_answers.row((reading_id, author_id)) == true,
   }
 
-  Hearing { heard_at: report.heard_at, opinions: [opinion] }
+  alone = Placed { place: (report.heard_at, id, false), opinion }
+  run_through_id = report.run_through_id else return alone
+  run_through = db.run_throughs.row((reading_id, run_through_id)) else return alone
+  Placed { place: (run_through.heard_at, run_through_id, true), opinion }
+}
+
+// There's one hearing for each place that has a report, in order, and it has just that place's.
+spec fn are_hearings(hearings: [Hearing], reports: [Placed]) -> Bool {
+  any places: List<Place> {
+    places.size == hearings.size
+      and (every j in 0..places.size {
+        every i in 0..j { places[i] < places[j] }
+      })
+      and (every report in reports { places.has(report.place) })
+      and every i, hearing in hearings {
+        hearing.heard_at == places[i].0
+          and hearing.opinions.size > 0
+          and hearing.opinions == reports.filter(it => it.place == places[i]).map(it => it.opinion)
+      }
+  }
 }
 
 spec fn Progress.follows_from(self, hearings: [Hearing], passage_verses: [Verse]) -> Bool {
