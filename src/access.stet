@@ -184,3 +184,19 @@ pub fn report(db: State, viewer: Viewer, id: Str, action: ReportAction) -> Filed
   if viewer.report_refusal(filed, action) is some(reason) { fail calls.forbidden(reason) }
   filed
 }
+
+// ## Run-throughs
+
+// Gives the reason that the viewer may not delete one, or none if they may.
+pub fn Viewer.run_through_refusal(self, has_reports: Bool) -> Str? {
+  if @role is :student and has_reports {
+    return "Only the tutor can delete a run-through that has reports."
+  }
+
+  refusal(:manage_run_throughs, @role)
+}
+
+pub fn check_may_delete_run_through(db: State, viewer: Viewer, id: Str) {
+  has_reports = reports(db, viewer).any(filed => filed.report.run_through_id == id)
+  if viewer.run_through_refusal(has_reports) is some(reason) { fail calls.forbidden(reason) }
+}

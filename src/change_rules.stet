@@ -162,6 +162,29 @@ pub fn run_throughs_stay(before: State, after: State) -> Bool {
   })
 }
 
+pub fn run_throughs_deleted_by_right(
+  before: State,
+  after: State,
+  user_id: Str,
+  read_as: fn(Str) -> Reader,
+) -> Bool {
+  after.run_throughs.all_changes(before.run_throughs, ((reading_id, id), old_row, new_row) => {
+    if old_row is none or new_row is not none { return true }
+
+    // `role_of` copies the passage, which is too slow for each row of a reading that's deleted.
+    if before.readings.read(reading_id, it => it.tutor_id == user_id) == true { return true }
+    before.role_of(reading_id, user_id) == :student
+      and has_no_reports(before, reading_id, id, read_as)
+  })
+}
+
+fn has_no_reports(db: State, reading_id: Str, id: Str, read_as: fn(Str) -> Reader) -> Bool {
+  db.reports.all().under(reading_id).values().all(stored => {
+    report = stored.read(read_as(stored.owner)) else return false
+    report.run_through_id != id
+  })
+}
+
 pub fn reports_take_the_time(before: State, after: State, read_as: fn(Str) -> Reader) -> Bool {
   after.reports.all_changes(before.reports, ((reading_id, _), _, new_report) => {
     written = new_report else return true

@@ -228,6 +228,12 @@ pub State is saved_state.Stored {
     )
     proved require kept_run_throughs
 
+    kept_hearings = tx.keeps_rule(
+      "only the tutor deletes a run-through, or the student one that has no reports",
+      change_rules.run_throughs_deleted_by_right(before, after, tx.user_id, private_rows.read_as),
+    )
+    proved require kept_hearings
+
     kept_times = tx.keeps_rule(
       "a report joins only its reading's run-throughs, and takes their time",
       change_rules.reports_take_the_time(before, after, private_rows.read_as),

@@ -18,6 +18,8 @@ fn is_allowed(user_id: Str, make_edit: fn(edit State)) -> Bool {
   before.invitations.insert(("bo", "eli@example.com"), :listener)
   before.reports.insert(("noach", "ruths"), report_by("ruth", heard("1", said: "a2")))
   before.run_throughs.insert(("noach", "empty"), run_through_by("maya"))
+  before.run_throughs.insert(("noach", "heard"), run_through_by("maya"))
+  before.reports.insert(("noach", "tovas"), report_by("tova", heard("1"), "heard"))
 
   var after = copy before, tx = saved_state.fake_tx(user_id, Moment.epoch())
   make_edit(edit after)
@@ -175,6 +177,13 @@ test "a run-through isn't edited, apart from losing the verses that are gone" {
   })
 
   expect is_accepted == (left == "1")
+}
+
+test "only the tutor deletes a run-through, or the student one that has no reports" {
+  expect is_allowed(each("tova", "maya"), db => db.run_throughs.remove(("noach", "empty")))
+  expect not is_allowed(each("ruth", "eli"), db => db.run_throughs.remove(("noach", "empty")))
+  expect is_allowed("tova", db => db.run_throughs.remove(("noach", "heard")))
+  expect not is_allowed("maya", db => db.run_throughs.remove(("noach", "heard")))
 }
 
 test "a report joins only its reading's run-throughs, and takes their time" {
