@@ -54,8 +54,7 @@ pub spec fn is_word_score(scored: ScoredWord, hearings: [Hearing], number: Str, 
     and scored.melody == recent_verdicts(hearings, number, word, :melody)
     and scored.times_wrong == recent.count(hearing => went_wrong(hearing, number, word))
     and scored.times_ever_wrong == ever.count(hearing => went_wrong(hearing, number, word))
-    and scored.last_wrong
-      == ever.last_where(hearing => went_wrong(hearing, number, word))?.heard_at
+    and scored.last_wrong == ever.last_where(hearing => went_wrong(hearing, number, word))?.heard_at
 }
 
 // It names everyone who had a say, with just the words that each marked.

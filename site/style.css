@@ -163,6 +163,10 @@ button.word:hover { outline: 1px solid var(--muted-foreground) }
 .save-bar { bottom: 0; align-items: center; border-top: 1px solid var(--border) }
 .save-bar output { margin-inline-end: auto; font-weight: 500 }
 
+/* Run-throughs */
+
+.verse-range { display: grid; grid-template-columns: 1fr 1fr; gap: 1rem }
+
 /* Progress */
 
 .next-step {
@@ -250,6 +254,6 @@ button.word:hover { outline: 1px solid var(--muted-foreground) }
   :root { --word-size: 1.45rem }
   .save-bar output { font-size: 0.85rem; white-space: nowrap }
   .save-bar button { flex: none }
-  .reading-nav { gap: 1rem; font-size: 0.9rem }
+  .reading-nav { flex-wrap: wrap; gap: 0 1rem; font-size: 0.9rem }
   .verse { grid-template-columns: 1fr; gap: 0.25rem; padding-inline: 0.75rem }
 }

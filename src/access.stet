@@ -10,17 +10,17 @@ pub type Action = open | manage | report | see_progress | manage_run_throughs | 
 
 // Gives the reason that someone may not, or none if they may. The first row that matches wins.
 table refusal(action: Action, role: Role) -> Str? {
-  :open         | _         => none
-  :manage       | :tutor    => none
-  :manage       | _         => "Only the tutor can do that."
-  :report       | :student  => "Reports come from the people who hear you."
-  :report       | _         => none
-  :see_progress | :listener => "Only the student and the tutor can see that."
-  :see_progress | _         => none
+  :open                | _         => none
+  :manage              | :tutor    => none
+  :manage              | _         => "Only the tutor can do that."
+  :report              | :student  => "Reports come from the people who hear you."
+  :report              | _         => none
+  :see_progress        | :listener => "Only the student and the tutor can see that."
+  :see_progress        | _         => none
   :manage_run_throughs | :listener => "Only the student and the tutor can start or delete a run-through."
   :manage_run_throughs | _         => none
-  :leave        | :tutor    => "A tutor can't leave a reading, but can delete it."
-  :leave        | _         => none
+  :leave               | :tutor    => "A tutor can't leave a reading, but can delete it."
+  :leave               | _         => none
 }
 
 // Someone who is part of a reading. Only `viewer_for` makes one, so an export can't skip the check.

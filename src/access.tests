@@ -7,7 +7,6 @@ import ./account { joined }
 import ./family { Family }
 import ./main { play }
 import ./people
-import ./readings
 import ./reports { Entry }
 import ./invitations
 

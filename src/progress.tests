@@ -57,7 +57,7 @@ test "a listener isn't offered the progress, and is refused it" {
   play(() => {
     Family { id, ruth, .. } = gather()
     tab = ruth.open_tab("/readings/{id}")
-    expect tab.texts(css(".reading-nav a")) == ["Passage", "Reports", "Settings"]
+    expect tab.texts(css(".reading-nav a")) == ["Passage", "Run-throughs", "Reports", "Settings"]
     tab.visit("/readings/{id}/progress")
     expect tab.is_visible("Only the student and the tutor can see that.")
   })

@@ -26,8 +26,13 @@ pub type Seat = student | listener
 // `judged_melody` is whether its author could judge melody when they made it. Only its author
 // changes a report, so it keeps the id of a run-through that's deleted. `State.run_through_of` says
 // whether it's in one now.
-pub data Report { marks: Marks, judged_melody: Bool, heard_at: Moment, note: Note, run_through_id: Text? = none }
-  where judged_melody or marks.count(:melody) == 0
+pub data Report {
+  marks: Marks,
+  judged_melody: Bool,
+  heard_at: Moment,
+  note: Note,
+  run_through_id: Text? = none,
+} where judged_melody or marks.count(:melody) == 0
 
 // One chanting, which several people can report on. `verses` has their numbers.
 pub data RunThrough { starter_id: Text, verses: List<Text>, heard_at: Moment }

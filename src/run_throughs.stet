@@ -1,5 +1,6 @@
 // Starting, listing and deleting run-throughs.
 import calls
+import fields
 import server/backend { Now, Tx, User }
 import ../share/marks { Marks }
 import ../share/passage { Verse }
@@ -17,6 +18,8 @@ pub data ListedRunThrough {
   awaits_report: Bool,
   may_delete: Bool,
 }
+
+pub ListedRunThrough is fields.Fields
 
 pub data ReportLink { key id: Text, run_through_id: Text, listener: Text, is_own: Bool }
 

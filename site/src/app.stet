@@ -12,6 +12,7 @@ import ./reading_forms
 import ./report_forms
 import ./report_screens
 import ./reset_screens
+import ./run_throughs_screen
 import ./settings_screen
 import ./sign_in { SignInForm }
 

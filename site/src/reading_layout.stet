@@ -29,6 +29,9 @@ pub view ReadingLayout(id: Text, children: view()) at "/readings/{id}" in Shell 
       <SectionLink section="progress" href="/readings/{id}/progress">"Progress"</SectionLink>
     }
     <SectionLink section="" href="/readings/{id}">"Passage"</SectionLink>
+    <SectionLink section="run-throughs" href="/readings/{id}/run-throughs">
+      "Run-throughs"
+    </SectionLink>
     <SectionLink section="reports" href="/readings/{id}/reports">"Reports"</SectionLink>
     if @reading.allowed.has(:see_progress) {
       <SectionLink section="people" href="/readings/{id}/people">"People"</SectionLink>

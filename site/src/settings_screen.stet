@@ -68,7 +68,9 @@ view Leaving(id: Text) {
 view Deleting(id: Text, student_name: Text) {
   <div class="card stack">
     <h2>"Deleting"</h2>
-    <p class="muted">"This removes the passage and every report, for everyone."</p>
+    <p class="muted">
+      "This removes the passage, every run-through and every report, for everyone."
+    </p>
     <div>
       <button
         class="danger"

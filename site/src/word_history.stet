@@ -19,7 +19,12 @@ pub view WordHistory(scored: ScoredVerse, word: Int, on.close) {
           <Icon name={icons.x}/>
         </button>
       </div>
-      <Verdicts kind={:pronunciation} word={word} score={score} sources={scored.pronunciation_sources}/>
+      <Verdicts
+        kind={:pronunciation}
+        word={word}
+        score={score}
+        sources={scored.pronunciation_sources}
+      />
       <Verdicts kind={:melody} word={word} score={score} sources={scored.melody_sources}/>
     </div>
   </dialog.Dialog>
