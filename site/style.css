@@ -165,6 +165,7 @@ button.word:hover { outline: 1px solid var(--muted-foreground) }
 
 /* Run-throughs */
 
+.occasion { max-width: 28rem }
 .verse-range { display: grid; grid-template-columns: 1fr 1fr; gap: 1rem }
 
 /* Progress */

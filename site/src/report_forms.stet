@@ -7,11 +7,14 @@ import widgets/toasts
 import ../../share/marks { Marks }
 import ../../src/readings { OpenReading }
 import ../../src/reports { Entry, Sheet }
+import ../../src/run_throughs { ListedRunThrough }
 import ./marking_sheet { MarkingSheet }
+import ./occasion_picker { OccasionPicker }
 import ./reading_layout { ReadingLayout }
 
 view NewReport(id: Text) at "/readings/{id}/listen" in ReadingLayout {
   live reading = await Server.readings.one(id)
+  live listed = await Server.run_throughs.list(id)
   var draft = Draft.of(Sheet {})
   live is_blank = @draft.entry.value() == Entry {}
 
@@ -43,8 +46,10 @@ view NewReport(id: Text) at "/readings/{id}/listen" in ReadingLayout {
     </hgroup>
     <drafts.Autosave name="report"/>
     <ReportFields
+      id={id}
       draft={edit @draft}
       reading={@reading}
+      listed={@listed}
       judges_melody={@reading.basis.judges_melody}
     />
     <footer class="save-bar">
@@ -77,6 +82,7 @@ view CorrectReport(
 ) at "/readings/{id}/reports/{report_id}/correct" in ReadingLayout {
   live reading = await Server.readings.one(id)
   live report = await Server.reports.one(id, report_id)
+  live listed = await Server.run_throughs.list(id)
   var draft = Draft.of(Sheet { entry: @report.entry })
 
   fn close() { router.push("/readings/{id}/reports/{report_id}") }
@@ -100,7 +106,14 @@ view CorrectReport(
   >
     <h2>"Correct your report"</h2>
     <drafts.Autosave name="correction"/>
-    <ReportFields draft={edit @draft} reading={@reading} judges_melody={@report.judged_melody}/>
+    <ReportFields
+      id={id}
+      draft={edit @draft}
+      reading={@reading}
+      listed={@listed}
+      judges_melody={@report.judged_melody}
+      report_id={report_id}
+    />
     <footer class="save-bar">
       <Tally marked={@draft.entry.marks.value() else Marks {}}/>
       <button
@@ -118,7 +131,14 @@ view CorrectReport(
   </form>
 }
 
-view ReportFields(edit draft: Draft<Sheet>, reading: OpenReading, judges_melody: Bool) {
+view ReportFields(
+  id: Text,
+  edit draft: Draft<Sheet>,
+  reading: OpenReading,
+  listed: List<ListedRunThrough>,
+  judges_melody: Bool,
+  report_id: Text? = none,
+) {
   live marked = @draft.entry.marks.value() else Marks {}
   live possible =
     (if judges_melody { @marked } else { @marked.without_melody() }).tidied(reading.verses)
@@ -136,6 +156,17 @@ view ReportFields(edit draft: Draft<Sheet>, reading: OpenReading, judges_melody:
     @draft.entry.marks.set(@possible)
   }
 
+  <OccasionPicker
+    id={id}
+    occasion={edit @draft.entry.occasion}
+    listed={listed}
+    report_id={report_id}
+    on.choose={
+      if @marked.verses.is_empty() {
+        mark(Marks { verses: value.verse_numbers }.tidied(reading.verses))
+      }
+    }
+  />
   <MarkingSheet
     verses={reading.verses}
     marked={@possible}
@@ -150,10 +181,14 @@ view ReportFields(edit draft: Draft<Sheet>, reading: OpenReading, judges_melody:
       </label>
     </div>
     <div>
-      <label>
-        "When, if it wasn't just now"
-        <input type="datetime-local" value={edit @draft.entry.heard_at}/>
-      </label>
+      if @draft.entry.occasion.value() is some(:run_through(_)) {
+        <p class="muted">"This report takes its run-through's time."</p>
+      } else {
+        <label>
+          "When, if it wasn't just now"
+          <input type="datetime-local" value={edit @draft.entry.heard_at}/>
+        </label>
+      }
     </div>
   </div>
 }

@@ -65,6 +65,9 @@ view ReportScreen(
     <hgroup>
       <h2>"{@summary.listener} heard {@summary.verses}"</h2>
       <p>"{locale.date_time(@summary.heard_at)} · {slip_counts(@summary)}"</p>
+      if @report.entry.occasion is some(:run_through(_)) {
+        <p><a href="/readings/{id}/run-throughs">"Part of a run-through"</a></p>
+      }
     </hgroup>
     if @report.may_correct {
       <a class="button" href="/readings/{id}/reports/{report_id}/correct">"Correct it"</a>
@@ -88,7 +91,7 @@ view DeleteButton(id: Text, report: OpenReport) {
   <button
     class="ghost"
     on.click={
-      detail = "This hearing will no longer count."
+      detail = "This report will no longer count."
       if await dialog.confirm(
         "Delete this report?",
         detail: detail,
