@@ -217,12 +217,14 @@ button.word:hover { outline: 1px solid var(--muted-foreground) }
 .verdicts { margin: 0.5rem 0 0; padding: 0 }
 .verdicts li {
   display: grid;
-  grid-template-columns: 4.5rem 1fr auto;
-  align-items: center;
+  grid-template-columns: 4.5rem 1fr;
+  align-items: baseline;
   justify-items: start;
-  gap: 0.5rem;
+  gap: 0 0.5rem;
   padding-block: 0.2rem;
+  overflow-wrap: anywhere;
 }
+.verdicts small { grid-column: 2 }
 
 :root .shade-1 { background: light-dark(#fdeab4, #4a3b12); color: var(--foreground) }
 :root .shade-2 { background: light-dark(#fbcd7e, #6e4a12); color: var(--foreground) }
