@@ -1,5 +1,5 @@
 // Plays drawn histories through the server, and after each step compares what everyone is sent with
-// a plain list of reports. The model calls none of the code that it checks.
+// plain lists of reports and run-throughs. The model calls none of the code that it checks.
 import calls { Edit, Seen }
 import server/scenarios { TestClient, kill, start }
 import ../share/marks { Kind, Marks, Slip }
@@ -11,6 +11,7 @@ import ./people
 import ./progress
 import ./readings { Setup }
 import ./reports { Entry }
+import ./run_throughs
 
 table Reporter | label: Str {
   tova         | "Tova"
@@ -22,12 +23,15 @@ table Reporter | label: Str {
 type Day = Int where 0 <= it <= 2
 
 // The bits of `skipped` are verses, and those of `said` and `sung` are words. No day means now.
-data Sheet { skipped: u8, said: u16, sung: u16, day: Day? }
+// `joins` counts round the run-throughs, and without it the hearing is separate.
+data Sheet { skipped: u8, said: u16, sung: u16, day: Day?, joins: u8? }
 
-// `which` counts round the saved reports.
+// `which` counts round the saved reports, or the run-throughs.
 type Change =
   | correct(which: u8, sheet: Sheet)
   | delete(which: u8, by_tutor: Bool)
+  | start_run_through(day: Day?)
+  | delete_run_through(which: u8, by_tutor: Bool)
   | change_melody_answer(Reporter)
   | leave_or_rejoin
   | move_first_verse_last
@@ -53,6 +57,7 @@ test "the progress and each person's reports agree with a plain list" (rounds: R
       family.start_reading(everyone.tova),
       family.heard("123456", said: "a1"),
     )
+    for day in [some(Day(1)), none] { model.start_run_through(day) }
     for round in rounds {
       model.report(round.author, round.sheet)
       model.compare()
@@ -62,12 +67,25 @@ test "the progress and each person's reports agree with a plain list" (rounds: R
   })
 }
 
-data Kept { id: Text, author: Reporter, marks: Marks, judged_melody: Bool, heard_at: Moment }
+// `turn` counts the reports and run-throughs that were made before this one.
+data Kept {
+  id: Text,
+  turn: Int,
+  author: Reporter,
+  marks: Marks,
+  judged_melody: Bool,
+  heard_at: Moment,
+  run_through_id: Text?,
+}
+
+data Started { id: Text, turn: Int, heard_at: Moment }
 
 data Model {
   everyone: Family,
   verses: List<Verse>,
   kept: List<Kept> = [],  // in the order that they were reported
+  started: List<Started> = [],
+  turns: Int = 0,
   judges_melody: [Bool; 3] = [true, true, false],
   ruth_has_left: Bool = false,
 }
@@ -101,7 +119,27 @@ fn Model.entry(self, sheet: Sheet, judged_melody: Bool) -> Entry {
     }
   }
 
-  Entry { marks: marked, heard_at: sheet.day.map(day => Moment.epoch() + 24h * day) }
+  Entry {
+    marks: marked,
+    heard_at: time_of(sheet.day),
+    occasion: if @joined(sheet) is some(it) { :run_through(it.id) } else { :separate },
+  }
+}
+
+fn time_of(day: Day?) -> Moment? { day.map(it => Moment.epoch() + 24h * it) }
+
+fn Model.joined(self, sheet: Sheet) -> Started? {
+  if @started.is_empty() { none } else { @started[Int(try sheet.joins) % @started.size] }
+}
+
+fn Model.reports_on(self, run_through_id: Str) -> List<Kept> {
+  @kept.filter(it => it.run_through_id == run_through_id)
+}
+
+// Whether this would be the author's second report in a run-through.
+fn Model.is_second(self, author: Reporter, sheet: Sheet, report_id: Str?) -> Bool {
+  run_through = @joined(sheet) else return false
+  @reports_on(run_through.id).any(it => it.author == author and it.id != report_id)
 }
 
 fn has_bit(bits: Int, position: Int) -> Bool { ((bits >> position) & 1) == 1 }
@@ -110,17 +148,58 @@ fn Model.report(edit self, author: Reporter, sheet: Sheet) {
   if @has_left(author) { return }
   (client, id, judged_melody) = (@client(author), @everyone.id, @judges_melody[Int(author)])
   entry = @entry(sheet, judged_melody)
+  if @is_second(author, sheet, report_id: none) {
+    expect client.send(family.reporting(client, id, entry)) fails e and e.kind is :invalid
+    return @report(author, Sheet { ..sheet, joins: none })
+  }
+
   sent_at = Clock.now()
   client.send(family.reporting(client, id, entry))
   added = client.send(Server.reports.list(id)).first_where(row => @kept.all(it => it.id != row.id))
     else panic("a new report is listed for its author")
-  heard_at = expected_time(entry, sent_at, saved: added.heard_at)
-  @kept.push(Kept { id: added.id, author, marks: entry.marks, judged_melody, heard_at })
+  run_through = @joined(sheet)
+  @kept.push(Kept {
+    id: added.id,
+    turn: @turns,
+    author,
+    marks: entry.marks,
+    judged_melody,
+    heard_at: run_through?.heard_at else expected_time(entry.heard_at, sent_at, added.heard_at),
+    run_through_id: run_through?.id,
+  })
+
+  @turns += 1
+}
+
+fn Model.start_run_through(edit self, day: Day?) {
+  Family { id, maya, .. } = copy @everyone
+  sent_at = Moment.epoch() + Duration.from_ms(Clock.now().ms())  // The server keeps whole ms.
+  new_id = family.run_through(maya, id, "2-2", at: time_of(day))
+  saved = maya.send(Server.run_throughs.list(id)).first_where(it => it.id == new_id)?.heard_at
+  heard_at = expected_time(time_of(day), sent_at, saved)
+  @started.push(Started { id: new_id, turn: @turns, heard_at })
+  @turns += 1
+}
+
+fn Model.delete_run_through(edit self, at: Int, by_tutor: Bool) {
+  Family { id, tova, maya, .. } = copy @everyone
+  gone = copy @started[at].id
+  deleting = Server.run_throughs.delete(id, gone)
+  if not by_tutor and not @reports_on(gone).is_empty() {
+    expect maya.send(deleting) fails e and e.kind is :forbidden
+    return
+  }
+
+  (if by_tutor { tova } else { maya }).send(deleting)
+  _ = @started.remove(at)
+  for edit kept in @kept {
+    if kept.run_through_id == gone { kept.run_through_id = none }
+  }
 }
 
 // Only the server knows just when "now" was.
-fn expected_time(entry: Entry, sent_at: Moment, saved: Moment?) -> Moment {
-  if entry.heard_at is some(given) { return given }
+fn expected_time(entered: Moment?, sent_at: Moment, saved: Moment?) -> Moment {
+  if entered is some(given) { return given }
   chosen = saved else panic("a saved report has a time")
   expect sent_at <= chosen <= Clock.now()
   chosen
@@ -136,6 +215,10 @@ fn Model.apply(edit self, change: Change) {
       client = @client(if by_tutor or @has_left(gone.author) { :tova } else { gone.author })
       client.send(family.deleting(client, id, gone.id))
     }
+    :start_run_through(day) => @start_run_through(day)
+    :delete_run_through(_, _) if @started.is_empty() => {}
+    :delete_run_through(which, by_tutor) =>
+      @delete_run_through(Int(which) % @started.size, by_tutor)
     :change_melody_answer(reporter) => if not @has_left(reporter) {
       answer = not @judges_melody[Int(reporter)]
       @client(reporter).send(Server.people.set_judges_melody(id, answer))
@@ -168,12 +251,23 @@ fn Model.correct(edit self, at: Int, sheet: Sheet) {
   was = copy @kept[at]
   if @has_left(was.author) { return }
   (client, entry, sent_at) = (@client(was.author), @entry(sheet, was.judged_melody), Clock.now())
-  saved = client.send(family.correcting(client, @everyone.id, was.id, entry)).entry
-  @kept[at] = Kept {
-    ..was,
-    marks: entry.marks,
-    heard_at: expected_time(entry, sent_at, saved.heard_at),
+  correcting = family.correcting(client, @everyone.id, was.id, entry)
+  if @is_second(was.author, sheet, was.id) {
+    expect client.send(correcting) fails e and e.kind is :invalid
+    return
   }
+
+  saved = client.send(correcting).entry
+  run_through = @joined(sheet)
+  heard_at = if run_through is some(it) {
+    it.heard_at
+  } else if was.run_through_id is not none {
+    entry.heard_at else was.heard_at
+  } else {
+    expected_time(entry.heard_at, sent_at, saved.heard_at)
+  }
+
+  @kept[at] = Kept { ..was, marks: entry.marks, heard_at, run_through_id: run_through?.id }
 }
 
 // ## What everyone should be sent
@@ -182,7 +276,7 @@ fn Model.compare(self) {
   Family { id, maya, .. } = @everyone
   standing = maya.send(Server.progress.of(id))
   verses = @verses.map(verse => @score(verse))
-  expect standing.hearing_count == @kept.size
+  expect standing.hearing_count == @hearings().size
   expect standing.verses == verses
   expect standing.to_practice == worst_three(verses)
 
@@ -194,6 +288,14 @@ fn Model.compare(self) {
     } else {
       visible = @newest_first().filter(it => reporter is :tova or it.author == reporter)
       expect client.send(listing).map(it => it.id) == visible.map(it => it.id)
+
+      rows = client.send(Server.run_throughs.list(id))
+      expected = @started.sorted_by(it => (it.heard_at, it.turn)).reversed()
+      expect rows.map(it => it.id) == expected.map(it => it.id)
+      for row in rows {
+        own = visible.filter(it => it.run_through_id == row.id).reversed()
+        expect row.reports.map(it => it.id) == own.map(it => it.id)
+      }
     }
   }
 }
@@ -207,7 +309,16 @@ fn Model.newest_first(self) -> List<Kept> {
   ordered
 }
 
-// Walks back through the reports, until each kind of slip has had five that could judge it.
+// Each hearing's reports, with the newest hearing first.
+fn Model.hearings(self) -> List<List<Kept>> {
+  separate = @kept.filter(it => it.run_through_id is none)
+  var all = List<(Moment, Int, List<Kept>)>()
+  for it in separate { all.push((it.heard_at, it.turn, [it])) }
+  for it in @started { all.push((it.heard_at, it.turn, @reports_on(it.id))) }
+  all.sorted_by(it => (it.0, it.1)).reversed().map(it => it.2).filter(it => not it.is_empty())
+}
+
+// Walks back through the hearings, until each kind of slip has had five that could judge it.
 fn Model.score(self, verse: Verse) -> ScoredVerse {
   unheard = ScoredWord {
     pronunciation: [],
@@ -219,25 +330,30 @@ fn Model.score(self, verse: Verse) -> ScoredVerse {
 
   var words = List.filled(verse.words.size, unheard)
   var pronunciation_sources = List<Source>(), melody_sources = List<Source>()
-  for kept in @newest_first().filter(it => it.marks.verses.has(verse.number)) {
-    has_ear = kept.judged_melody and @judges_melody[Int(kept.author)]
+  for hearing in @hearings() {
+    covering = hearing.filter(it => it.marks.verses.has(verse.number))
+    if covering.is_empty() { continue }
+    with_ear = covering.filter(it => it.judged_melody and @judges_melody[Int(it.author)])
     is_recent = pronunciation_sources.size < 5
-    is_recent_melody = has_ear and melody_sources.size < 5
+    is_recent_melody = not with_ear.is_empty() and melody_sources.size < 5
     if is_recent {
-      pronunciation_sources.insert(0, source_of([kept], verse, :pronunciation))
+      pronunciation_sources.insert(0, source_of(covering, verse, :pronunciation))
     }
 
-    if is_recent_melody { melody_sources.insert(0, source_of([kept], verse, :melody)) }
+    if is_recent_melody {
+      melody_sources.insert(0, source_of(with_ear, verse, :melody))
+    }
+
     for position, edit word in words {
       slip = Slip { verse: verse.number, word: position, kind: :pronunciation }
-      said_wrong = kept.marks.slips.has(slip)
-      sung_wrong = has_ear and kept.marks.slips.has(Slip { ..slip, kind: :melody })
+      said_wrong = covering.any(it => it.marks.slips.has(slip))
+      sung_wrong = with_ear.any(it => it.marks.slips.has(Slip { ..slip, kind: :melody }))
       if is_recent { word.pronunciation.insert(0, said_wrong) }
       if is_recent_melody { word.melody.insert(0, sung_wrong) }
       if said_wrong or sung_wrong {
         if is_recent { word.times_wrong += 1 }
         word.times_ever_wrong += 1
-        if word.last_wrong is none { word.last_wrong = kept.heard_at }
+        if word.last_wrong is none { word.last_wrong = hearing[0].heard_at }
       }
     }
   }
