@@ -9,6 +9,7 @@ import ./main { play }
 import ./people
 import ./reports { Entry }
 import ./invitations
+import ./run_throughs
 
 // This fails if one family can see or change what's another's. It finds each export by itself.
 test "each route keeps families apart" with scenarios {
@@ -93,6 +94,29 @@ fn keeps_secret(make_secret: concurrent fn(Family, Str) -> Reply) {
   })
 }
 
+test "a listener can't tell whether someone else has reported on a run-through" with scenarios {
+  set_time_limit(5m)
+  two_worlds.run(play, worlds => {
+    Family { id, maya, ruth, ben, .. } = family.gather()
+    shared = family.run_through(maya, id, "1-3")
+    entry = Entry { marks: family.heard("12", said: "a1"), occasion: :run_through(shared) }
+    (bens, ruths) = (family.reporting(ben, id, entry), family.reporting(ruth, id, entry))
+    unanswered = family.reporting(ben, id, Entry { ..entry, occasion: none })
+    family.report_separately(ben, id, family.heard("3"))
+    moving_in = family.correcting(ben, id, family.newest_report_id(ben, id), entry)
+    _ = worlds.secretly(owner: ruth, outsiders: [ben, anonymous()], () => ruth.post_call(ruths))
+
+    for call in [unanswered, Server.run_throughs.delete(id, shared), bens] {
+      _ = ben.post_call(call)
+    }
+
+    // Moving his separate report in is refused until he has deleted the one that's there.
+    _ = ben.post_call(moving_in)
+    ben.send(family.deleting(ben, id, ben.send(Server.reports.list(id))[1].id))
+    _ = ben.send(moving_in)
+  })
+}
+
 test "a listener or another invitee can't tell who else is invited" with scenarios {
   set_time_limit(5m)
   two_worlds.run(play, worlds => {
@@ -129,10 +153,12 @@ fn set_up_family(name: Str) -> Customer {
     family.report(person, id, family.heard("12", said: "a1"), note: "A note of {name}")
   }
 
-  _ = family.run_through(student, id, "1-3", at: Moment.epoch())
+  shared = family.run_through(student, id, "1-3", at: Moment.epoch() + 1h)
+  family.report_on(tutor, id, shared, family.heard("1"))
 
   // These work only once, so the test needs to be shown them.
   correct_and_delete_a_report(listener, id)
+  tutor.send(Server.run_throughs.delete(id, family.run_through(tutor, id, "4-6")))
   newcomer = family.bring_in(tutor, id, "new-{name}", :listener)
   family.invite(tutor, id, "mistaken-{name}", :listener)
   tutor.send(Server.invitations.withdraw(id, "mistaken-{name}@example.com"))

@@ -1,6 +1,6 @@
 #!/usr/bin/env python3
-"""Runs the longest passage, with a year of daily hearings, through the built server. Then it tries
-to fill the server."""
+"""Runs the longest passage, with a year of daily hearings, through the built server. Half of them
+are run-throughs. Then it tries to fill the server."""
 import json
 import os
 import re
@@ -49,25 +49,33 @@ def start(passage):
     return call("readings/start", entered=setup_of(passage))
 
 
-def sheet_of(verses, slipped_verses, words=(0,)):
+def sheet_of(verses, slipped_verses, words=(0,), occasion="separate"):
     slips = [dict(verse=str(v), word=word, kind="melody") for v in slipped_verses for word in words]
     marks = dict(verses=[str(verse) for verse in verses], slips=slips)
-    return dict(marked_on=dict(revision=1, judges_melody=True), entry=dict(marks=marks))
+    entry = dict(marks=marks, occasion=occasion)
+    return dict(marked_on=dict(revision=1, judges_melody=True), entry=entry)
 
 
-def report(reading_id, verses, slipped_verses):
-    call("reports/add", id=reading_id, sheet=sheet_of(verses, slipped_verses))
+def report(reading_id, verses, slipped_verses, occasion="separate"):
+    call("reports/add", id=reading_id, sheet=sheet_of(verses, slipped_verses, occasion=occasion))
+
+
+def run_through(reading_id):
+    return call("run_throughs/start", id=reading_id, first_verse="1", last_verse=str(VERSES))
 
 
 def check_year_of_hearings(reading_id):
-    for _ in range(HEARINGS):
-        report(reading_id, range(1, VERSES + 1), [*range(1, 200, 10), 248, 250])
+    for day in range(HEARINGS):
+        occasion = dict(run_through=run_through(reading_id)) if day % 2 else "separate"
+        report(reading_id, range(1, VERSES + 1), [*range(1, 200, 10), 248, 250], occasion)
 
     began = time.monotonic()
     progress = call("progress/of", id=reading_id)
     print(f"Scoring took {time.monotonic() - began:.2f} s.")
     assert progress["hearing_count"] == HEARINGS
     assert progress["to_practice"] == dict(start=247, end=250)
+    listed = call("run_throughs/list", id=reading_id)
+    assert [len(row["reports"]) for row in listed] == [1] * (HEARINGS // 2)
 
 
 def check_padded_report_is_refused(reading_id):
@@ -114,6 +122,7 @@ def check_nobody_fills_the_server():
         editor=lambda _: grow_a_reading(),
         reporter=lambda reading_id: call("reports/add", id=reading_id, sheet=HUGE_SHEET),
         corrector=grow_a_report,
+        chanter=lambda reading_id: [run_through(reading_id) for _ in range(80)],
     )
     for name, save_a_megabyte in ways.items():
         join(name)
