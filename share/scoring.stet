@@ -115,8 +115,8 @@ pub fn score(verse: Verse, hearings: [Hearing]) -> ScoredVerse {
   ScoredVerse {
     verse,
     words: List.filled_by(verse.words.size, word => score_word(word, everyone, melody_judges)),
-    pronunciation_sources: latest(everyone).map(hearing => hearing.source(:pronunciation)),
-    melody_sources: latest(melody_judges).map(hearing => hearing.source(:melody)),
+    pronunciation_sources: sources(everyone, :pronunciation),
+    melody_sources: sources(melody_judges, :melody),
   }
 }
 
@@ -142,7 +142,25 @@ fn VerseHearing.faults(self, word: Int) -> Bool {
   @opinions.any(opinion => opinion.slips.any(slip => slip.word == word))
 }
 
+fn sources(judges: [VerseHearing], kind: Kind) -> List<Source> {
+  claim every hearings: List<Hearing> {
+    every number: Text {
+      if are_from(judges, with_say(hearings, number, kind), number, kind) {
+        scoring_rules.are_sources(result, hearings, number, kind)
+      }
+    }
+  }
+
+  latest(judges).map(hearing => hearing.source(kind))
+}
+
 fn VerseHearing.source(self, kind: Kind) -> Source {
+  claim every hearing: Hearing {
+    every number: Text {
+      if @is_from(hearing, number, kind) { is_source(result, hearing, number, kind) }
+    }
+  }
+
   judges = @opinions.map(opinion => Judge {
     listener: opinion.listener,
     marked: opinion.slips.filter(slip => slip.kind == kind).map(slip => slip.word),

@@ -3,6 +3,7 @@
 import calls
 import server/backend { User }
 import server/private_rows { Private }
+import ./change_rules
 import ./rows { Reading, Report, Seat }
 import ./state { Role, State }
 
@@ -197,6 +198,19 @@ pub fn Viewer.run_through_refusal(self, has_reports: Bool) -> Str? {
 }
 
 pub fn check_may_delete_run_through(db: State, viewer: Viewer, id: Str) {
-  has_reports = reports(db, viewer).any(filed => filed.report.run_through_id == id)
+  claim if succeeds and viewer.role is :student {
+    change_rules.is_unreported(db, viewer.reading_id, id)
+  }
+
+  all = reports(db, viewer)
+  prove every report_id: Text {
+    if viewer.role is :student and db.reports.row((viewer.reading_id, report_id)) is some(stored) {
+      any it in all {
+        it.id == report_id and stored == Private(it.author_id, it.report)
+      }
+    }
+  }
+
+  has_reports = all.any(filed => filed.report.run_through_id == id)
   if viewer.run_through_refusal(has_reports) is some(reason) { fail calls.forbidden(reason) }
 }

@@ -179,10 +179,27 @@ pub fn run_throughs_deleted_by_right(
 }
 
 fn has_no_reports(db: State, reading_id: Str, id: Str, read_as: fn(Str) -> Reader) -> Bool {
-  db.reports.all().under(reading_id).values().all(stored => {
+  claim if is_unreported(db, reading_id, id) { result }
+
+  saved = db.reports.all().under(reading_id).values()
+  prove every stored in saved {
+    any key: (Text, Text) {
+      key.0 == reading_id and identical(db.reports.row(key), some(stored))
+    }
+  }
+
+  saved.all(stored => {
     report = stored.read(read_as(stored.owner)) else return false
     report.run_through_id != id
   })
+}
+
+pub spec fn is_unreported(db: State, reading_id: Str, run_through_id: Str) -> Bool {
+  every id: Text {
+    if db.reports.row((reading_id, id)) is some(stored) {
+      stored.read(private_rows.read_as(stored.owner))?.run_through_id != run_through_id
+    }
+  }
 }
 
 pub fn reports_take_the_time(before: State, after: State, read_as: fn(Str) -> Reader) -> Bool {

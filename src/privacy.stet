@@ -2,7 +2,7 @@
 // report in it, or their answer about melody. Nothing calls this code.
 part proofs/privacy
 
-import server/backend { User }
+import server/backend { Now, User }
 import server/private_rows { Private }
 import ./access { FiledReport }
 import ./account
@@ -12,6 +12,7 @@ import ./progress
 import ./readings
 import ./reports
 import ./rows { Report }
+import ./run_throughs
 import ./state { State }
 
 // Each replaces a row, adds it or, with none, removes it.
@@ -60,6 +61,7 @@ pub type Query =
   | progress
   | reports
   | report(id: Text)
+  | run_throughs(now: Now)
 
 type Reply =
   | my_name(Text)
@@ -71,6 +73,7 @@ type Reply =
   | progress(progress.Progress)
   | reports(List<reports.ListedReport>)
   | report(reports.OpenReport)
+  | run_throughs(List<run_throughs.ListedRunThrough>)
 
 fn ask(db: State, user: User, id: Text, query: Query) -> Reply {
   match query {
@@ -83,6 +86,7 @@ fn ask(db: State, user: User, id: Text, query: Query) -> Reply {
     :progress => :progress(progress.of(user, db, id))
     :reports => :reports(reports.list(user, db, id))
     :report(report_id) => :report(reports.one(user, db, id, report_id))
+    :run_throughs(now) => :run_throughs(run_throughs.list(user, db, now, id))
   }
 }
 
@@ -108,7 +112,7 @@ pub fn secret_changes_no_reply(
   after = outcome(() => ask(db, user, id, query))
 
   // A proof can't compare walks of two tables, so this goes by what `access.reports` claims.
-  if query is :reports and viewer_in(db, user, id) is some(viewer) {
+  if query is :reports | :run_throughs(_) and viewer_in(db, user, id) is some(viewer) {
     (was, now) = (access.reports(earlier, viewer), access.reports(db, viewer))
     prove every filed in was { filed.author_id == user.id and filed.is_saved_in(db, id) }
     prove every filed in now {
@@ -126,6 +130,7 @@ pub fn secret_changes_no_reply(
     proof one_order(was, now)
 
     _ = lists_alike(earlier, db, viewer, was.reversed())
+    _ = links_alike(earlier, db, user, was)
     prove identical(before, after)
   }
 

@@ -23,6 +23,11 @@ export query of(user: User, db: State, id: Text) -> Progress {
     }
   }
 
+  // However many people report on a run-through, it counts once.
+  claim if succeeds and any run_through_id: Text { all_report_on(db, id, run_through_id) } {
+    result.hearing_count <= 1
+  }
+
   viewer = access.viewer_for(db, user, id, :see_progress)
   reports = access.reports(db, viewer)
   hearings = into_hearings(reports.map(filed => placed(db, id, filed)))
@@ -71,13 +76,31 @@ fn placed(db: State, reading_id: Str, filed: FiledReport) -> Placed {
 
 fn into_hearings(reports: [Placed]) -> List<Hearing> {
   claim are_hearings(result, reports)
+  claim if every it in reports { it.place == reports[0].place } { result.size <= 1 }
 
   var opinions = Map<Place, List<Opinion>>()
-  for report in reports {
+  for done, report in reports {
+    invariant every place: Place {
+      so_far = opinions_at(reports[..done], place)
+      if opinions.get(place) is some(found) {
+        found.size > 0 and found == so_far
+      } else {
+        so_far.size == 0
+      }
+    }
+
     opinions.get_or_insert(report.place, []).push(report.opinion)
   }
 
-  opinions.keys().sorted().map(place => Hearing { heard_at: place.0, opinions: opinions[place] })
+  places = opinions.keys().sorted()
+  hearings = places.map(place => Hearing { heard_at: place.0, opinions: opinions[place] })
+  prove every report in reports { opinions_at(reports, report.place).size > 0 }
+  prove every place in places {
+    any it in reports { it.place == place }
+  }
+
+  prove are_hearings_at(places, hearings, reports)
+  hearings
 }
 
 // ## What the claims mean
@@ -91,6 +114,12 @@ spec fn are_all_reports(filed: [FiledReport], db: State, reading_id: Str) -> Boo
         any it in filed { it.id == id }
       }
     }
+}
+
+spec fn all_report_on(db: State, reading_id: Str, run_through_id: Str) -> Bool {
+  db.run_throughs.has((reading_id, run_through_id)) and every filed: FiledReport {
+    if filed.is_saved_in(db, reading_id) { filed.report.run_through_id == run_through_id }
+  }
 }
 
 // A report is in a run-through until that's deleted. It counts toward melody only if its author
@@ -111,18 +140,24 @@ spec fn placed_by_rule(db: State, reading_id: Str, filed: FiledReport) -> Placed
 
 // There's one hearing for each place that has a report, in order, and it has just that place's.
 spec fn are_hearings(hearings: [Hearing], reports: [Placed]) -> Bool {
-  any places: List<Place> {
-    places.size == hearings.size
-      and (every j in 0..places.size {
-        every i in 0..j { places[i] < places[j] }
-      })
-      and (every report in reports { places.has(report.place) })
-      and every i, hearing in hearings {
-        hearing.heard_at == places[i].0
-          and hearing.opinions.size > 0
-          and hearing.opinions == reports.filter(it => it.place == places[i]).map(it => it.opinion)
-      }
-  }
+  any places: List<Place> { are_hearings_at(places, hearings, reports) }
+}
+
+spec fn are_hearings_at(places: [Place], hearings: [Hearing], reports: [Placed]) -> Bool {
+  places.size == hearings.size
+    and (every j in 0..places.size {
+      every i in 0..j { places[i] < places[j] }
+    })
+    and (every report in reports { places.has(report.place) })
+    and every i, hearing in hearings {
+      hearing.heard_at == places[i].0
+        and hearing.opinions.size > 0
+        and hearing.opinions == opinions_at(reports, places[i])
+    }
+}
+
+spec fn opinions_at(reports: [Placed], place: Place) -> [Opinion] {
+  reports.filter(it => it.place == place).map(it => it.opinion)
 }
 
 spec fn Progress.follows_from(self, hearings: [Hearing], passage_verses: [Verse]) -> Bool {

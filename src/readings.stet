@@ -90,15 +90,29 @@ export mutation update(user: User, edit db: State, id: Text, change: Edit<Setup>
   revision = if verses == saved.verses { saved.revision } else { saved.revision + 1 }
   updated = Reading { tutor_id: saved.tutor_id, details: entered.details, verses, revision }
   db.readings.put(id, updated)
+  drop_gone_verses(edit db.run_throughs, id, verses)
+  setup_of(updated)
+}
 
-  // This is saved, so that a later verse with the same number isn't taken for one that she chanted.
-  for key in db.run_throughs.all().under(id).keys() {
-    was = db.run_throughs.get(key) else continue
-    now = was.within(verses)
-    if now != was { db.run_throughs.put(key, now) }
+// This is saved, so that a later verse with the same number isn't taken for one that she chanted.
+fn drop_gone_verses(edit saved: state.RunThroughs, id: Str, verses: [Verse]) {
+  spec earlier = old saved
+  claim every key: (Text, Text) {
+    saved.row(key) == earlier.row(key)
+      or (key.0 == id and earlier.row(key) is some(was) and saved.row(key) == was.within(verses))
   }
 
-  setup_of(updated)
+  for (key, was) in saved.all().under(id).to_list() {
+    invariant every other: (Text, Text) {
+      saved.row(other) == earlier.row(other)
+        or (other.0 == id
+          and earlier.row(other) is some(it)
+          and saved.row(other) == it.within(verses))
+    }
+
+    now = was.within(verses)
+    if now != was { saved.put(key, now) }
+  }
 }
 
 fn check_marks_stay(db: State, viewer: Viewer, new_verses: [Verse]) {

@@ -39,6 +39,8 @@ pub RunThroughIndexes is store.Indexes<(Text, Text), RunThrough> {
   }
 }
 
+pub type RunThroughs = store.Table<(Text, Text), RunThrough, store.InMemory, RunThroughIndexes>
+
 pub data MemberIndexes { user: store.Index<Text>, student_of: store.Index<Text> }
 
 pub MemberIndexes is store.Indexes<(Text, Text), Seat> {
@@ -75,8 +77,7 @@ pub type State {
     store.Table(),
 
   // By reading and id.
-  pub run_throughs: store.Table<(Text, Text), RunThrough, store.InMemory, RunThroughIndexes> =
-    store.Table(),
+  pub run_throughs: RunThroughs = store.Table(),
 }
 
 pub State is store.Tables

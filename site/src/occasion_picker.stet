@@ -35,12 +35,22 @@ pub view OccasionPicker(
     <legend>"Which run-through was this?"</legend>
     for row in newest {
       <label>
-        <input type="radio" name="occasion" checked={row.id == @chosen_id} on.change={choose(row.id)}/>
+        <input
+          type="radio"
+          name="occasion"
+          checked={row.id == @chosen_id}
+          on.change={choose(row.id)}
+        />
         {describe(row, report_id)}
       </label>
     }
     <label>
-      <input type="radio" name="occasion" checked={@is_separate} on.change={@occasion.set(:separate)}/>
+      <input
+        type="radio"
+        name="occasion"
+        checked={@is_separate}
+        on.change={@occasion.set(:separate)}
+      />
       "A separate hearing"
     </label>
     if not earlier.is_empty() {

@@ -1,4 +1,4 @@
-// The steps which show that a listener's list of reports stays the same.
+// The steps which show that a listener's lists of reports and of run-throughs stay the same.
 part of privacy
 
 fn viewer_in(db: State, user: User, id: Str) -> access.Viewer? {
@@ -40,5 +40,18 @@ fn lists_alike(a: State, b: State, viewer: access.Viewer, filed: [FiledReport]) 
   }
 
   prove every i in 0..filed.size { identical(first[i], second[i]) }
+  proof_only(identical(first, second))
+}
+
+fn links_alike(a: State, b: State, user: User, filed: [FiledReport]) -> ProofOnly<Bool> {
+  proved require identical(a.profiles, b.profiles)
+  claim result
+
+  first = filed.filter_map(it => run_throughs.link_to(a, user, it))
+  second = filed.filter_map(it => run_throughs.link_to(b, user, it))
+  prove every it in filed {
+    identical(run_throughs.link_to(a, user, it), run_throughs.link_to(b, user, it))
+  }
+
   proof_only(identical(first, second))
 }
