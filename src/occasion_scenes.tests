@@ -136,6 +136,26 @@ test "a correction is stopped, with its marks, if the run-through is deleted und
   })
 }
 
+test "a correction's new choice survives a reload, and so does the stop if that's deleted" {
+  play(() => {
+    Family { id, tova, maya, ruth, .. } = gather()
+    report_on(ruth, id, run_through(maya, id, "1-3", at: Moment.epoch()), heard("1"))
+    (first, other) = (newest_entry(ruth, id), run_through(maya, id, "4-6"))
+    tab = ruth.open_tab("/readings/{id}/reports/{newest_report_id(ruth, id)}/correct")
+    tab.click("{this_morning} · 4–6")
+    wait(2s)
+    tab.reload()
+    expect tab.is_checked("{this_morning} · 4–6") and ticked(tab) == "1"
+
+    tova.send(Server.run_throughs.delete(id, other))
+    tab.reload()
+    tab.click("Save changes")
+    expect tab.has_text(css(".field-error"), "has been deleted") and newest_entry(ruth, id) == first
+    for target in ["A separate hearing", "Save changes"] { tab.click(target) }
+    expect newest_entry(ruth, id) == Entry { ..first, occasion: :separate }
+  })
+}
+
 test "after months of run-throughs the question is still short, and an old one can be chosen" {
   play(() => {
     Family { id, maya, ruth, .. } = gather()
