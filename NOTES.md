@@ -42,7 +42,7 @@ What counts:
 - Choosing a run-through ticks its verses, if none is ticked yet. Only what's ticked counts, even outside its verses.
 - A second report in a run-through is refused, and its author is told to correct the first.
 - A correction can move a report into or out of a run-through. One that's moved out keeps its time, unless another is entered.
-- The choice is kept with unsaved marks. If that run-through has been deleted, the save is stopped until they choose again.
+- The choice is kept with unsaved marks. If that run-through has been deleted, the save is stopped until they choose again. A report that was already in it has become separate, so an open correction of that is stopped just once, and one that's opened afterward isn't.
 - A deleted run-through's reports stay, with their time, as separate hearings. Run-throughs stay if the student leaves, and go when the reading is deleted.
 - A run-through never stops an edit of the passage. A verse number that's gone drops out of it for good, even if a later verse gets that number, and one that has lost every verse stays.
 - If several runs of verses tie, the earliest is picked. A passage of under three verses is picked whole, and nothing is picked when no slip counts.

@@ -2,7 +2,7 @@
 
 Everyone who hears a bat mitzvah student practice marks the words she missed, and the app picks the three verses most worth repeating.
 
-A tutor pastes in the passage, and invites the student and her family by email. Listeners tick the verses that they heard, and tap the words where the pronunciation or the melody slipped. The student and the tutor see the text shaded by its last five hearings, the verses to practice, and the old trouble spots that have cleared. NOTES.md has the rules, and the questions that the brief leaves open.
+A tutor pastes in the passage, and invites the student and her family by email. Listeners tick the verses that they heard, and tap the words where the pronunciation or the melody slipped. When several people hear the same chanting, the student or the tutor starts a run-through, and their reports on it count as one hearing. The student and the tutor see the text shaded by its last five hearings, the verses to practice, and the old trouble spots that have cleared. NOTES.md has the rules, and what was decided where the brief is silent.
 
     stet run --watch    # serves it at http://127.0.0.1:8081, and needs Node 22.15 or later
     stet prove
@@ -22,47 +22,57 @@ For every mutation, including any that's added later:
 - Only you say whether you can judge melody, and only while you're the tutor or a listener.
 - A report covers at least one of the passage's verses, and marks only words in those that it covers.
 - A verse that's been reported on keeps its number and its count of words. That its words don't move is only tested.
-- A deleted reading leaves no reports, people, invitations or melody answers behind.
+- Only the student and the tutor start a run-through, in their own names. Nothing changes one, except to drop the verses that are no longer in the passage.
+- Only the tutor deletes a run-through, or the student if it has no reports.
+- A report that's saved in a run-through has that run-through's time, and is in the same reading.
+- A deleted reading leaves no reports, run-throughs, people, invitations or melody answers behind.
 
 Those rules are also checked on every change. They're about changes, so they say nothing of rows that another release saved.
 
 About making a report:
-- The check that a new or corrected report goes through accepts it just when its marks fit the passage, its time isn't in the future, and it has melody marks only if melody was judged. That check loses no verse or mark, and adds none.
+- The check that a new or corrected report goes through accepts it just when its marks fit the passage, its time isn't in the future, and it has melody marks only if melody was judged. That check loses no verse or mark, adds none, and keeps the run-through that was chosen.
 - No two verses of a passage that's read share a number.
 
 About who sees reports:
-- A query or a mutation can look inside a saved report through only one function. That gives a listener just their own, and the student and the tutor all of their reading's. The store's rules can look inside too, and an index keeps the total size of each person's reports.
-- Adding, correcting or deleting someone else's report, or changing their melody answer, makes no difference to what a listener or a stranger gets from a query about that reading or their own account, even a refusal. This covers the nine queries that src/privacy.stet lists, which are all that there are today. It says nothing of timing.
+- A query or a mutation can look inside a saved report through only one function. That gives a listener just their own, and the student and the tutor all of their reading's. The store's rules can look inside too, and indexes keep the total size of each person's reports and which run-throughs they've reported on.
+- Adding, correcting or deleting someone else's report, or changing their melody answer, makes no difference to what a listener or a stranger gets from a query about that reading or their own account, even a refusal. This covers the ten queries that src/privacy.stet lists, including the list of run-throughs, which are all that there are today. It says nothing of timing.
 
 About the progress, from the saved reports to what `progress.of` returns:
 - The student and the tutor get it, and nobody else does.
-- It's made from each of the reading's saved reports, once, in the order that they were heard. Ties go by id.
-- A word's pronunciation score is its slips in the last five hearings that included it. Its melody score is its slips in the last five of those whose listener could judge melody then, and still says so.
+- It's made from each of the reading's saved reports, once. A run-through's reports make one hearing, at its time, and one with no reports makes none. Any other report is a hearing by itself, including one whose run-through was deleted.
+- Hearings go in the order that they were heard. Ties go by the id of the run-through or the separate report.
+- A hearing includes a word if any of its reports covers that verse, and the word slipped, once for each kind, if any of them marks it.
+- A word's pronunciation score is its slips in the last five hearings that included it. Its melody score goes by just the reports whose listener could judge melody then, and still says so. It's the slips that they marked, in the last five hearings where one of them covers the verse.
+- Each of those hearings comes with the names of everyone who had a say in it, and just the words that each marked.
 - Its shade is how often it went wrong in its last five hearings, or its melody score if that's more.
 - It has cleared just when it once slipped, and no slip of either kind still counts.
 - A verse's slips are those of its words, of both kinds. The pick is the earliest three verses in a row with the most, or all of a shorter passage. Nothing is picked just when no slip counts.
 
 About what a score must never do:
 - A word that slipped stays shaded, and isn't called cleared, until five later hearings have judged it for that kind of slip.
+- One person's mark in any of the last five hearings is enough for that, however many others reported the same hearing clean.
+- A word that went wrong in only one hearing has a shade of at most 1, and at most one slip of each kind, however many people marked it. If all the reports are on one run-through, there's at most one hearing.
 - A hearing that leaves out a verse makes no difference to that verse's scores.
 - The melody marks of someone who can't judge melody make no difference to any score. A word that has no other marks is never shaded or called cleared.
 - Nor does such a person's hearing change a melody score, lighten a word below its melody shade, or clear a word whose melody slip still counts.
+- Nor does their report change a melody score by joining a hearing that others have reported on.
 
 ## What's only tested
 
-- That adding, correcting and deleting a report, or changing a melody answer, saves what was asked for, and that ids follow the order of reporting. src/history.tests plays drawn histories of those through the server, with people leaving, verses moving and restarts, and compares the progress and each person's list with a model.
+- That adding, correcting and deleting a report, or changing a melody answer, saves what was asked for, and that ids follow the order in which reports and run-throughs were made. src/history.tests plays drawn histories of those through the server, with run-throughs started, joined and deleted, people leaving, verses moving and restarts, and compares the progress and each person's lists with a model.
+- Which verses and time a new run-through gets, that every verse that's gone drops out of it, and that it stops no edit. When a report has to say which hearing it was, and the time of one that's moved out of a run-through.
 - That a mutation's reply tells a listener nothing about someone else's new, corrected or deleted report, or their melody answer. The tests can't try the last step of resetting a password.
 - That a stranger learns nothing else of a reading, and that a listener can't tell who else is invited. An id shows when it was made, and whether the server made another in the same millisecond.
-- That the address in a profile is one that its owner confirmed, the limit of one student, and the limit on what one account saves. The store also checks those three on every change.
+- That the address in a profile is one that its owner confirmed, the limit of one student, the limit of one report each in a run-through, and the limit on what one account saves. The store also checks those four on every change.
 - That no edit of the passage parts a word from its mark. src/passage_edits.tests draws edits to try.
-- That unsaved marks come back after a reload, and that their first save is stopped if the passage or the melody answer has changed.
+- That unsaved marks and the choice of run-through come back after a reload. That their first save is stopped if the passage or the melody answer has changed, and that none is saved in a run-through that has been deleted.
 - Dividing a passage, mail, and everything on the page, including how it draws the scores, stale screens, lost replies, races and a restart.
 
 ## Finding your way
 
-Start at share/scoring.stet for the scores, src/state.stet and src/change_rules.stet for the data and its rules, and src/access.stet for who may see and do what. share/scoring_rules.stet says what a score means, share/scoring_harms.stet what it must never do, and src/privacy.stet what stays secret. Most other files in src/ export what the screens in site/src/ call.
+Start at share/scoring.stet for the scores, src/progress.stet for how reports become hearings, src/state.stet and src/change_rules.stet for the data and its rules, and src/access.stet for who may see and do what. share/scoring_rules.stet says what a score means, share/scoring_harms.stet what it must never do, and src/privacy.stet what stays secret. Most other files in src/ export what the screens in site/src/ call.
 
-The page uses Stet's look, data table, dialogs, menus, tabs and toasts. It leaves out tooltips, since a phone can't hover, so a word's history opens in a dialog. It leaves out the range slider, since the verses that someone heard needn't be in one run. A reading's sections are links and not tabs, so that each has an address. No font is included, so trope marks depend on the device's Hebrew fonts.
+The page uses Stet's look, data table, dialogs, menus, tabs and toasts. It leaves out tooltips, since a phone can't hover, so a word's history opens in a dialog. It leaves out the range slider, since the verses that someone heard needn't be in one run, and a run-through's ends are easier to hit in two selects. It leaves out the combobox for earlier run-throughs, since that opens a phone's keyboard, and the one that's wanted is usually near the top of a plain select. A reading's sections are links and not tabs, so that each has an address. No font is included, so trope marks depend on the device's Hebrew fonts.
 
 ## Putting it online
 Stet's pages are experimental, and `stet doc KNOWN.pages` lists their known bugs.
@@ -72,4 +82,5 @@ For a hosting service, run `stet release --verify --target x86_64-linux-gnu` and
 - STET_BEHIND_PROXY=https says that a proxy in front of it handles TLS. With no proxy, as on a local network, set it to `none`. Passwords and cookies then travel unencrypted.
 - Anyone with an email address can join, and each account can save about 25 MB, all of which is kept in memory. Nothing limits how many accounts one person makes.
 - DATA is the folder that it saves in, which has to be on a disk that lasts. After the first start, set DATA_THERE=1, so that it won't start empty if that disk is missing. Back it up with `out/backup --from FOLDER --to NEW_FOLDER`, and never with cp.
+- A release from before run-throughs refuses data that has them, so going back to one takes a backup.
 - SMTP is the mail relay's HOST:PORT, and SMTP_LOGIN is user:password@HOST if it needs a login. MAIL_FROM is the sender's address, and SITE_URL is where a mail's links lead. The server starts without these, but nobody can join until they're set. To try a build on your own machine, SMTP=log prints the mail.
