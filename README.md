@@ -50,7 +50,7 @@ About the progress, from the saved reports to what `progress.of` returns:
 
 About what a score must never do:
 - A word that slipped stays shaded, and isn't called cleared, until five later hearings have judged it for that kind of slip.
-- One person's mark in any of the last five hearings is enough for that, however many others reported the same hearing clean.
+- One person's mark in any of the last five hearings is enough for that, however many others reported the same hearing clean. For melody, they have to be able to judge it.
 - A word that went wrong in only one hearing has a shade of at most 1, and at most one slip of each kind, however many people marked it. If all the reports are on one run-through, there's at most one hearing.
 - A hearing that leaves out a verse makes no difference to that verse's scores.
 - The melody marks of someone who can't judge melody make no difference to any score. A word that has no other marks is never shaded or called cleared.
