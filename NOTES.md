@@ -1,15 +1,17 @@
 # Notes
 
-A *reading* is one student's passage, with her tutor and her family listeners. A *report* is what one person says that they heard. A *run-through* is one chanting that several people can report on. A *hearing* is all of a run-through's reports together, or any other report by itself.
+A *reading* is one student's passage, with her tutor and her family listeners. A *report* is what one person says that they heard. A *run-through* is one chanting that several people can report on. A *hearing* is all of a run-through's reports together, or any other report by itself. A *flag* is a reminder, in the form for a new report, that a word slipped last time.
 
 ## Open questions
 
-None. The earlier ones are under "Decided", at the end.
+- Should a listener's flags come from other people's reports too? The ticket for flags says "the last hearing", but that would tell a listener what others marked, or that they heard a word clean, which the first rule below forbids. So a listener's flags go by just their own reports, and the tutor's by everyone's. A listener therefore has none until they've reported, and keeps one that others have since heard clean.
+
+The earlier ones are under "Decided", at the end.
 
 ## Rules that must always hold
 
 Who may see what:
-- A family listener sees the passage, each run-through's time and verses, and their own reports. They learn nothing of anyone else's report, not even that there is one.
+- A family listener sees the passage, each run-through's time and verses, and their own reports. They learn nothing of anyone else's report, not even that there is one, so their flags go by their own reports alone.
 - The student and the tutor see everything in their reading.
 - Nobody else sees anything of a reading. Someone who is invited sees only its title, and the student's and the tutor's names.
 
@@ -31,6 +33,8 @@ What counts:
 - A listener who says that they can't judge melody never counts toward a melody score, for better or for worse, even by sharing a run-through with someone who can.
 - The verses to practice are the three in a row with the most slips that still count.
 - A word has cleared when it once slipped, and no slip of either kind still counts.
+- A flag is only a reminder. It ticks no verse, is never saved as a mark, and changes no score.
+- Every flag comes from a mark that's still saved.
 
 ## Other rules
 
@@ -49,6 +53,11 @@ What counts:
 - Verses are "in a row" when they're next to each other in the passage, whatever their numbers.
 - Someone who leaves or is removed loses all access, but their reports stay and still count.
 - A shade is a count of hearings from 0 to 5, and not a share of them. A verse that nobody has heard, or judged for melody, says so.
+- A word is flagged for pronunciation if that slipped in the last hearing that included its verse, and for melody if that slipped in the last hearing that judged its verse's melody. Someone who is marking pronunciation only gets no melody flags, and anyone else gets both kinds, whichever pen they hold.
+- Once a run-through is chosen, flags go by the hearings that come before it in the usual order. One that's been deleted is the same as no choice, and a time entered for a separate hearing makes no difference.
+- A flag shows its kind, looks unlike a mark even without color, and is read out by a screen reader. Tapping its word marks that as usual, and the flag stays. The form for a correction has none.
+- A line above the passage explains the flags and counts the flagged words, each once. With none, there's no line.
+- An open form's flags follow the saved reports. The form doesn't wait for them, and shows none until those for the current choice have come.
 - Marking a word ticks its verse, and unticking a verse drops its marks.
 - If the passage or their melody answer changes after someone has begun to mark, they're asked to look again before it's saved. Unsaved marks stay on the device, so that holds after a reload too.
 - A report that was made without judging melody can't be given melody marks later.
