@@ -16,6 +16,7 @@ test "the student starts a run-through, which begins as the whole passage and no
     tab = maya.open_tab("/readings/{id}")
     tab.click("Run-throughs")
     expect tab.is_visible("There are no run-throughs yet.")
+    expect tab.texts(css("form button.primary")) == ["Start the run-through"]
     tab.click("Start the run-through")
 
     tab.type("First verse", "5")

@@ -57,7 +57,7 @@ view StartForm(id: Text, verses: List<Verse>) {
       />
     </div>
     <Field label="When, if it isn't now" name="heard_at" type="datetime-local"/>
-    <button>"Start the run-through"</button>
+    <button class="primary">"Start the run-through"</button>
   </form>
 }
 
