@@ -191,6 +191,16 @@ pub fn ScoredWord.has_cleared(self) -> Bool {
   @times_ever_wrong > 0 and @all_slips() == 0
 }
 
+// ## What slipped last time
+
+// A verse's slips of one kind, in the last hearing that had a say about those.
+pub fn last_slips(verse: Verse, hearings: [Hearing], kind: Kind) -> List<Slip> {
+  last = hearings.last_where(it => it.of_verse(verse.number, kind) is not none) else return []
+  heard = last.of_verse(verse.number, kind) else panic("it was picked for having a say")
+  List.filled_by(verse.words.size, word => Slip { verse: verse.number, word, kind })
+    .filter(slip => heard.has_slip(slip.word, kind))
+}
+
 // ## The verses to practice
 
 // Positions in the passage, from `start` up to but not including `end`.

@@ -7,6 +7,7 @@ import ./account { joined }
 import ./family { Family }
 import ./main { play }
 import ./people
+import ./reminders
 import ./reports { Entry }
 import ./invitations
 import ./run_throughs
@@ -106,6 +107,7 @@ test "a listener can't tell whether someone else has reported on a run-through" 
     moving_in = family.correcting(ben, id, family.newest_report_id(ben, id), entry)
     _ = worlds.secretly(owner: ruth, outsiders: [ben, anonymous()], () => ruth.post_call(ruths))
 
+    _ = ben.send(Server.reminders.list(id, shared))
     for call in [unanswered, Server.run_throughs.delete(id, shared), bens] {
       _ = ben.post_call(call)
     }
@@ -186,6 +188,6 @@ const not_for_listeners = """
   /_calls/* except /_calls/account/* /_calls/reset/* /_calls/session /_calls/sign_out
   /_calls/invitations/mine /_calls/invitations/accept /_calls/invitations/decline
   /_calls/readings/mine /_calls/readings/one /_calls/readings/start
-  /_calls/reports/* /_calls/run_throughs/list
+  /_calls/reminders/list /_calls/reports/* /_calls/run_throughs/list
   /_calls/people/leave /_calls/people/set_judges_melody
   """

@@ -10,6 +10,7 @@ import ./main { play }
 import ./people
 import ./progress
 import ./readings { Setup }
+import ./reminders
 import ./reports { Entry }
 import ./run_throughs
 
@@ -296,6 +297,11 @@ fn Model.compare(self) {
         own = visible.filter(it => it.run_through_id == row.id).reversed()
         expect row.reports.map(it => it.id) == own.map(it => it.id)
       }
+
+      // Each comparison chooses the next run-through, so that they all get a turn.
+      for chosen in [none, @started.get(@turns % max(1, @started.size))] {
+        expect client.send(Server.reminders.list(id, chosen?.id)) == @flags(reporter, chosen)
+      }
     }
   }
 }
@@ -310,12 +316,42 @@ fn Model.newest_first(self) -> List<Kept> {
 }
 
 // Each hearing's reports, with the newest hearing first.
-fn Model.hearings(self) -> List<List<Kept>> {
+fn Model.hearings(self, before: Started? = none) -> List<List<Kept>> {
   separate = @kept.filter(it => it.run_through_id is none)
   var all = List<(Moment, Int, List<Kept>)>()
   for it in separate { all.push((it.heard_at, it.turn, [it])) }
   for it in @started { all.push((it.heard_at, it.turn, @reports_on(it.id))) }
+  if before is some(end) { all.retain(it => (it.0, it.1) < (end.heard_at, end.turn)) }
   all.sorted_by(it => (it.0, it.1)).reversed().map(it => it.2).filter(it => not it.is_empty())
+}
+
+// Walks back through the hearings, to the first that judged each verse. A listener's are made of
+// just their own reports.
+fn Model.flags(self, reporter: Reporter, chosen: Started?) -> List<Slip> {
+  hearings = @hearings(before: chosen)
+  var flags = List<Slip>()
+  for kind in Kind.all {
+    if kind is :melody and not @judges_melody[Int(reporter)] { continue }
+    for verse in @verses {
+      for hearing in hearings {
+        judges = hearing.filter(it => {
+          (reporter is :tova or it.author == reporter)
+            and it.marks.verses.has(verse.number)
+            and (kind is :pronunciation or (it.judged_melody and @judges_melody[Int(it.author)]))
+        })
+
+        if judges.is_empty() { continue }
+        for word in 0..verse.words.size {
+          slip = Slip { verse: verse.number, word, kind }
+          if judges.any(it => it.marks.slips.has(slip)) { flags.push(slip) }
+        }
+
+        break
+      }
+    }
+  }
+
+  flags
 }
 
 // Walks back through the hearings, until each kind of slip has had five that could judge it.

@@ -50,11 +50,11 @@ fn add_up(hearings: [Hearing], passage_verses: [Verse]) -> Progress {
 
 // Reports that share a place are one hearing, and hearings go in the order of their places. It has
 // the time and the id of a run-through or of a separate report, and whether it's a run-through.
-type Place = (Moment, Text, Bool)
+pub type Place = (Moment, Text, Bool)
 
-data Placed { place: Place, opinion: Opinion }
+pub data Placed { place: Place, opinion: Opinion }
 
-fn placed(db: State, reading_id: Str, filed: FiledReport) -> Placed {
+pub fn placed(db: State, reading_id: Str, filed: FiledReport) -> Placed {
   claim identical(result, placed_by_rule(db, reading_id, filed))
   claim if not db.judges_melody(reading_id, filed.author_id) { not result.opinion.judges_melody }
 
@@ -74,7 +74,7 @@ fn placed(db: State, reading_id: Str, filed: FiledReport) -> Placed {
   Placed { place, opinion }
 }
 
-fn into_hearings(reports: [Placed]) -> List<Hearing> {
+pub fn into_hearings(reports: [Placed]) -> List<Hearing> {
   claim are_hearings(result, reports)
   claim if every it in reports { it.place == reports[0].place } { result.size <= 1 }
 

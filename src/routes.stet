@@ -8,6 +8,7 @@ import ./invitations
 import ./people
 import ./progress
 import ./readings
+import ./reminders
 import ./reports
 import ./reset
 import ./run_throughs
@@ -27,6 +28,7 @@ pub fn add(edit router: backend.Router) {
   people.add_routes(edit router)
   progress.add_routes(edit router)
   readings.add_routes(edit router)
+  reminders.add_routes(edit router)
   reports.add_routes(edit router)
   reset.add_routes(edit router)
   run_throughs.add_routes(edit router)
