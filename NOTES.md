@@ -57,7 +57,7 @@ What counts:
 - Once a run-through is chosen, flags go by the hearings that come before it in the usual order. One that's been deleted is the same as no choice, and a time entered for a separate hearing makes no difference.
 - A flag shows its kind, looks unlike a mark even without color, and is read out by a screen reader. Tapping its word marks that as usual, and the flag stays. The form for a correction has none.
 - A line above the passage explains the flags and counts the flagged words, each once. With none, there's no line.
-- An open form's flags follow the saved reports. The form doesn't wait for them, and shows none until those for the current choice have come.
+- An open form's flags follow the saved reports. After a new choice it shows none until the right ones have come, and can be saved meanwhile.
 - Marking a word ticks its verse, and unticking a verse drops its marks.
 - If the passage or their melody answer changes after someone has begun to mark, they're asked to look again before it's saved. Unsaved marks stay on the device, so that holds after a reload too.
 - A report that was made without judging melody can't be given melody marks later.

@@ -197,7 +197,8 @@ pub fn ScoredWord.has_cleared(self) -> Bool {
 pub fn last_slips(verse: Verse, hearings: [Hearing], kind: Kind) -> List<Slip> {
   last = hearings.last_where(it => it.of_verse(verse.number, kind) is not none) else return []
   heard = last.of_verse(verse.number, kind) else panic("it was picked for having a say")
-  List.filled_by(verse.words.size, word => Slip { verse: verse.number, word, kind })
+  List
+    .filled_by(verse.words.size, word => Slip { verse: verse.number, word, kind })
     .filter(slip => heard.has_slip(slip.word, kind))
 }
 

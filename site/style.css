@@ -145,8 +145,24 @@ button.word:hover { outline: 1px solid var(--muted-foreground) }
   color: var(--background);
   font: 700 0.7rem/1 var(--font-sans);
 }
-.flag.pronunciation::before { content: "P" / "" }
-.flag.melody::before { content: "♪" / "" }
+.flag.pronunciation::before, .reminder [data-kind=pronunciation]::before { content: "P" / "" }
+.flag.melody::before, .reminder [data-kind=melody]::before { content: "♪" / "" }
+/* A mark's sign is a colored disc above its word, so a reminder is a dashed box below it. */
+.reminder {
+  display: inline-flex;
+  align-items: center;
+  gap: 0.2rem;
+  padding: 0.1rem 0.25rem;
+  border: 1px dashed;
+  color: var(--foreground);
+  font: 600 0.8rem/1 var(--font-sans);
+  direction: ltr;
+}
+.reminder svg { width: 0.75rem; height: 0.75rem; fill: currentColor }
+.reminder [data-kind=melody] { font-size: 1.05rem; line-height: 0.8rem }
+.word .reminder { display: flex; width: fit-content; margin: 0 auto 0.4rem }
+.words:has(.reminder) { align-items: start }
+.reminder-line { display: flex; flex-wrap: wrap; gap: 0.25rem 0.75rem; max-width: none }
 .every-verse {
   width: auto;
   padding: 0.75rem 1rem;

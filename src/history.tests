@@ -300,7 +300,7 @@ fn Model.compare(self) {
 
       // Each comparison chooses the next run-through, so that they all get a turn.
       for chosen in [none, @started.get(@turns % max(1, @started.size))] {
-        expect client.send(Server.reminders.list(id, chosen?.id)) == @flags(reporter, chosen)
+        expect client.send(Server.reminders.list(id, chosen?.id)).slips == @flags(reporter, chosen)
       }
     }
   }

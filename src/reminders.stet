@@ -8,13 +8,17 @@ import ./access
 import ./progress { Place, Placed }
 import ./state { State }
 
-// `run_through_id` is the one that's chosen in the form. These go by just the reports that the user
-// may see, or a listener would learn what the others marked.
-export query list(user: User, db: State, id: Text, run_through_id: Text?) -> List<Slip> {
-  viewer = access.viewer_for(db, user, id, :report)
+// `before` is as it was asked for, so that the page can tell which choice these are for.
+pub data LastTime { before: Text?, slips: List<Slip> }
+
+// `before` is the id of the run-through that's chosen in the form. This goes by just the reports
+// that the user may see, or a listener would learn what the others marked.
+export query list(user: User, db: State, id: Text, before: Text?) -> LastTime {
+  viewer = access.viewer_for(db, user, id, :open)
   reports = access.reports(db, viewer).map(filed => progress.placed(db, id, filed))
-  chosen = place_of(db, id, run_through_id)
-  last_slips(reports, chosen, viewer.reading.verses, db.judges_melody(id, user.id))
+  chosen = place_of(db, id, before)
+  slips = last_slips(reports, chosen, viewer.reading.verses, db.judges_melody(id, user.id))
+  LastTime { before, slips }
 }
 
 // One that's been deleted is the same as no choice, since the form says so itself.

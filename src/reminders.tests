@@ -10,7 +10,7 @@ import ./run_throughs
 with scenarios
 
 fn flagged(person: TestClient, id: Str, chosen: Text? = none) -> List<Slip> {
-  person.send(Server.reminders.list(id, chosen))
+  person.send(Server.reminders.list(id, chosen)).slips
 }
 
 fn slips(said: Str = "", sung: Str = "") -> List<Slip> { heard("", said: said, sung: sung).slips }
@@ -28,10 +28,9 @@ test "the tutor's flags go by everyone's reports, and a listener's by just their
   })
 }
 
-test "the student and a stranger get no flags" {
+test "a stranger gets no flags" {
   play(() => {
-    Family { id, maya, .. } = gather()
-    expect flagged(maya, id) fails e and e.kind is :forbidden
+    Family { id, .. } = gather()
     expect flagged(joined("Mal"), id) fails e and e.kind is :not_found
   })
 }

@@ -1,12 +1,22 @@
 // The passage as a listener marks it: a box to tick for each verse, and a button for each word.
+import icons { Icon }
 import ../../share/marks { Kind, Marks, Slip }
 import ../../share/passage { Verse }
 import ./verse_views { SlipFlags, VerseLine }
 
-pub view MarkingSheet(verses: List<Verse>, marked: Marks, judges_melody: Bool, on.mark: Marks) {
+// `flagged` is what slipped last time, by everyone's reports if `sees_all`, or else by their own.
+pub view MarkingSheet(
+  verses: List<Verse>,
+  marked: Marks,
+  judges_melody: Bool,
+  flagged: List<Slip>,
+  sees_all: Bool,
+  on.mark: Marks,
+) {
   var chosen_pen = Kind.pronunciation
   live pen = if judges_melody { @chosen_pen } else { Kind.pronunciation }
   live has_all = marked.verses.size == verses.size
+  live flagged_set = Set.of(flagged)
 
   fn set_heard(numbers: List<Text>) { on.mark(Marks { ..marked, verses: numbers }.tidied(verses)) }
 
@@ -25,6 +35,7 @@ pub view MarkingSheet(verses: List<Verse>, marked: Marks, judges_melody: Bool, o
         <span class="muted">"You're marking pronunciation only."</span>
       }
     </div>
+    <ReminderLine flagged={flagged} sees_all={sees_all}/>
     <div class="passage">
       <label class="every-verse">
         <input
@@ -50,6 +61,8 @@ pub view MarkingSheet(verses: List<Verse>, marked: Marks, judges_melody: Bool, o
           }
           for word, text in verse.words key word {
             kinds = marked.kinds_at(verse.number, word)
+            last_time =
+              Kind.all.filter(kind => @flagged_set.has(Slip { verse: verse.number, word, kind }))
             <button
               type="button"
               class="plain word"
@@ -60,10 +73,45 @@ pub view MarkingSheet(verses: List<Verse>, marked: Marks, judges_melody: Bool, o
             >
               {text}
               <SlipFlags kinds={kinds}/>
+              if not last_time.is_empty() { <Reminder kinds={last_time}/> }
             </button>
           }
         </VerseLine>
       }
     </div>
   </div>
+}
+
+view ReminderLine(flagged: List<Slip>, sees_all: Bool) {
+  live word_count = Set.of(flagged.map(slip => (slip.verse, slip.word))).size
+  live kinds = Kind.all.filter(kind => flagged.any(slip => slip.kind == kind))
+
+  if flagged.is_empty() { return }
+  <p class="reminder-line">
+    <strong>"{@word_count.with_noun("word", "words")} to listen for"</strong>
+    " "
+    <span>
+      if sees_all {
+        "A flag shows what slipped last time."
+      } else {
+        "A flag shows what you marked last time."
+      }
+      " Tap the word only if it slips again."
+    </span>
+    <span class="row" aria-hidden="true">
+      for kind in @kinds { <span><Reminder kinds={[kind]}/>" {kind.name}"</span> }
+    </span>
+  </p>
+}
+
+// A flag. It differs from a mark's signs in its shape and its place, so it needs no color.
+view Reminder(kinds: List<Kind>) {
+  <span
+    class="reminder"
+    role="img"
+    aria-label="(listen for {kinds.map(kind => kind.name).join(" and ")})"
+  >
+    <Icon name={icons.flag}/>
+    for kind in kinds { <span data-kind={kind.name}></span> }
+  </span>
 }

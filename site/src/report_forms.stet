@@ -4,19 +4,34 @@ import editing { Draft }
 import router
 import widgets/dialog
 import widgets/toasts
-import ../../share/marks { Marks }
+import ../../share/marks { Marks, Slip }
 import ../../src/readings { OpenReading }
+import ../../src/reminders
 import ../../src/reports { Entry, Sheet }
 import ../../src/run_throughs { ListedRunThrough }
 import ./marking_sheet { MarkingSheet }
 import ./occasion_picker { OccasionPicker }
 import ./reading_layout { ReadingLayout }
 
-view NewReport(id: Text) at "/readings/{id}/listen" in ReadingLayout {
+// `before` follows the chosen run-through, so that the screen can await its flags. A query that
+// isn't awaited would stop the form from being saved while it loads.
+view NewReport(id: Text, edit before: Text? = none) at "/readings/{id}/listen" in ReadingLayout {
   live reading = await Server.readings.one(id)
   live listed = await Server.run_throughs.list(id)
+  live last_time = await Server.reminders.list(id, @before)
   var draft = Draft.of(Sheet {})
   live is_blank = @draft.entry.value() == Entry {}
+  live chosen_id: Text? = if @draft.entry.occasion.value() is some(:run_through(it)) {
+    it
+  } else {
+    none
+  }
+
+  task follow_the_choice {
+    restart on @chosen_id, @before
+
+    @before = @chosen_id
+  }
 
   if not @reading.allowed.has(:report) {
     <p class="empty">"Reports come from the people who hear you."</p>
@@ -51,6 +66,7 @@ view NewReport(id: Text) at "/readings/{id}/listen" in ReadingLayout {
       reading={@reading}
       listed={@listed}
       judges_melody={@reading.basis.judges_melody}
+      flagged={if @last_time.before == @chosen_id { @last_time.slips } else { [] }}
     />
     <footer class="save-bar">
       <Tally marked={@draft.entry.marks.value() else Marks {}}/>
@@ -137,6 +153,7 @@ view ReportFields(
   reading: OpenReading,
   listed: List<ListedRunThrough>,
   judges_melody: Bool,
+  flagged: List<Slip> = [],
   report_id: Text? = none,
 ) {
   live marked = @draft.entry.marks.value() else Marks {}
@@ -171,6 +188,8 @@ view ReportFields(
     verses={reading.verses}
     marked={@possible}
     judges_melody={judges_melody}
+    flagged={flagged}
+    sees_all={reading.allowed.has(:see_progress)}
     on.mark={mark(value)}
   />
   <div class="columns">
