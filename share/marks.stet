@@ -31,7 +31,7 @@ pub fn Marks.fit(self, passage_verses: [Verse]) -> Bool {
     )
 }
 
-spec fn is_on_a_word(slip: Slip, passage_verses: [Verse]) -> Bool {
+pub spec fn is_on_a_word(slip: Slip, passage_verses: [Verse]) -> Bool {
   any verse in passage_verses {
     verse.number == slip.verse and 0 <= slip.word < verse.words.size
   }

@@ -195,8 +195,26 @@ pub fn ScoredWord.has_cleared(self) -> Bool {
 
 // A verse's slips of one kind, in the last hearing that had a say about those.
 pub fn last_slips(verse: Verse, hearings: [Hearing], kind: Kind) -> List<Slip> {
-  last = hearings.last_where(it => it.of_verse(verse.number, kind) is not none) else return []
-  heard = last.of_verse(verse.number, kind) else panic("it was picked for having a say")
+  claim every slip: Slip {
+    result.has(slip)
+      == (slip.verse == verse.number
+        and 0 <= slip.word < verse.words.size
+        and slip.kind == kind
+        and scoring_rules.slipped_last_time(hearings, slip))
+  }
+
+  at = hearings.find_last_where(it => it.of_verse(verse.number, kind) is not none) else return []
+  heard = hearings[at].of_verse(verse.number, kind) else panic("it was picked for having a say")
+  prove every later in at + 1..hearings.size {
+    not scoring_rules.has_say(hearings[later], verse.number, kind)
+  }
+
+  prove every word in 0..verse.words.size {
+    heard.has_slip(word, kind) == slipped(hearings[at], verse.number, word, kind)
+  } by {
+    slip_agrees(heard, hearings[at], verse.number, word, kind, kind)
+  }
+
   List
     .filled_by(verse.words.size, word => Slip { verse: verse.number, word, kind })
     .filter(slip => heard.has_slip(slip.word, kind))

@@ -1,6 +1,6 @@
 // What a score means, as the brief and NOTES.md put it. The spec functions call none of the
 // code that they judge. Every list of hearings is oldest first.
-import ./marks { Kind }
+import ./marks { Kind, Slip }
 import ./passage { Verse }
 import ./scoring { Hearing, Opinion, Run, ScoredVerse, ScoredWord, Source }
 
@@ -41,6 +41,15 @@ pub spec fn slipped(hearing: Hearing, number: Str, word: Int, kind: Kind) -> Boo
 
 pub spec fn went_wrong(hearing: Hearing, number: Str, word: Int) -> Bool {
   slipped(hearing, number, word, :pronunciation) or slipped(hearing, number, word, :melody)
+}
+
+// It slipped in some hearing, and no later one had a say about that.
+pub spec fn slipped_last_time(hearings: [Hearing], slip: Slip) -> Bool {
+  any at, hearing in hearings {
+    slipped(hearing, slip.verse, slip.word, slip.kind) and every later in at + 1..hearings.size {
+      not has_say(hearings[later], slip.verse, slip.kind)
+    }
+  }
 }
 
 pub spec fn recent_verdicts(hearings: [Hearing], number: Str, word: Int, kind: Kind) -> [Bool] {

@@ -124,7 +124,7 @@ spec fn all_report_on(db: State, reading_id: Str, run_through_id: Str) -> Bool {
 
 // A report is in a run-through until that's deleted. It counts toward melody only if its author
 // could judge that then, and still says so.
-spec fn placed_by_rule(db: State, reading_id: Str, filed: FiledReport) -> Placed {
+pub spec fn placed_by_rule(db: State, reading_id: Str, filed: FiledReport) -> Placed {
   FiledReport { id, author_id, report } = filed
   opinion = Opinion {
     listener: db.profiles.row(author_id)?.name else "",
@@ -139,11 +139,11 @@ spec fn placed_by_rule(db: State, reading_id: Str, filed: FiledReport) -> Placed
 }
 
 // There's one hearing for each place that has a report, in order, and it has just that place's.
-spec fn are_hearings(hearings: [Hearing], reports: [Placed]) -> Bool {
+pub spec fn are_hearings(hearings: [Hearing], reports: [Placed]) -> Bool {
   any places: List<Place> { are_hearings_at(places, hearings, reports) }
 }
 
-spec fn are_hearings_at(places: [Place], hearings: [Hearing], reports: [Placed]) -> Bool {
+pub spec fn are_hearings_at(places: [Place], hearings: [Hearing], reports: [Placed]) -> Bool {
   places.size == hearings.size
     and (every j in 0..places.size {
       every i in 0..j { places[i] < places[j] }

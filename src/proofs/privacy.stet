@@ -1,4 +1,4 @@
-// The steps which show that a listener's lists of reports and of run-throughs stay the same.
+// The steps which show that a listener's flags, reports and run-throughs stay the same.
 part of privacy
 
 fn viewer_in(db: State, user: User, id: Str) -> access.Viewer? {
@@ -53,5 +53,19 @@ fn links_alike(a: State, b: State, user: User, filed: [FiledReport]) -> ProofOnl
     identical(run_throughs.link_to(a, user, it), run_throughs.link_to(b, user, it))
   }
 
+  proof_only(identical(first, second))
+}
+
+fn places_alike(a: State, b: State, reading_id: Str, filed: [FiledReport]) -> ProofOnly<Bool> {
+  proved require identical(a.profiles, b.profiles) and identical(a.run_throughs, b.run_throughs)
+  proved require every it in filed {
+    a.judges_melody(reading_id, it.author_id) == b.judges_melody(reading_id, it.author_id)
+  }
+
+  claim result
+
+  first = filed.map(it => progress.placed(a, reading_id, it))
+  second = filed.map(it => progress.placed(b, reading_id, it))
+  prove every i in 0..filed.size { identical(first[i], second[i]) }
   proof_only(identical(first, second))
 }
