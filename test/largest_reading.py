@@ -76,6 +76,23 @@ def check_year_of_hearings(reading_id):
     assert progress["to_practice"] == dict(start=247, end=250)
     listed = call("run_throughs/list", id=reading_id)
     assert [len(row["reports"]) for row in listed] == [1] * (HEARINGS // 2)
+    for before in [None, listed[-1]["id"]]:
+        flagged = [int(slip["verse"]) for slip in flags_of(reading_id, before)]
+        assert flagged == [*range(1, 200, 10), 248, 250]
+
+
+def flags_of(reading_id, before=None):
+    began = time.monotonic()
+    slips = call("reminders/list", id=reading_id, before=before)["slips"]
+    print(f"Finding {len(slips)} flags took {time.monotonic() - began:.2f} s.")
+    return slips
+
+
+def check_every_word_is_flagged():
+    reading_id = start(HUGE_PASSAGE)
+    call("reports/add", id=reading_id, sheet=HUGE_SHEET)
+    assert flags_of(reading_id) == HUGE_SHEET["entry"]["marks"]["slips"]
+    call("readings/delete", id=reading_id)
 
 
 def check_padded_report_is_refused(reading_id):
@@ -142,6 +159,7 @@ try:
     reading_id = start(passage)
     check_year_of_hearings(reading_id)
     check_padded_report_is_refused(reading_id)
+    check_every_word_is_flagged()
     for _ in range(50):  # The same tutor still has room for a large class.
         start(passage)
     check_nobody_fills_the_server()
