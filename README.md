@@ -2,7 +2,7 @@
 
 Everyone who hears a bat mitzvah student practice marks the words she missed, and the app picks the three verses most worth repeating.
 
-A tutor pastes in the passage, and invites the student and her family by email. Listeners tick the verses that they heard, and tap the words where the pronunciation or the melody slipped. When several people hear the same chanting, the student or the tutor starts a run-through, and their reports on it count as one hearing. The student and the tutor see the text shaded by its last five hearings, the verses to practice, and the old trouble spots that have cleared. NOTES.md has the rules, and what was decided where the brief is silent.
+A tutor pastes in the passage, and invites the student and her family by email. Listeners tick the verses that they heard, and tap the words where the pronunciation or the melody slipped. Their form flags the words that slipped last time, by everyone's reports for the tutor, and by just their own for a listener. When several people hear the same chanting, the student or the tutor starts a run-through, and their reports on it count as one hearing. The student and the tutor see the text shaded by its last five hearings, the verses to practice, and the old trouble spots that have cleared. NOTES.md has the rules, and what was decided where the brief is silent.
 
     stet run --watch    # serves it at http://127.0.0.1:8081, and needs Node 22.15 or later
     stet prove
@@ -35,7 +35,7 @@ About making a report:
 
 About who sees reports:
 - A query or a mutation can look inside a saved report through only one function. That gives a listener just their own, and the student and the tutor all of their reading's. The store's rules can look inside too, and indexes keep the total size of each person's reports and which run-throughs they've reported on.
-- Adding, correcting or deleting someone else's report, or changing their melody answer, makes no difference to what a listener or a stranger gets from a query about that reading or their own account, even a refusal. This covers the ten queries that src/privacy.stet lists, including the list of run-throughs, which are all that there are today. It says nothing of timing.
+- Adding, correcting or deleting someone else's report, or changing their melody answer, makes no difference to what a listener or a stranger gets from a query about that reading or their own account, even a refusal. This covers the eleven queries that src/privacy.stet lists, including the flags and the list of run-throughs, which are all that there are today. It says nothing of timing.
 
 About the progress, from the saved reports to what `progress.of` returns:
 - The student and the tutor get it, and nobody else does.
@@ -57,20 +57,26 @@ About what a score must never do:
 - Nor does such a person's hearing change a melody score, lighten a word below its melody shade, or clear a word whose melody slip still counts.
 - Nor does their report change a melody score by joining a hearing that others have reported on.
 
+About the flags, from the saved reports to what `reminders.list` returns:
+- Everyone in the reading can ask for them, and nobody else can. A listener's go by just their own reports, and the tutor's and the student's by all of them.
+- A word is flagged for a kind of slip just when someone marked that in the last hearing that judged its verse for it. If a run-through is given, and hasn't been deleted, only the hearings before it count. Someone who says that they can't judge melody gets no melody flags.
+- Every flag is a mark in one of the reading's saved reports, and a listener's is one of their own marks.
+
 ## What's only tested
 
-- That adding, correcting and deleting a report, or changing a melody answer, saves what was asked for, and that ids follow the order in which reports and run-throughs were made. src/history.tests plays drawn histories of those through the server, with run-throughs started, joined and deleted, people leaving, verses moving and restarts, and compares the progress and each person's lists with a model.
+- That adding, correcting and deleting a report, or changing a melody answer, saves what was asked for, and that ids follow the order in which reports and run-throughs were made. src/history.tests plays drawn histories of those through the server, with run-throughs started, joined and deleted, people leaving, verses moving and restarts, and compares the progress and each person's lists and flags with a model.
 - Which verses and time a new run-through gets, that every verse that's gone drops out of it, and that it stops no edit. When a report has to say which hearing it was, and the time of one that's moved out of a run-through.
 - That a mutation's reply tells a listener nothing about someone else's new, corrected or deleted report, or their melody answer. The tests can't try the last step of resetting a password.
 - That a stranger learns nothing else of a reading, and that a listener can't tell who else is invited. An id shows when it was made, and whether the server made another in the same millisecond.
 - That the address in a profile is one that its owner confirmed, the limit of one student, the limit of one report each in a run-through, and the limit on what one account saves. The store also checks those four on every change.
 - That no edit of the passage parts a word from its mark. src/passage_edits.tests draws edits to try.
 - That unsaved marks and the choice of run-through come back after a reload. That their first save is stopped if the passage or the melody answer has changed, and that none is saved in a run-through that has been deleted.
+- That the form shows the flags for the run-through that's chosen, counts their words, and keeps them up to date, and that a correction has none. That a flag ticks no verse and isn't saved as a mark, so it changes no score.
 - Dividing a passage, mail, and everything on the page, including how it draws the scores, stale screens, lost replies, races and a restart.
 
 ## Finding your way
 
-Start at share/scoring.stet for the scores, src/progress.stet for how reports become hearings, src/state.stet and src/change_rules.stet for the data and its rules, and src/access.stet for who may see and do what. share/scoring_rules.stet says what a score means, share/scoring_harms.stet what it must never do, and src/privacy.stet what stays secret. Most other files in src/ export what the screens in site/src/ call.
+Start at share/scoring.stet for the scores, src/progress.stet for how reports become hearings, src/reminders.stet for the flags, src/state.stet and src/change_rules.stet for the data and its rules, and src/access.stet for who may see and do what. share/scoring_rules.stet says what a score means, share/scoring_harms.stet what it must never do, and src/privacy.stet what stays secret. Most other files in src/ export what the screens in site/src/ call.
 
 The page uses Stet's look, data table, dialogs, menus, tabs and toasts. It leaves out tooltips, since a phone can't hover, so a word's history opens in a dialog. It leaves out the range slider, since the verses that someone heard needn't be in one run, and a run-through's ends are easier to hit in two selects. It leaves out the combobox for earlier run-throughs, since that opens a phone's keyboard, and the one that's wanted is usually near the top of a plain select. A reading's sections are links and not tabs, so that each has an address. No font is included, so trope marks depend on the device's Hebrew fonts.
 
