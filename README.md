@@ -12,52 +12,57 @@ Create an account with the code that `stet run` prints in place of mail, and cho
 
 ## What's proved
 
-The proofs cover calls that return, so they don't rule out a panic. They take Stet's word for who is signed in, and for how its store keeps rows.
+These gaps apply throughout:
+- The proofs don't cover the page, and don't rule out a panic. They take Stet's word for who is signed in, and for how data is stored.
+- Scores and flags are proved from the saved reports. That a report is saved as it was entered, with its author's melody answer at that time, is only tested.
+- A mark belongs to a place in a verse, such as the third word of verse 2. Nothing proves that the same word is still there after an edit, and some edits do leave a mark on the wrong word (bug 1 in REVIEWS.md).
 
-For every mutation, including any that's added later:
+About every change to the saved data, even by code that's added later:
 - Only its tutor changes or deletes a reading, invites people, or removes someone else.
 - People join only by an invitation to the address in their profile, in the role that it names. Nobody sets someone else's name or address.
 - Only the tutor and the listeners report, and only in their own names.
 - Only its author changes a report, and only its author or the tutor deletes it.
 - Only you say whether you can judge melody, and only while you're the tutor or a listener.
 - A report covers at least one of the passage's verses, and marks only words in those that it covers.
-- A verse that's been reported on keeps its number and its count of words. That its words don't move is only tested.
+- A verse that's been reported on keeps its number and its count of words.
 - Only the student and the tutor start a run-through, in their own names. Nothing changes one, except to drop the verses that are no longer in the passage.
 - Only the tutor deletes a run-through, or the student if it has no reports.
 - A report that's saved in a run-through has that run-through's time, and is in the same reading.
-- A deleted reading leaves no reports, run-throughs, people, invitations or melody answers behind.
+- A deleted reading leaves no reports, run-throughs, people, invitations or melody answers in the app. Its text can stay in the server's files and backups.
 
-Those rules are also checked on every change. They're about changes, so they say nothing of rows that another release saved.
+The server also checks those rules as it runs. They say nothing of data that another release saved.
 
 About making a report:
-- The check that a new or corrected report goes through accepts it just when its marks fit the passage, its time isn't in the future, and it has melody marks only if melody was judged. That check loses no verse or mark, adds none, and keeps the run-through that was chosen.
-- No two verses of a passage that's read share a number.
+- The last check on a new or corrected report accepts it just when its marks fit the passage, its time isn't in the future, and it has melody marks only if melody was judged.
+- That check loses no verse or mark, adds none, and keeps the run-through that was chosen.
+- Dividing a pasted passage never gives two verses the same number.
 
 About who sees reports:
-- A query or a mutation can look inside a saved report through only one function. That gives a listener just their own, and the student and the tutor all of their reading's. The store's rules can look inside too, and indexes keep the total size of each person's reports and which run-throughs they've reported on.
-- Adding, correcting or deleting someone else's report, or changing their melody answer, makes no difference to what a listener or a stranger gets from a query about that reading or their own account, even a refusal. This covers the eleven queries that src/privacy.stet lists, including the flags and the list of run-throughs, which are all that there are today. It says nothing of timing.
+- A listener can open only their own reports, and the student and the tutor can open all of their reading's. Nothing else looks inside a report, except to check the rules above, to add up what each account has saved, and to find who has reported on a run-through.
+- When a listener or a stranger asks about a reading or their own account, other people's reports and melody answers in that reading make no difference to the reply, even if it's a refusal. That covers all eleven of today's queries, which src/privacy.stet lists. It doesn't cover how long a reply takes, or the reply to a save.
 
-About the progress, from the saved reports to what `progress.of` returns:
-- The student and the tutor get it, and nobody else does.
-- It's made from each of the reading's saved reports, once. A run-through's reports make one hearing, at its time, and one with no reports makes none. Any other report is a hearing by itself, including one whose run-through was deleted.
+About the scores and the verses to practice:
+- The student and the tutor get them, and nobody else does.
+- They're made from each of the reading's saved reports, once. A run-through's reports make one hearing, at its time, and one with no reports makes none. Any other report is a hearing by itself, including one whose run-through was deleted.
 - Hearings go in the order that they were heard. Ties go by the id of the run-through or the separate report.
 - A hearing includes a word if any of its reports covers that verse, and the word slipped, once for each kind, if any of them marks it.
-- A word's pronunciation score is its slips in the last five hearings that included it. Its melody score goes by just the reports whose listener could judge melody then, and still says so. It's the slips that they marked, in the last five hearings where one of them covers the verse.
+- A word's pronunciation score is its slips in the last five hearings that included it.
+- Its melody score is its slips in the last five hearings that judged its melody. A report has a say in that only if its author could judge melody then, and still says so.
 - Each of those hearings comes with the names of everyone who had a say in it, and just the words that each marked.
-- Its shade is how often it went wrong in its last five hearings, or its melody score if that's more.
+- A word's shade is how often it went wrong in its last five hearings, or its melody score if that's more.
 - It has cleared just when it once slipped, and no slip of either kind still counts.
 - A verse's slips are those of its words, of both kinds. The pick is the earliest three verses in a row with the most, or all of a shorter passage. Nothing is picked just when no slip counts.
 
 About what a score must never do:
 - A word that slipped stays shaded, and isn't called cleared, until five later hearings have judged it for that kind of slip.
-- One person's mark in any of the last five hearings is enough for that, however many others reported the same hearing clean. For melody, they have to be able to judge it.
+- One person's mark in any of the last five hearings keeps a word shaded, however many others reported the same hearing clean. For melody, that person has to be able to judge it.
 - A word that went wrong in only one hearing has a shade of at most 1, and at most one slip of each kind, however many people marked it. If all the reports are on one run-through, there's at most one hearing.
 - A hearing that leaves out a verse makes no difference to that verse's scores.
 - The melody marks of someone who can't judge melody make no difference to any score. A word that has no other marks is never shaded or called cleared.
 - Nor does such a person's hearing change a melody score, lighten a word below its melody shade, or clear a word whose melody slip still counts.
 - Nor does their report change a melody score by joining a hearing that others have reported on.
 
-About the flags, from the saved reports to what `reminders.list` returns:
+About the flags:
 - Everyone in the reading can ask for them, and nobody else can. A listener's go by just their own reports, and the tutor's and the student's by all of them.
 - A word is flagged for a kind of slip just when someone marked that in the last hearing that judged its verse for it. If a run-through is given, and hasn't been deleted, only the hearings before it count. Someone who says that they can't judge melody gets no melody flags.
 - Every flag is a mark in one of the reading's saved reports, and a listener's is one of their own marks.
@@ -69,8 +74,8 @@ About the flags, from the saved reports to what `reminders.list` returns:
 - That a mutation's reply tells a listener nothing about someone else's new, corrected or deleted report, or their melody answer. The tests can't try the last step of resetting a password.
 - That a stranger learns nothing else of a reading, and that a listener can't tell who else is invited. An id shows when it was made, and whether the server made another in the same millisecond.
 - That the address in a profile is one that its owner confirmed, the limit of one student, the limit of one report each in a run-through, and the limit on what one account saves. The store also checks those four on every change.
-- That no edit of the passage parts a word from its mark. src/passage_edits.tests draws edits to try.
-- That unsaved marks and the choice of run-through come back after a reload. That their first save is stopped if the passage or the melody answer has changed, and that none is saved in a run-through that has been deleted.
+- That an edit which moves a marked word is refused. src/passage_edits.tests draws edits to try, but only of words with no punctuation, so it misses bug 1 in REVIEWS.md.
+- That unsaved marks and the choice of run-through come back after a reload. That their first save is stopped if the passage or the melody answer has changed, and that none is saved in a run-through that has been deleted. An answer that's changed and then changed back isn't noticed (bug 2 in REVIEWS.md).
 - That the form shows the flags for the run-through that's chosen, counts their words, and keeps them up to date, and that a correction has none. That a flag ticks no verse and isn't saved as a mark, so it changes no score.
 - Dividing a passage, mail, and everything on the page, including how it draws the scores, stale screens, lost replies, races and a restart.
 
