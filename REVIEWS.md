@@ -30,3 +30,42 @@ I saw each of these. None breaks a written rule, but each could hurt someone.
 - **A replaced word keeps the old word's marks,** as NOTES.md decides. After `a1 a2 a3` is replaced by `x y z`, `y` is shaded, and Tova isn't warned.
 - **A correction that comes back after a reload can erase a newer mark.** Ruth unticks verse 2 without saving, and on another device saves a mark in verse 2. She reloads the first and saves, and that mark is gone. Without the reload, she's stopped and asked.
 - **A deleted reading's text stays on disk.** It was still in the data folder's files after the deletion and a clean stop.
+
+## 2027-01-08, second review, at 6effac3
+
+This looked where the first didn't, mostly by driving the built server's page in Chromium. Bugs 1 and 2 are still open, so the numbers carry on from those.
+
+**Tried in Chromium:** verses that mix scripts, time zones and clock changes, a half-entered time, one draft in two tabs (on localhost and on plain http), two people on one device, a session that ends under a form, resetting a password, a list that changes under a Delete dialog, sorting 60 reports, high contrast, the names that a screen reader gets, and the largest passages. **Tried otherwise:** a mail relay that refuses, stalls or is down across a restart, data from before run-throughs, and two minutes of lost replies to a report and to a new run-through. I found no wrong score, no leak, no double save and no panic. I didn't try a real phone, another browser or out/backup.
+
+### Bugs, worst first
+
+**3. A transliterated verse is shown backwards if it has any Hebrew character, even a sof pasuq.**
+- Input: Tova enters `Vayomer Elohim yehi or׃`. The form invites this: "Paste the Hebrew or a transliteration. A verse ends with its line, or at a sof pasuq."
+- Right answer: it reads from left to right, as `Vayomer Elohim yehi or`, which it does without the `׃`.
+- What it did: from left to right it reads `or yehi Elohim Vayomer`. That's so in the preview, the passage, the report form, the progress and the practice screen.
+- The same happens with the divine name left in Hebrew, as in `Vayedaber יהוה el Moshe lemor`, with a maqaf or a paseq, and with trope marks on Latin letters. It goes verse by verse, so one verse can be backwards among others that aren't.
+
+**4. On a very long passage, "Save report" freezes the page, and on the longest it can't save at all.**
+- Input: Tova enters 250 verses of 80 words, which NOTES.md allows. In a new report she ticks "I heard every verse", taps one word and presses Save.
+- Right answer: it's saved in a second or so. The server accepts a report of that size when it's sent directly.
+- What it did: the page froze for over a minute, and then said "That wasn't saved, because the server can't be reached", though the server was up. A second press did the same. The marks stayed in the form.
+- No real portion is that long, and an ordinary aliyah is fine. But the longest real ones are affected on a slow device, for which Chromium's CPU throttling stands in here:
+
+| Verses × words | CPU | From pressing Save |
+|-|-|-|
+| 30 × 12 | 6 times slower | saved in 0.8 s |
+| 146 × 13, a long portion | full speed, and 4 times slower | saved in 1 s, and in 4.5 s |
+| 244 × 12, the longest double portion | full speed, 4 and 6 times slower | saved in 2.6 s, 11 s and 27 s |
+| 244 × 12 | 8 times slower | not saved, after over 50 s, twice |
+| 250 × 60 | full speed | not saved, after 38 s, twice |
+
+### For the owner to decide
+
+I saw each of these. None breaks a written rule, but each could hurt someone.
+- **A stray tap leaves a clean hearing.** Ruth hears only verse 1, taps a word in verse 6 by mistake, and taps it again to undo that. Verse 6 stays ticked, and is saved as heard clean.
+- **Unticking "I heard every verse" erases every mark,** with no question and no undo. Ruth marks two words, ticks that box by mistake and unticks it, and has 0 verses and 0 slips.
+- **One listener's melody switch can make a word "cleared".** A word slips in pronunciation, Ben (who can't judge melody) hears it clean five times, and then Ruth marks its melody. When Ruth turns melody off, it goes from "Trouble spots" to "Cleared", though nobody has heard it since.
+- **An old draft counts as the newest hearing,** as NOTES.md decides. Tova ticks verse 1 and closes the tab, and Ruth then reports a slip in it. When Tova comes back and saves, that word loses its flag. The notice says "earlier", but not when.
+- **A missing word can't be added once its verse has a report.** The only way is to correct or delete every report on that verse, and the tutor can only delete other people's. The refusal doesn't say so.
+- **Without a font that has trope marks, they're drawn as boxes that hide the letters.** `וַיֹּ֥אמֶר אֱלֹהִ֖ים יְהִ֣י א֑וֹר` was unreadable on the Linux machine that I used. README.md names this gap. The sample has no trope, so trying it doesn't show the problem.
+- **The Melody tab shows a word as cleared whose melody nobody has judged,** if its pronunciation has cleared. The margin does say "Melody not judged".
