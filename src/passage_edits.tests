@@ -1,9 +1,68 @@
-// Draws edits of a passage whose words all differ, and follows each word through them.
-import server/scenarios
+// Edits of a passage that has been reported on, and what becomes of its marks.
+import server/scenarios { TestClient }
 import ./account { joined }
-import ./family
+import ./family { Family, gather, heard }
 import ./main { play }
 import ./progress
+
+// Each word of the passage, with its shade.
+fn shades(tutor: TestClient, id: Str) -> List<(Text, Int)> {
+  tutor.send(Server.progress.of(id)).verses.flat_map(
+    scored => List.filled_by(
+      scored.words.size,
+      i => (copy scored.verse.words[i], scored.words[i].shade()),
+    )
+  )
+}
+
+fn shaded_places(tutor: TestClient, id: Str) -> Text {
+  shades(tutor, id).map(((_, shade)) => "{shade}").join("")
+}
+
+test "a move is refused, whatever signs, vowels or capitals change with it" with scenarios {
+  play(() => {
+    (before, after) = each(
+      ("ויאמר אלהים אור יהי׃", "ויאמר אלהים יהי אור׃"),
+      ("וחשך פני־על תהום׃", "וחשך על־פני תהום׃"),
+      ("Vayomer Elohim or yehi.", "Vayomer Elohim yehi or."),
+      ("Elohim vayomer yehi or", "Vayomer elohim yehi or"),
+      ("ויאמר אלהים אור יהי", "וַיֹּאמֶר אֱלֹהִים יְהִי אוֹר"),
+      ("vayomer Elohim haʼaretz tohu", "vayomer Elohim tōhū ha'aretz"),
+      ("merachefet al-penei kol haaretz", "merachefet al penei kol-haaretz"),
+      ("merachefet al penei kol-haaretz", "merachefet al-penei kol haaretz"),
+
+      // These two words have the same letters, so only their vowels show that they've moved.
+      ("ויאמר אלהים אֶל אַל", "ויאמר אלהים אַל אֶל"),
+    )
+
+    Family { id, tova, ruth, .. } = gather(before)
+    family.report(ruth, id, heard("1", said: "a3"))
+    was = shades(tova, id)
+    expect tova.send(family.rewriting(tova, id, after)) fails e
+      and e.message.contains("its words can't move")
+    expect shades(tova, id) == was and shaded_places(tova, id) == "0010"
+  })
+}
+
+test "a word that's respelled in its place keeps its mark" with scenarios {
+  play(() => {
+    (before, after) = each(
+      ("ויאמר אלהים יהי אור", "וַיֹּאמֶר אֱלֹהִים יְהִי אוֹר׃"),
+      ("Vayomer Elohim yehi or", "Vayomer Elohim, yehi or."),
+      ("וחשך על פני תהום", "וחשך על־פני תהום׃"),
+      ("את השמים את הארץ", "את השמים ואת הארץ"),
+      ("Vayomer Elohim yehi or", "ויאמר אלהים יהי אור׃"),
+      ("et ha-shamayim veet haaretz", "et hashamayim ve-et ha-aretz"),
+    )
+
+    Family { id, tova, ruth, .. } = gather(before)
+    family.report(ruth, id, heard("1", said: "a3"))
+    expect tova.send(family.rewriting(tova, id, after)).passage == "1 {after}"
+    expect shaded_places(tova, id) == "0010"
+  })
+}
+
+// ## Drawn edits
 
 // The numbers count round the verses, or a verse's words.
 data Place { verse: u8, word: u8 }
