@@ -1,5 +1,6 @@
 // Edits of a passage that has been reported on, and what becomes of its marks.
 import server/scenarios { TestClient }
+import ../share/marks { Marks, Slip }
 import ./account { joined }
 import ./family { Family, gather, heard }
 import ./main { play }
@@ -83,27 +84,135 @@ test "no edit parts a word from its mark, and respelling is never refused" (atte
   play(() => {
     tova = joined("Tova")
     for attempt in attempts {
-      id = family.start_reading(tova)
-      var verses = family.six_verses.lines().map(line => line.split(' ').list().map(it => Text(it)))
-      (verse, word) = attempt.marked.within(verses)
-      marked = copy verses[verse][word]
-      family.report(tova, id, family.heard("{verse + 1}", said: marked))
+      attempt.check(tova, family.six_verses, before: Printing {}, after: Printing {})
+    }
+  })
+}
 
-      steps = [attempt.first, attempt.second].filter_map(it => it)
-      for count, step in steps { step.apply(edit verses, new_word: "new{count}") }
-      typed = verses.map(words => words.join(" ")).join("\n")
-      _ = tova.send(family.rewriting(tova, id, typed)) catch refusal {
-        expect refusal.message.contains("has been reported on")
-        expect steps.any(step => step is not :respell(_))
+// How a word is printed. None of this changes its letters.
+type Look = bare | capital | pointed | trope | bracketed | comma | period | paseq
+data Printing { looks: [Look; 5] = [:bare; 5], has_sof_pasuq: Bool = false }
+data Reprint { attempt: Attempt, is_hebrew: Bool, before: Printing, after: Printing }
+type Reprints = List<Reprint> where 10 <= it.size <= 20
+
+const in_hebrew = "ברא אלהים את\nהשמים והארץ\nהיתה תהו\nובהו וחשך\nעל פני\nתהום ורוח"
+
+const in_latin =
+  "bara elohim et\nhashamayim vehaaretz\nhayetah tohu\nvavohu vechoshech\nal penei\ntehom veruach"
+
+test "that holds however the words are printed, before and after" (reprints: Reprints)
+    with scenarios {
+  set_time_limit(2m)
+  play(() => {
+    tova = joined("Tova")
+    for Reprint { attempt, is_hebrew, before, after } in reprints {
+      attempt.check(tova, if is_hebrew { in_hebrew } else { in_latin }, before, after)
+    }
+  })
+}
+
+// Follows the marked word through the edit. The words in `bare` all differ.
+fn Attempt.check(self, tova: TestClient, bare: Str, before: Printing, after: Printing) {
+  var verses = bare.lines().map(line => line.split(' ').list().map(it => Text(it)))
+  id = family.start_reading(tova, passage: before.of(verses))
+  (verse, word) = @marked.within(verses)
+  marked = copy verses[verse][word]
+  family.report(tova, id, one_mark(verse, word))
+
+  steps = [@first, @second].filter_map(it => it)
+  for count, step in steps { step.apply(edit verses, new_word: "new{count}") }
+  _ = tova.send(family.rewriting(tova, id, after.of(verses))) catch refusal {
+    expect refusal.message.contains("has been reported on")
+    expect steps.any(step => step is not :respell(_))
+    return
+  }
+
+  // If the marked word is still there with the same letters, then the mark is still on it.
+  for i, scored in tova.send(Server.progress.of(id)).verses {
+    if verses[i].find(marked) is some(at) { expect scored.words[at].shade() == 1 }
+  }
+}
+
+fn one_mark(verse: Int, word: Int) -> Marks {
+  number = "{verse + 1}"
+  Marks { verses: [copy number], slips: [Slip { verse: number, word, kind: :pronunciation }] }
+}
+
+// The looks go round the places, so a word that moves gets another one.
+fn Printing.of(self, verses: [List<Text>]) -> Text {
+  var text = "", count = 0
+  for words in verses {
+    for word in words {
+      text += "{@looks[count % @looks.size].on(word)} "
+      count += 1
+    }
+
+    text += if @has_sof_pasuq { "׃\n" } else { "\n" }
+  }
+
+  text
+}
+
+fn Look.on(self, word: Str) -> Text {
+  match self {
+    :bare => word
+    :capital => word.upper_ascii()
+    :pointed =>
+      word.replace("ה", "הָ").replace("ו", "\u{fb4b}").replace("a", "ā").replace("e", "e\u{301}")
+    :trope => "{word}\u{591}"
+    :bracketed => "[{word}]"
+    :comma => "{word},"
+    :period => "{word}."
+    :paseq => "{word} \u{5c0}"
+  }
+}
+
+// A hyphen leaves two words as one to mark, and the others part them.
+type Joint = space | maqaf | hyphen
+data Rejoining { joints: [Joint; 7], turn: u8, marked: u8 }
+type Rejoinings = List<Rejoining> where 10 <= it.size <= 20
+
+test "a mark stays on its word when an edit only changes which words are joined" (
+  rejoinings: Rejoinings,
+) with scenarios {
+  set_time_limit(2m)
+  play(() => {
+    tova = joined("Tova")
+    for Rejoining { joints, turn, marked } in rejoinings {
+      id = family.start_reading(tova, passage: joined_by(joints))
+      before = shades(tova, id)
+      word = Int(marked) % before.size
+      family.report(tova, id, one_mark(0, word))
+
+      // Turning the joints round keeps the count of words.
+      at = Int(turn) % joints.size
+      _ = tova.send(
+        family.rewriting(tova, id, joined_by(joints[at..] + joints[..at]))
+      ) catch refusal {
+        expect refusal.message.contains("its words can't move") and at > 0
         continue
       }
 
-      // If the marked word is still there as it was spelled, then the mark is still on it.
-      for scored in tova.send(Server.progress.of(id)).verses {
-        if scored.verse.words.find(marked) is some(at) { expect scored.words[at].shade() == 1 }
-      }
+      (shaded, shade) = shades(tova, id)[word]
+      expect shade == 1 and before[word].0.bytes.any(c => c is 'a'..='z' and shaded.has(c))
     }
   })
+}
+
+// Each word is a letter of its own, as in "a-b c".
+fn joined_by(joints: [Joint]) -> Text {
+  var text = "a"
+  for i, joint in joints {
+    text += match joint {
+      :space => " "
+      :maqaf => "־"
+      :hyphen => "-"
+    }
+
+    text.push('b' + u8(i))
+  }
+
+  text
 }
 
 fn Place.within(self, verses: [List<Text>]) -> (Int, Int) {
