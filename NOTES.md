@@ -26,7 +26,7 @@ Who may do what:
 
 What counts:
 - A report covers at least one verse of the passage, and marks only words in the verses that it covers.
-- A verse that someone has reported on keeps its number and its count of words, and no edit moves one of its words, so that marks stay on their words.
+- A verse that someone has reported on keeps its number and its count of words, and no edit moves one of its words, so that a mark stays on its word, whatever signs or vowels the edit changes.
 - Each person has at most one report in a run-through, and it has the run-through's time.
 - However many people report on a run-through, it counts once, and one person's clean report never hides another's mark. With no reports, it isn't a hearing.
 - A word is judged only by hearings that included it, and by the last five of those.
@@ -64,7 +64,7 @@ What counts:
 - A tutor starts out able to judge melody. A listener is asked when they accept.
 - Words that a maqaf joins are marked separately. A paseq joins the word before it, and paragraph signs are dropped.
 - A verse can be numbered as 12:3, 3 or (ג), though (ס) and (פ) are taken for paragraph signs. A passage has up to 250 verses, of up to 80 words each.
-- The tutor can respell a word that has marks, and the marks stay with it. An edit is taken for a move, and refused, if the old spelling turns up in a new place in the same save.
+- The tutor can respell a word that has marks, and the marks stay with it. An edit is taken for a move, and refused, if a word leaves its place and turns up in a new one in the same save, either as it was spelled or with the same letters. Vowels, trope, accents, punctuation, digits and capitals make no difference to its letters. It can also turn up as a part of a hyphenated word, and a hyphenated word has turned up if all of its parts have.
 - Listeners don't see who else is in the reading, apart from the student and the tutor.
 - An address with a slash or with letters outside ASCII can have an account, but can't be invited.
 - An invitation lasts until it's answered or withdrawn. Inviting the same address again mails it again, and a tutor can send 40 invitations a day, in UTC.

@@ -15,7 +15,7 @@ Create an account with the code that `stet run` prints in place of mail, and cho
 These gaps apply throughout:
 - The proofs don't cover the page, and don't rule out a panic. They take Stet's word for who is signed in, and for how data is stored.
 - Scores and flags are proved from the saved reports. That a report is saved as it was entered, with its author's melody answer at that time, is only tested.
-- A mark belongs to a place in a verse, such as the third word of verse 2. Nothing proves that the same word is still there after an edit, and some edits do leave a mark on the wrong word (bug 1 in REVIEWS.md).
+- A mark belongs to a place in a verse, such as the third word of verse 2. That the same word is still there after an edit is only tested.
 
 About every change to the saved data, even by code that's added later:
 - Only its tutor changes or deletes a reading, invites people, or removes someone else.
@@ -74,7 +74,7 @@ About the flags:
 - That a mutation's reply tells a listener nothing about someone else's new, corrected or deleted report, or their melody answer. The tests can't try the last step of resetting a password.
 - That a stranger learns nothing else of a reading, and that a listener can't tell who else is invited. An id shows when it was made, and whether the server made another in the same millisecond.
 - That the address in a profile is one that its owner confirmed, the limit of one student, the limit of one report each in a run-through, and the limit on what one account saves. The store also checks those four on every change.
-- That an edit which moves a marked word is refused. src/passage_edits.tests draws edits to try, but only of words with no punctuation, so it misses bug 1 in REVIEWS.md.
+- That an edit which moves a marked word is refused, and that one which respells it in its place is saved. src/passage_edits.tests draws edits to try, which also change the vowels, trope, punctuation, capitals and hyphens.
 - That unsaved marks and the choice of run-through come back after a reload. That their first save is stopped if the passage or the melody answer has changed, and that none is saved in a run-through that has been deleted. An answer that's changed and then changed back isn't noticed (bug 2 in REVIEWS.md).
 - That the form shows the flags for the run-through that's chosen, counts their words, and keeps them up to date, and that a correction has none. That a flag ticks no verse and isn't saved as a mark, so it changes no score.
 - Dividing a passage, mail, and everything on the page, including how it draws the scores, stale screens, lost replies, races and a restart.

@@ -72,21 +72,56 @@ pub fn word_count(verses: [Verse], number: Str) -> Int {
 // The verses that have lost a word to another place, which would leave its marks behind. A word
 // that's gone from its place and hasn't turned up in a new one is taken to have been respelled.
 pub fn with_moved_words(before: [Verse], after: [Verse]) -> List<Text> {
-  arrived = Set.of(after.flat_map(verse => verse.words_unlike(before)))
+  // Letters miss a swap of two words that only their vowels tell apart, so spellings count too.
+  spellings = Set.of(after.flat_map(verse => verse.words_unlike(before, as_typed)))
+  letters = Set.of(
+    after
+      .flat_map(verse => verse.words_unlike(before, letters_of))
+      .flat_map(word => [letters_of(word)] + hyphenated_parts(word))
+  )
+
   before
-    .filter(verse => verse.words_unlike(after).any(word => arrived.has(word)))
+    .filter(verse => {
+      verse.words_unlike(after, as_typed).any(word => spellings.has(word))
+        or verse.words_unlike(after, letters_of).any(word => is_among(word, letters))
+    })
     .map(verse => verse.number)
 }
 
-// Its words that the other version doesn't have in the same place.
-fn Verse.words_unlike(self, other_version: [Verse]) -> List<Text> {
+// Its words that the other version doesn't have in the same place, going by `key`.
+fn Verse.words_unlike(self, other_version: [Verse], key: fn(Str) -> Text) -> List<Text> {
   other = other_version.first_where(verse => verse.number == @number) else return @words
   var unlike = List<Text>()
   for position, word in @words {
-    if other.words.get(position) != word { unlike.push(word) }
+    is_kept = other.words.get(position) is some(now) and (now == word or key(now) == key(word))
+    if not is_kept { unlike.push(word) }
   }
 
   unlike
+}
+
+fn as_typed(word: Str) -> Text { word }
+
+// What a word's spellings share, whatever their vowels, trope, punctuation or capitals. Unicode
+// has some apostrophes among its modifier letters.
+fn letters_of(word: Str) -> Text {
+  var letters = ""
+  for c in unicode.fold_full(unicode.nfkd(word)).chars {
+    if unicode.is_letter(c) and unicode.category(c) is not :modifier_letter { letters.push_char(c) }
+  }
+
+  letters
+}
+
+// A hyphen makes one word of several, so moving it can move them. A plain word has no parts.
+fn hyphenated_parts(word: Str) -> List<Text> {
+  parts = unicode.split_where(word, c => unicode.category(c) is :dash_punctuation)
+  if parts.size == 1 { [] } else { parts.map(letters_of).filter(part => not part.is_empty()) }
+}
+
+fn is_among(word: Str, letters: Set<Text>) -> Bool {
+  parts = hyphenated_parts(word)
+  letters.has(letters_of(word)) or (not parts.is_empty() and parts.all(part => letters.has(part)))
 }
 
 // A passage may be a transliteration instead.
