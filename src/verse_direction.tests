@@ -6,10 +6,13 @@ import ./main { play }
 
 with scenarios, test_tabs
 
+// The practice screen has its verses twice, and the second time they're as in the scroll.
+const first_passage = ".passage:not(.practice + .practice *)"
+
 // The preview, the passage, both report forms, a report, the progress and the practice screen.
-fn screens_with(passage: Str, check: fn(BrowserTab)) {
+fn screens_with(passage: Str, verses: Str, check: fn(BrowserTab)) {
   Family { id, tova, .. } = gather(passage)
-  family.report(tova, id, heard("1", said: "a1"))
+  family.report(tova, id, heard(verses, said: "a1"))
   report = "/reports/{newest_report_id(tova, id)}"
   tab = tova.open_tab("/readings/{id}")
   for path in [
@@ -44,9 +47,46 @@ test "a verse runs from right to left just when most of its words are in Hebrew 
       ("וידבר Adonai אל משה לאמר", ["וידבר", "Adonai", "אל", "משה", "לאמר"].reversed().join("|")),
     )
 
-    screens_with(verse, tab => {
-      // The practice screen has the verse twice, and the second is as in the scroll.
-      expect from_the_left(tab, ".passage:not(.practice + .practice *) .word") == expected
+    screens_with(verse, "1", tab => {
+      expect from_the_left(tab, "{first_passage} .word") == expected
+    })
+  })
+}
+
+table Word    | text: Str          | has_hebrew_letter: Bool {
+  latin       | "yehi"             | false
+  cyrillic    | "свет"             | false
+  with_vowel  | "o\u{5b8}r"        | false
+  with_trope  | "o\u{591}r"        | false
+  with_maqaf  | "al\u{5be}"        | false
+  with_paseq  | "or \u{5c0}"       | false
+  with_geresh | "or\u{5f3}"        | false
+  with_nun    | "or\u{5c6}"        | false
+  hebrew      | "אור"              | true
+  pointed     | "וַיֹּ֥אמֶר"            | true
+  one_letter  | "laה"              | true
+  from_a_pdf  | "\u{fb31}\u{fb4b}" | true
+}
+
+data Drawn { first: Word, rest: [Word?; 5], has_sof_pasuq: Bool }
+
+test "each verse has its own direction, which only its words' letters decide" (drawn: [Drawn; 3]) {
+  set_time_limit(3m)
+  play(() => {
+    var passage = "", expected = List<Text?>()
+    for verse in drawn {
+      words = [verse.first] + verse.rest.filter_map(it => it)
+      passage += words.map(word => Text(word.text)).join(" ")
+      passage += if verse.has_sof_pasuq { "׃\n" } else { "\n" }
+      is_mostly_hebrew = words.count(word => word.has_hebrew_letter)
+        > words.count(word => not word.has_hebrew_letter)
+      expected.push(if is_mostly_hebrew { "rtl" } else { "ltr" })
+    }
+
+    screens_with(passage, "123", tab => {
+      shown =
+        [1, 2, 3].map(n => tab.attribute(css("{first_passage} .verse:nth-of-type({n})"), "dir"))
+      expect shown == expected and tab.count(css(".verse [dir]")) == 0
     })
   })
 }
