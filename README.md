@@ -4,6 +4,8 @@ Everyone who hears a bat mitzvah student practice marks the words she missed, an
 
 A tutor pastes in the passage, and invites the student and her family by email. Listeners tick the verses that they heard, and tap the words where the pronunciation or the melody slipped. Their form flags the words that slipped last time, by everyone's reports for the tutor, and by just their own for a listener. When several people hear the same chanting, the student or the tutor starts a run-through, and their reports on it count as one hearing. The student and the tutor see the text shaded by its last five hearings, the verses to practice, and the old trouble spots that have cleared. NOTES.md has the rules, and what was decided where the brief is silent.
 
+A passage can be in Hebrew, in transliteration or in both. A verse runs from right to left just when more than half of its words have a Hebrew letter. Vowels, trope and punctuation aren't letters. All of its words follow that direction, on every screen. Only the box that the tutor types in is laid out by the browser's own rules.
+
     stet run --watch    # serves it at http://127.0.0.1:8081, and needs Node 22.15 or later
     stet prove
     stet test --scripts
@@ -77,6 +79,7 @@ About the flags:
 - That an edit which moves a marked word is refused, and that one which respells it in its place is saved. src/passage_edits.tests draws edits to try, which also change the vowels, trope, punctuation, capitals and hyphens.
 - That unsaved marks and the choice of run-through come back after a reload. That their first save is stopped if the passage or the melody answer has changed, and that none is saved in a run-through that has been deleted. An answer that's changed and then changed back isn't noticed (bug 2 in REVIEWS.md).
 - That the form shows the flags for the run-through that's chosen, counts their words, and keeps them up to date, and that a correction has none. That a flag ticks no verse and isn't saved as a mark, so it changes no score.
+- Which way a verse runs. src/verse_direction.tests checks drawn verses on each screen, and measures some in Chromium.
 - Dividing a passage, mail, and everything on the page, including how it draws the scores, stale screens, lost replies, races and a restart.
 
 ## Finding your way

@@ -124,8 +124,15 @@ fn is_among(word: Str, letters: Set<Text>) -> Bool {
   letters.has(letters_of(word)) or (not parts.is_empty() and parts.all(part => letters.has(part)))
 }
 
-// A passage may be a transliteration instead.
+// A verse may be a transliteration instead, even one with Hebrew signs or a few Hebrew words.
 pub fn Verse.is_hebrew(self) -> Bool {
+  2 * @words.count(word => word.chars.any(is_hebrew_letter)) > @words.size
+}
+
+fn is_hebrew_letter(c: Char) -> Bool { unicode.is_letter(c) and unicode.script(c) is :hebrew }
+
+// Vowels, trope and signs count here, since a scroll leaves those out of any verse.
+pub fn Verse.has_any_hebrew(self) -> Bool {
   @words.any(word => word.chars.any(c => unicode.script(c) is :hebrew))
 }
 

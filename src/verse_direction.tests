@@ -1,6 +1,7 @@
 // Which way a verse's words run, on each screen that shows them.
 import test_tabs { BrowserTab, css }
 import server/scenarios
+import ./account { joined }
 import ./family { Family, gather, heard, newest_report_id }
 import ./main { play }
 
@@ -9,22 +10,30 @@ with scenarios, test_tabs
 // The practice screen has its verses twice, and the second time they're as in the scroll.
 const first_passage = ".passage:not(.practice + .practice *)"
 
-// The preview, the passage, both report forms, a report, the progress and the practice screen.
-fn screens_with(passage: Str, verses: Str, check: fn(BrowserTab)) {
-  Family { id, tova, .. } = gather(passage)
+type Screen = preview | passage | new_report | correction | report | progress | practice
+
+fn Screen.address(self, id: Str, report_id: Str) -> Text {
+  path: Text = match self {
+    :preview => "/settings/passage"
+    :passage => ""
+    :new_report => "/listen"
+    :correction => "/reports/{report_id}/correct"
+    :report => "/reports/{report_id}"
+    :progress => "/progress"
+    :practice => "/progress/practice"
+  }
+
+  "/readings/{id}{path}"
+}
+
+// The tutor reports on `verses` of the passage, and then opens each of the screens.
+fn look_at(screens: [Screen], passage: Str, verses: Str, check: fn(BrowserTab)) {
+  tova = joined("Tova")
+  id = family.start_reading(tova, passage: passage)
   family.report(tova, id, heard(verses, said: "a1"))
-  report = "/reports/{newest_report_id(tova, id)}"
-  tab = tova.open_tab("/readings/{id}")
-  for path in [
-    "/settings/passage",
-    "",
-    "/listen",
-    "{report}/correct",
-    "{report}",
-    "/progress",
-    "/progress/practice",
-  ] {
-    tab.visit("/readings/{id}{path}")
+  tab = tova.open_tab("/")
+  for screen in screens {
+    tab.visit(screen.address(id, newest_report_id(tova, id)))
     check(tab)
   }
 }
@@ -47,7 +56,7 @@ test "a verse runs from right to left just when most of its words are in Hebrew 
       ("וידבר Adonai אל משה לאמר", ["וידבר", "Adonai", "אל", "משה", "לאמר"].reversed().join("|")),
     )
 
-    screens_with(verse, "1", tab => {
+    look_at(Screen.all, verse, "1", tab => {
       expect from_the_left(tab, "{first_passage} .word") == expected
     })
   })
@@ -70,7 +79,10 @@ table Word    | text: Str          | has_hebrew_letter: Bool {
 
 data Drawn { first: Word, rest: [Word?; 5], has_sof_pasuq: Bool }
 
-test "each verse has its own direction, which only its words' letters decide" (drawn: [Drawn; 3]) {
+test "each verse has its own direction, which only its words' letters decide" (
+  drawn: [Drawn; 3],
+  screen: Screen,
+) {
   set_time_limit(3m)
   play(() => {
     var passage = "", expected = List<Text?>()
@@ -83,10 +95,19 @@ test "each verse has its own direction, which only its words' letters decide" (d
       expected.push(if is_mostly_hebrew { "rtl" } else { "ltr" })
     }
 
-    screens_with(passage, "123", tab => {
+    look_at([screen], passage, "123", tab => {
       shown =
         [1, 2, 3].map(n => tab.attribute(css("{first_passage} .verse:nth-of-type({n})"), "dir"))
       expect shown == expected and tab.count(css(".verse [dir]")) == 0
     })
+  })
+}
+
+test "a transliteration that has some Hebrew can be shown as in the scroll, in the same direction" {
+  play(() => {
+    Family { id, maya, .. } = gather("Vayomer יְהוָה׃")
+    tab = maya.open_tab("/readings/{id}")
+    tab.click("As in the scroll, with no vowels or trope")
+    expect tab.texts(css(".verse[dir=ltr] .word")) == ["Vayomer", "יהוה"]
   })
 }

@@ -15,7 +15,7 @@ pub view Tikkun(verses: List<Verse>, starts_as_in_scroll: Bool = false) {
   var is_as_in_scroll = starts_as_in_scroll
 
   <div class="stack">
-    if verses.any(verse => verse.is_hebrew()) {
+    if verses.any(verse => verse.has_any_hebrew()) {
       <label>
         <input type="checkbox" role="switch" checked={edit @is_as_in_scroll}/>
         "As in the scroll, with no vowels or trope"
