@@ -58,3 +58,113 @@ test "a choice leaves the ticks alone once a box is changed by hand, or they're 
     expect tab.is_visible("Ruth heard 1–5")
   })
 }
+
+// ## Drawn steps
+
+table Choice | label: Text   | verses: Str {
+  all        | choice("1–6") | "123456"
+  start      | choice("1–2") | "12"
+  middle     | choice("2–4") | "234"
+  apart      | separate      | ""
+}
+
+type VerseNumber = Int where 1 <= it <= 6
+type Step = choose(Choice) | box(VerseNumber) | every_box | tap(VerseNumber) | reload
+
+// Each round ends in a choice, so that there are plenty of them.
+data Round { first: Step?, then: Choice }
+
+// A tap that ticks a verse is their own tick, though it doesn't stop the others from following.
+type Ticker = listener | a_choice
+
+data Model {
+  ticks: Map<Int, Ticker> = Map(),
+  marked: Set<Int> = Set(),
+  chosen: Choice? = none,
+  is_following: Bool = false,
+}
+
+fn Model.set_box(edit self, verse: Int, is_ticked: Bool) {
+  @is_following = false
+  for _, edit ticker in @ticks { ticker = :listener }
+  if is_ticked {
+    @ticks[verse] = :listener
+  } else {
+    _ = @ticks.swap_remove(verse)
+    _ = @marked.swap_remove(verse)
+  }
+}
+
+fn Model.choose(edit self, chosen: Choice) {
+  if @chosen == chosen { return }
+  @chosen = chosen
+  if @ticks.is_empty() and chosen is not :apart { @is_following = true }
+  if not @is_following { return }
+  marked = copy @marked
+  @ticks.retain((verse, ticker) => ticker is :listener or marked.has(verse))
+  for digit in chosen.verses.bytes { _ = @ticks.get_or_insert(Int(digit - '0'), :a_choice) }
+}
+
+fn Model.follow(edit self, step: Step, tab: BrowserTab) {
+  match step {
+    :choose(chosen) => {
+      tab.click(chosen.label)
+      @choose(chosen)
+    }
+    :box(verse) => {
+      tab.click("Heard verse {verse}")
+      @set_box(verse, not @ticks.has(verse))
+    }
+    :every_box => {
+      tab.click("I heard every verse")
+      is_ticked = @ticks.size < 6
+      for verse in 1..=6 { @set_box(verse, is_ticked) }
+    }
+    :tap(verse) => {
+      tab.click(css(".verse:nth-of-type({verse}) .word:first-child"))
+      if @marked.has(verse) { _ = @marked.swap_remove(verse) } else { @marked.add(verse) }
+      _ = @ticks.get_or_insert(verse, :listener)
+    }
+    :reload => {
+      wait(2s)
+      tab.reload()
+    }
+  }
+}
+
+fn Model.marks(self) -> Marks {
+  heard(
+    @ticks.keys().sorted().map(verse => "{verse}").join(""),
+    said: [1, 2, 3, 4, 5, 6]
+      .filter(verse => @marked.has(verse))
+      .map(verse => "{Char('a' + u8(verse - 1))}1")
+      .join(" "),
+  )
+}
+
+test "a report has the last choice's verses, and every mark and tick that was made by hand" (
+  rounds: [Round; 6],
+  is_correction: Bool,
+) {
+  set_time_limit(2m)
+  play(() => {
+    Family { id, ruth, .. } = with_run_throughs(["1-6", "1-2", "2-4"])
+    var model = Model {}, path: Text = "listen"
+    if is_correction {
+      family.report_separately(ruth, id, heard("3"))
+      model = Model { ticks: Map.of([3], verse => (verse, Ticker.listener)), chosen: :apart }
+      path = "reports/{newest_report_id(ruth, id)}/correct"
+    }
+
+    tab = ruth.open_tab("/readings/{id}/{path}")
+    for round in rounds {
+      if round.first is some(step) { model.follow(step, tab) }
+      model.follow(:choose(round.then), tab)
+      expect ticked(tab) == model.marks().verses.join("")
+    }
+
+    if model.ticks.is_empty() { model.follow(:box(1), tab) }
+    tab.click(css(".save-bar .primary"))
+    expect newest_marks(ruth, id) == model.marks()
+  })
+}
