@@ -36,6 +36,9 @@ What counts:
 - A flag is only a reminder. It ticks no verse, is never saved as a mark, and changes no score.
 - Every flag comes from a mark that's still saved.
 
+Unsaved marks:
+- Changing the choice of run-through never drops a mark, or a tick that was made by hand.
+
 ## Other rules
 
 - Hearings are ordered by when they were heard, and then by when the run-through was started or the separate report was first saved. None can be in the future.
@@ -43,10 +46,10 @@ What counts:
 - A run-through includes a word if any of its reports covers that verse, and the word slipped, once for each kind, if any of them marks it. For melody, only the reports that count toward melody have a say.
 - A word's history has a line for each hearing that counts, which names who marked the word and who heard it clean.
 - A new report has to say which run-through it was, or that it was separate, if one that its author hasn't reported on has a time in the last 24 hours. Otherwise it's separate unless they choose one. The form shows the newest three, and has the rest in a list.
-- Choosing a run-through ticks its verses, if none is ticked yet. Only what's ticked counts, even outside its verses.
+- Choosing a run-through ticks its verses, if none is ticked yet. Until a box is then changed by hand, each new choice replaces those ticks with its own verses, or with none for a separate hearing, even after a reload. A verse with a mark stays ticked, and so does one that a tap on a word ticked. Only what's ticked counts, even outside the run-through's verses.
 - A second report in a run-through is refused, and its author is told to correct the first.
 - A correction can move a report into or out of a run-through. One that's moved out keeps its time, unless another is entered.
-- The choice is kept with unsaved marks. If that run-through has been deleted, the save is stopped until they choose again. A report that was already in it has become separate, so an open correction of that is stopped just once, and one that's opened afterward isn't.
+- The choice is kept with unsaved marks. If that run-through has been deleted, the save is stopped until they choose again, and that choice replaces its ticks as any other would. A report that was already in it has become separate, so an open correction of that is stopped just once, and one that's opened afterward isn't.
 - A deleted run-through's reports stay, with their time, as separate hearings. Run-throughs stay if the student leaves, and go when the reading is deleted.
 - A run-through never stops an edit of the passage. A verse number that's gone drops out of it for good, even if a later verse gets that number, and one that has lost every verse stays.
 - If several runs of verses tie, the earliest is picked. A passage of under three verses is picked whole, and nothing is picked when no slip counts.

@@ -37,6 +37,7 @@ The server also checks those rules as it runs. They say nothing of data that ano
 About making a report:
 - The last check on a new or corrected report accepts it just when its marks fit the passage, its time isn't in the future, and it has melody marks only if melody was judged.
 - That check loses no verse or mark, adds none, and keeps the run-through that was chosen.
+- The step that swaps one run-through's ticks for another's drops no mark, no marked verse and no tick that a choice didn't make, and adds just the new choice's verses. That the form takes this step at the right times, and remembers which ticks a choice made, is only tested.
 - Dividing a pasted passage never gives two verses the same number.
 
 About who sees reports:
@@ -78,6 +79,7 @@ About the flags:
 - That the address in a profile is one that its owner confirmed, the limit of one student, the limit of one report each in a run-through, and the limit on what one account saves. The store also checks those four on every change.
 - That an edit which moves a marked word is refused, and that one which respells it in its place is saved. src/passage_edits.tests draws edits to try, which also change the vowels, trope, punctuation, capitals and hyphens.
 - That unsaved marks and the choice of run-through come back after a reload. That their first save is stopped if the passage or the melody answer has changed, and that none is saved in a run-through that has been deleted. An answer that's changed and then changed back isn't noticed (bug 2 in REVIEWS.md).
+- That a new choice of run-through replaces just the ticks that a choice made. src/choice_ticks.tests plays drawn choices, ticks, taps and reloads through both forms, and compares them with a model.
 - That the form shows the flags for the run-through that's chosen, counts their words, and keeps them up to date, and that a correction has none. That a flag ticks no verse and isn't saved as a mark, so it changes no score.
 - Which way a verse runs. src/verse_direction.tests checks drawn verses on each screen, and measures some in Chromium.
 - Dividing a passage, mail, and everything on the page, including how it draws the scores, stale screens, lost replies, races and a restart.

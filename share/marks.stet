@@ -93,6 +93,33 @@ pub fn Marks.toggled(self, slip: Slip) -> Marks {
   Marks { verses: @verses, slips }.with_verse(slip.verse, true)
 }
 
+// Replaces the ticks that `earlier` choices of hearing made with those of a new one. Also gives the
+// ticks that the next choice may replace.
+pub fn Marks.after_choice(self, earlier: [Text], chosen: [Text]) -> (Marks, List<Text>) {
+  // No mark is dropped, and nor is a tick that's their own or that a mark needs.
+  claim result.0.slips == @slips
+  claim every number in @verses { earlier.has(number) or result.0.verses.has(number) }
+  claim every slip in @slips { result.0.verses.has(slip.verse) or not @verses.has(slip.verse) }
+
+  // The new choice's verses are ticked, and nothing else is without one of those reasons.
+  claim every number in chosen { result.0.verses.has(number) }
+  claim every number in result.0.verses {
+    chosen.has(number)
+      or (@verses.has(number)
+        and (not earlier.has(number) or any slip in @slips { slip.verse == number }))
+  }
+
+  // Their own ticks stay their own, and no other becomes so.
+  claim every number in result.0.verses {
+    result.1.has(number) == (earlier.has(number) or not @verses.has(number))
+  }
+
+  own = @verses.filter(number => not earlier.has(number))
+  held_by_marks = @verses.filter(number => @slips.any(slip => slip.verse == number))
+  by_choice = (held_by_marks + chosen).filter(number => not own.has(number))
+  (Marks { verses: own + by_choice, slips: @slips }, by_choice)
+}
+
 pub fn Marks.without_melody(self) -> Marks {
   Marks { verses: @verses, slips: @slips.filter(slip => slip.kind is not :melody) }
 }

@@ -109,7 +109,9 @@ test "a choice survives a reload, and its run-through's deletion stops the save 
     expect tab.has_text(css(".field-error"), "has been deleted")
     for target in ["A separate hearing", "Save report"] { tab.click(target) }
     saved = newest_entry(ruth, id)
-    expect saved.marks == heard("45", said: "d2") and saved.occasion == :separate
+
+    // Verse 5 was only ticked by the choice that they've now changed.
+    expect saved.marks == heard("4", said: "d2") and saved.occasion == :separate
   })
 }
 

@@ -85,9 +85,16 @@ export query one(user: User, db: State, id: Text, report_id: Text) -> OpenReport
   }
 }
 
-// What a report's form edits. `marked_on` is none until they tick or tap something. It's in here so
-// that a draft remembers it through a reload.
-pub data Sheet { entry: Entry = Entry {}, marked_on: Basis? = none }
+// What a report's form edits. Only `entry` is saved. The rest is in here so that a draft remembers
+// it through a reload.
+pub data Sheet {
+  entry: Entry = Entry {},
+  marked_on: Basis? = none,  // This is none until they tick or tap something.
+
+  // The ticks that their next choice of hearing replaces. This is none until a choice has ticked
+  // some, and again once they change a box by hand.
+  ticked_by_choice: List<Text>? = none,
+}
 
 fn Sheet.check_basis(self, current: Basis, saved: Marks) {
   if @marked_on is none and @entry.marks == saved { return }

@@ -5,12 +5,14 @@ import ../../share/passage { Verse }
 import ./verse_views { SlipFlags, VerseLine }
 
 // `flagged` is what slipped last time, by everyone's reports if `sees_all`, or else by their own.
+// `on.tick` hears a change to a box, and `on.mark` a tap on a word.
 pub view MarkingSheet(
   verses: List<Verse>,
   marked: Marks,
   judges_melody: Bool,
   flagged: List<Slip>,
   sees_all: Bool,
+  on.tick: Marks,
   on.mark: Marks,
 ) {
   var chosen_pen = Kind.pronunciation
@@ -18,7 +20,7 @@ pub view MarkingSheet(
   live has_all = marked.verses.size == verses.size
   live flagged_set = Set.of(flagged)
 
-  fn set_heard(numbers: List<Text>) { on.mark(Marks { ..marked, verses: numbers }.tidied(verses)) }
+  fn set_heard(numbers: List<Text>) { on.tick(Marks { ..marked, verses: numbers }.tidied(verses)) }
 
   <div class="stack">
     <div class="marking-bar row">
@@ -54,7 +56,7 @@ pub view MarkingSheet(
                 type="checkbox"
                 aria-label="Heard verse {verse.number}"
                 checked={is_heard}
-                on.change={on.mark(marked.with_verse(verse.number, checked).tidied(verses))}
+                on.change={on.tick(marked.with_verse(verse.number, checked).tidied(verses))}
               />
               {verse.number}
             </label>

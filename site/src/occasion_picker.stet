@@ -8,13 +8,14 @@ import ./run_throughs_screen { verses_of }
 // The rest are in a select, so the question stays this short however many there are.
 const newest_shown = 3
 
-// `report_id` is the report that's being corrected, if any.
+// `report_id` is the report that's being corrected, if any. `on.choose` gets the choice's verses,
+// and a separate hearing has none.
 pub view OccasionPicker(
   id: Text,
   edit occasion: Draft<Occasion?>,
   listed: List<ListedRunThrough>,
   report_id: Text?,
-  on.choose: ListedRunThrough,
+  on.choose: List<Text>,
 ) {
   live answer = @occasion.value()
   live chosen_id: Text = if @answer is some(:run_through(it)) { it } else { "" }
@@ -25,7 +26,7 @@ pub view OccasionPicker(
   fn choose(run_through_id: Str) {
     row = listed.first_where(it => it.id == run_through_id) else return
     @occasion.set(:run_through(row.id))
-    on.choose(row)
+    on.choose(row.verse_numbers)
   }
 
   shown = min(newest_shown, listed.size)
@@ -49,7 +50,10 @@ pub view OccasionPicker(
         type="radio"
         name="occasion"
         checked={@is_separate}
-        on.change={@occasion.set(:separate)}
+        on.change={
+          @occasion.set(:separate)
+          on.choose([])
+        }
       />
       "A separate hearing"
     </label>

@@ -165,6 +165,20 @@ view ReportFields(
     @draft.entry.marks.set(new_marks)
   }
 
+  fn tick_by_hand(new_marks: Marks) {
+    @draft.ticked_by_choice.set(none)
+    mark(new_marks)
+  }
+
+  fn follow_choice(chosen: List<Text>) {
+    earlier = @draft.ticked_by_choice.value()
+    is_first_to_tick = @marked.verses.is_empty() and not chosen.is_empty()
+    if earlier is none and not is_first_to_tick { return }
+    (new_marks, by_choice) = @marked.after_choice(earlier else [], chosen)
+    @draft.ticked_by_choice.set(by_choice)
+    mark(new_marks.tidied(reading.verses))
+  }
+
   // If the passage or the melody setting changes, a mark may be left that can't be seen or undone.
   task drop_impossible_marks {
     run while @possible.verses.size < @marked.verses.size
@@ -178,11 +192,7 @@ view ReportFields(
     occasion={edit @draft.entry.occasion}
     listed={listed}
     report_id={report_id}
-    on.choose={
-      if @marked.verses.is_empty() {
-        mark(Marks { verses: value.verse_numbers }.tidied(reading.verses))
-      }
-    }
+    on.choose={follow_choice(value)}
   />
   <MarkingSheet
     verses={reading.verses}
@@ -190,6 +200,7 @@ view ReportFields(
     judges_melody={judges_melody}
     flagged={flagged}
     sees_all={reading.allowed.has(:see_progress)}
+    on.tick={tick_by_hand(value)}
     on.mark={mark(value)}
   />
   <div class="columns">
