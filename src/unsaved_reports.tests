@@ -1,10 +1,11 @@
 // What becomes of marks that haven't been saved yet, whatever interrupts the person who made them.
 import test_tabs { BrowserTab, css }
 import server/scenarios { TestClient, wait }
-import ./family { Family, gather }
+import ../share/marks { Marks }
+import ./family { Family, gather, heard, six_even_verses }
 import ./main { play }
 import ./people
-import ./reports
+import ./reports { Entry }
 
 with scenarios, test_tabs
 
@@ -106,5 +107,98 @@ test "opening a report whose verses have since been reordered isn't taken for ma
     tab.type("A note for the student and the tutor (optional)", "Lovely")
     tab.click("Save changes")
     expect ruth.send(Server.reports.list(id))[0].note == "Lovely"
+  })
+}
+
+// ## Changes that are changed back
+
+// Presses Save, and gives whether that saved. If it didn't, they have to have been asked.
+fn saves(tab: BrowserTab) -> Bool {
+  tab.click(css(".save-bar .primary"))
+  is_stopped = tab.is_visible(css(".save-bar"))
+  if is_stopped {
+    expect tab.has_text(css("form"), "Check your marks, and save again.")
+  }
+
+  not is_stopped
+}
+
+fn saved_marks(person: TestClient, id: Str) -> List<Marks> {
+  person.send(Server.reports.list(id))
+    .map(row => person.send(Server.reports.one(id, row.id)).entry.marks)
+}
+
+// For a correction, they first report verse 3.
+fn open_form(person: TestClient, id: Str, is_correction: Bool) -> BrowserTab {
+  if not is_correction { return person.open_tab("/readings/{id}/listen") }
+  family.report(person, id, heard("3"))
+  person.open_tab("/readings/{id}/reports/{family.newest_report_id(person, id)}/correct")
+}
+
+fn set_melody(person: TestClient, id: Str, answers: [Bool]) {
+  for answer in answers {
+    person.send(Server.people.set_judges_melody(id, answer))
+    wait(3s)
+  }
+}
+
+test "a new report is stopped once if turning melody off and on again has dropped its marks" {
+  play(() => {
+    Family { id, ruth, .. } = gather(six_even_verses)
+    tab = open_form(ruth, id, is_correction: false)
+    for target in ["a1", "Melody", "a2", "b1"] { tab.click(target) }
+    set_melody(ruth, id, [false, true])
+
+    // Neither a reload nor another tap counts as being asked.
+    if each(false, true) { tab.reload() }
+    tab.click("Heard verse 3")
+    expect not saves(tab) and saved_marks(ruth, id).is_empty()
+    expect saves(tab) and saved_marks(ruth, id) == [heard("123", said: "a1")]
+  })
+}
+
+test "a correction keeps its melody marks while melody is turned off and on again" {
+  play(() => {
+    Family { id, ruth, .. } = gather(six_even_verses)
+    tab = open_form(ruth, id, is_correction: true)
+    for target in ["a1", "Melody", "a2", "b1"] { tab.click(target) }
+    set_melody(ruth, id, [false, true])
+    if each(false, true) { tab.reload() }
+    expect saves(tab) and saved_marks(ruth, id) == [heard("123", said: "a1", sung: "a2 b1")]
+  })
+}
+
+test "either form is stopped once if a marked word is removed and put back" {
+  play(() => {
+    Family { id, tova, ruth, .. } = gather(six_even_verses)
+    tab = open_form(ruth, id, is_correction: each(false, true))
+    before = saved_marks(ruth, id)
+    for target in ["a1", "f3"] { tab.click(target) }
+    for passage in [six_even_verses.cut_last(' ').0, six_even_verses] {
+      _ = tova.send(family.rewriting(tova, id, passage))
+      wait(3s)
+    }
+
+    if each(false, true) { tab.reload() }
+    expect not saves(tab) and saved_marks(ruth, id) == before
+    expect saves(tab) and saved_marks(ruth, id)[0].slips == heard("", said: "a1").slips
+  })
+}
+
+test "a correction is stopped once if another device has unticked the verse of its unsaved mark" {
+  play(() => {
+    Family { id, ruth, .. } = gather()
+    family.report(ruth, id, heard("12"))
+    report_id = family.newest_report_id(ruth, id)
+    address = "/readings/{id}/reports/{report_id}/correct"
+    first = ruth.open_tab(address)
+    first.click("b1")
+    was = ruth.send(Server.reports.one(id, report_id)).entry
+    tab = interrupt(ruth, first, :close_and_reopen, () => {
+      _ = ruth.send(family.correcting(ruth, id, report_id, Entry { ..was, marks: heard("1") }))
+    })
+
+    expect tab.is_visible("1 verse, 0 slips") and not saves(tab)
+    expect saves(tab) and saved_marks(ruth, id) == [heard("1")]
   })
 }
