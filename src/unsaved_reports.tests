@@ -1,7 +1,8 @@
 // What becomes of marks that haven't been saved yet, whatever interrupts the person who made them.
 import test_tabs { BrowserTab, css }
 import server/scenarios { TestClient, wait }
-import ../share/marks { Marks }
+import ../share/marks { Kind, Marks, Slip }
+import ./account { joined }
 import ./family { Family, gather, heard, six_even_verses }
 import ./main { play }
 import ./people
@@ -201,4 +202,73 @@ test "a correction is stopped once if another device has unticked the verse of i
     expect tab.is_visible("1 verse, 0 slips") and not saves(tab)
     expect saves(tab) and saved_marks(ruth, id) == [heard("1")]
   })
+}
+
+// ## Drawn changes
+
+type Version = whole | without_last_word | without_last_verse
+type Elsewhere = flip_melody | rewrite(Version)
+data Tap { is_last_word: Bool, kind: Kind }
+
+// They tap a word, and something changes elsewhere while they're away. Then they may press Save.
+data Round { tap: Tap?, change: Elsewhere, how: Interruption, presses_save: Bool }
+
+fn shown_marks(tab: BrowserTab) -> List<Slip> {
+  words = Kind.all.map(kind => tab.texts(css(".word:has(.{kind.name})")).join(" "))
+  heard("", said: words[0], sung: words[1]).slips
+}
+
+// `made` is the marks that they've made, and not undone or been asked about.
+fn Tap.make(self, tab: BrowserTab, edit made: List<Slip>) {
+  word: Str = if @is_last_word { "f3" } else { "a1" }
+  if tab.count(css(".word", text: word)) == 0 { return }
+  if tab.is_visible("Melody") { tab.click(@kind.label) }
+  before = shown_marks(tab)
+  tab.click(css(".word", text: word))
+  after = shown_marks(tab)
+  made.retain(slip => after.has(slip) or not before.has(slip))
+  made.extend(after.filter(slip => not before.has(slip)))
+}
+
+test "whatever changes elsewhere, a Save either has every mark or asks them to look again" (
+  rounds: [Round; 4],
+  starts_with_melody: Bool,
+  is_correction: Bool,
+) {
+  set_time_limit(2m)
+  play(() => {
+    tova = joined("Tova")
+    id = family.start_reading(tova, passage: six_even_verses)
+    ruth = family.bring_in(tova, id, "Ruth", :listener, judges_melody: starts_with_melody)
+    var tab = open_form(ruth, id, is_correction), made = List<Slip>()
+    var judges_melody = starts_with_melody
+    tab.click("Heard verse 2")
+    for i, round in rounds {
+      if round.tap is some(tap) { tap.make(tab, edit made) }
+      if round.change is :flip_melody { judges_melody = not judges_melody }
+      tab = interrupt(ruth, tab, round.how, () => match round.change {
+        :flip_melody => set_melody(ruth, id, [judges_melody])
+        :rewrite(version) => _ = tova.send(family.rewriting(tova, id, version.text()))
+      })
+
+      // Most presses would end the test before a change could be changed back.
+      if i < rounds.size - 1 and not (round.presses_save and made != shown_marks(tab)) { continue }
+      before = saved_marks(ruth, id)
+      if saves(tab) { break }
+      expect saved_marks(ruth, id) == before
+      made = shown_marks(tab)
+      if i == rounds.size - 1 { expect saves(tab) }
+    }
+
+    slips = copy saved_marks(ruth, id)[0].slips
+    expect made.all(slip => slips.has(slip)) and slips.all(slip => made.has(slip))
+  })
+}
+
+fn Version.text(self) -> Text {
+  match self {
+    :whole => six_even_verses
+    :without_last_word => six_even_verses.cut_last(' ').0
+    :without_last_verse => six_even_verses.cut_last('\n').0
+  }
 }
