@@ -37,6 +37,7 @@ What counts:
 - Every flag comes from a mark that's still saved.
 
 Unsaved marks:
+- If a change elsewhere drops an unsaved mark, its author is asked to look again before the report is saved.
 - Changing the choice of run-through never drops a mark, or a tick that was made by hand.
 
 ## Other rules
@@ -62,7 +63,7 @@ Unsaved marks:
 - A line above the passage explains the flags and counts the flagged words, each once. With none, there's no line.
 - An open form's flags follow the saved reports. After a new choice it shows none until the right ones have come, and can be saved meanwhile.
 - Marking a word ticks its verse, and unticking a verse drops its marks.
-- If the passage or their melody answer changes after someone has begun to mark, they're asked to look again before it's saved. Unsaved marks stay on the device, so that holds after a reload too.
+- If the passage or their melody answer changes after someone has begun to mark, they're asked to look again before it's saved. An answer that's changed back only stops them if it cost them a mark, which doesn't come back. Unsaved marks stay on the device, so all that holds after a reload too.
 - A report that was made without judging melody can't be given melody marks later.
 - A tutor starts out able to judge melody. A listener is asked when they accept.
 - Words that a maqaf joins are marked separately. A paseq joins the word before it, and paragraph signs are dropped.

@@ -78,7 +78,8 @@ About the flags:
 - That a stranger learns nothing else of a reading, and that a listener can't tell who else is invited. An id shows when it was made, and whether the server made another in the same millisecond.
 - That the address in a profile is one that its owner confirmed, the limit of one student, the limit of one report each in a run-through, and the limit on what one account saves. The store also checks those four on every change.
 - That an edit which moves a marked word is refused, and that one which respells it in its place is saved. src/passage_edits.tests draws edits to try, which also change the vowels, trope, punctuation, capitals and hyphens.
-- That unsaved marks and the choice of run-through come back after a reload. That their first save is stopped if the passage or the melody answer has changed, and that none is saved in a run-through that has been deleted. An answer that's changed and then changed back isn't noticed (bug 2 in REVIEWS.md).
+- That unsaved marks and the choice of run-through come back after a reload. That their first save is stopped if the passage or the melody answer has changed, and that none is saved in a run-through that has been deleted.
+- That the first save is also stopped if a change elsewhere has dropped an unsaved mark, even one that's been changed back. src/unsaved_reports.tests draws such changes, with reloads and closed tabs.
 - That a new choice of run-through replaces just the ticks that a choice made. src/choice_ticks.tests plays drawn choices, ticks, taps and reloads through both forms, and compares them with a model.
 - That the form shows the flags for the run-through that's chosen, counts their words, and keeps them up to date, and that a correction has none. That a flag ticks no verse and isn't saved as a mark, so it changes no score.
 - Which way a verse runs. src/verse_direction.tests checks drawn verses on each screen, and measures some in Chromium.

@@ -94,14 +94,27 @@ pub data Sheet {
   // The ticks that their next choice of hearing replaces. This is none until a choice has ticked
   // some, and again once they change a box by hand.
   ticked_by_choice: List<Text>? = none,
+
+  // Whether the form has dropped an unsaved mark since they were last asked to look again. The
+  // basis can't tell, since the change that did it may have been changed back.
+  has_lost_marks: Bool = false,
 }
 
 fn Sheet.check_basis(self, current: Basis, saved: Marks) {
-  if @marked_on is none and @entry.marks == saved { return }
-  Seen.of(@marked_on).check_unchanged(
-    current,
-    message: "The passage or your melody setting has changed. Check your marks, and save again.",
-  )
+  claim if @has_lost_marks { fails }
+
+  if @marked_on is not none or @entry.marks != saved {
+    Seen.of(@marked_on).check_unchanged(
+      current,
+      message: "The passage or your melody setting has changed. Check your marks, and save again.",
+    )
+  }
+
+  if @has_lost_marks {
+    fail calls.invalid(
+      "Something changed elsewhere, and removed a mark that you'd made. Check your marks, and save again."
+    ).with_code("changed_elsewhere")
+  }
 }
 
 export mutation add(user: User, edit db: State, edit tx: Tx, id: Text, sheet: Sheet) {

@@ -158,6 +158,18 @@ test "a new report is stopped once if turning melody off and on again has droppe
   })
 }
 
+test "a mark that's dropped just as Save is pressed stops just that press" {
+  play(() => {
+    Family { id, ruth, .. } = gather()
+    tab = open_form(ruth, id, is_correction: false)
+    for target in ["a1", "Melody", "a2"] { tab.click(target) }
+    ruth.send(Server.people.set_judges_melody(id, false))
+    expect tab.is_visible("1 verse, 2 slips") and not saves(tab)
+    wait(2s)
+    expect saves(tab) and saved_marks(ruth, id) == [heard("1", said: "a1")]
+  })
+}
+
 test "a correction keeps its melody marks while melody is turned off and on again" {
   play(() => {
     Family { id, ruth, .. } = gather(six_even_verses)

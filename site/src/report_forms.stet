@@ -5,7 +5,7 @@ import router
 import widgets/dialog
 import widgets/toasts
 import ../../share/marks { Marks, Slip }
-import ../../src/readings { OpenReading }
+import ../../src/readings { Basis, OpenReading }
 import ../../src/reminders
 import ../../src/reports { Entry, Sheet }
 import ../../src/run_throughs { ListedRunThrough }
@@ -43,8 +43,10 @@ view NewReport(id: Text, edit before: Text? = none) at "/readings/{id}/listen" i
     key={id}
     on.submit={
       await Server.reports.add(id, form) catch error {
-        // They've now been asked to look again, so the next press saves.
-        if error.code == "changed_elsewhere" { @draft.marked_on.set(@reading.basis) }
+        if error.code == "changed_elsewhere" {
+          await next_draw()
+          note_asked(edit @draft, @reading.basis)
+        }
         fail error
       }
 
@@ -113,7 +115,10 @@ view CorrectReport(
     key={report_id}
     on.submit={
       await Server.reports.correct(id, report_id, form) catch error {
-        if error.code == "changed_elsewhere" { @draft.marked_on.set(@reading.basis) }
+        if error.code == "changed_elsewhere" {
+          await next_draw()
+          note_asked(edit @draft, @reading.basis)
+        }
         fail error
       }
 
@@ -129,6 +134,7 @@ view CorrectReport(
       listed={@listed}
       judges_melody={@report.judged_melody}
       report_id={report_id}
+      saved_slips={@report.entry.marks.slips}
     />
     <footer class="save-bar">
       <Tally marked={@draft.entry.marks.value() else Marks {}}/>
@@ -147,6 +153,14 @@ view CorrectReport(
   </form>
 }
 
+// They've now been asked to look again, so the next press saves. The change may have come with the
+// refusal, so first wait for the draw at which the form drops any marks for it.
+fn note_asked(edit draft: Draft<Sheet>, basis: Basis) {
+  draft.marked_on.set(basis)
+  draft.has_lost_marks.set(false)
+}
+
+// A correction gives its report's id, and the slips that are saved in that.
 view ReportFields(
   id: Text,
   edit draft: Draft<Sheet>,
@@ -155,6 +169,7 @@ view ReportFields(
   judges_melody: Bool,
   flagged: List<Slip> = [],
   report_id: Text? = none,
+  saved_slips: List<Slip> = [],
 ) {
   live marked = @draft.entry.marks.value() else Marks {}
   live possible =
@@ -179,11 +194,13 @@ view ReportFields(
     mark(new_marks.tidied(reading.verses))
   }
 
-  // If the passage or the melody setting changes, a mark may be left that can't be seen or undone.
+  // A change elsewhere may leave a mark that can't be seen or undone.
   task drop_impossible_marks {
     run while @possible.verses.size < @marked.verses.size
       or @possible.slips.size < @marked.slips.size
 
+    kept_or_saved = Set.of(@possible.slips + saved_slips)
+    if not @marked.slips.all(slip => kept_or_saved.has(slip)) { @draft.has_lost_marks.set(true) }
     @draft.entry.marks.set(@possible)
   }
 
