@@ -1,8 +1,9 @@
 // Making and reading reports through the page.
-import test_tabs { css }
+import test_tabs { css, role }
 import server/scenarios { TestClient, wait }
 import ../share/marks { Marks }
 import ../share/passage
+import ./account { joined }
 import ./family { Family, gather, heard, newest_report_id, report }
 import ./main { play }
 import ./people
@@ -176,5 +177,56 @@ test "Discard asks first, and then leaves nothing for the next report" {
     expect tab.is_visible("1 verse, 1 slip")
     for target in ["Discard", "Discard it", "Report a hearing"] { tab.click(target) }
     expect tab.is_visible("0 verses, 0 slips")
+  })
+}
+
+// Sending a form takes time for each of its controls, in proportion to the size of the whole page.
+test "no screen has more controls in its forms for having more words in its verses" {
+  set_time_limit(2m)
+  play(() => {
+    tova = joined("Tova")
+    path = each("listen", "reports/ID/correct", "settings/passage", "run-throughs")
+    counts = ["a\nb", "a b c d\ne f g"].map(verses => {
+      id = family.start_reading(tova, passage: verses)
+      report(tova, id, heard("1", said: "a1"))
+      tab = tova.open_tab("/readings/{id}/{path.replace("ID", newest_report_id(tova, id))}")
+      tab.count(css("form :is(button, input, select, textarea, output, fieldset)"))
+    })
+
+    expect 0 < counts[0] == counts[1]
+  })
+}
+
+test "a word can be marked from the keyboard, which doesn't send the form" {
+  play(() => {
+    Family { id, ruth, .. } = gather()
+    tab = ruth.open_tab("/readings/{id}/listen")
+    key = each("enter", "space")
+    tab.press_in("Heard verse 1", "tab")
+    expect tab.is_focused(role(:button, "a1"))
+    tab.press(key)
+    expect tab.attribute("a1 (pronunciation)", "aria-pressed") == "true"
+    tab.press(key)
+    expect tab.is_visible("1 verse, 0 slips")
+
+    // A key that's held down is one press.
+    tab.key_down(key)
+    tab.key_repeat(key)
+    tab.key_up(key)
+    expect tab.is_visible("1 verse, 1 slip") and ruth.send(Server.reports.list(id)).is_empty()
+  })
+}
+
+test "a word can't be marked while the report is on its way, when the mark would be lost" {
+  play(() => {
+    Family { id, ruth, .. } = gather()
+    tab = ruth.open_tab("/readings/{id}/listen")
+    tab.click("a1")
+    tab.set_network(:late_request(2s))
+    tab.click("Save report")
+    if each(false, true) { tab.click("a2") } else { tab.press_in("a2", "space") }
+    expect tab.is_visible("1 verse, 1 slip")
+    wait(5s)
+    expect newest_marks(ruth, id) == heard("1", said: "a1")
   })
 }
