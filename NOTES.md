@@ -67,7 +67,7 @@ Unsaved marks:
 - A report that was made without judging melody can't be given melody marks later.
 - A tutor starts out able to judge melody. A listener is asked when they accept.
 - Words that a maqaf joins are marked separately. A paseq joins the word before it, and paragraph signs are dropped.
-- A verse can be numbered as 12:3, 3 or (ג), though (ס) and (פ) are taken for paragraph signs. A passage has up to 250 verses, of up to 80 words each.
+- A verse can be numbered as 12:3, 3 or (ג), though (ס) and (פ) are taken for paragraph signs. A passage has up to 250 verses, of up to 80 words each. A report or a correction on the longest saves within ten seconds.
 - The tutor can respell a word that has marks, and the marks stay with it. An edit is taken for a move, and refused, if a word leaves its place and turns up in a new one in the same save, either as it was spelled or with the same letters. Vowels, trope, accents, punctuation, digits and capitals make no difference to its letters. It can also turn up as a part of a hyphenated word, and a hyphenated word has turned up if all of its parts have.
 - Listeners don't see who else is in the reading, apart from the student and the tutor.
 - An address with a slash or with letters outside ASCII can have an account, but can't be invited.

@@ -8,7 +8,7 @@ A passage can be in Hebrew, in transliteration or in both. A verse runs from rig
 
     stet run --watch    # serves it at http://127.0.0.1:8081, and needs Node 22.15 or later
     stet prove
-    stet test --scripts
+    stet test --scripts # needs Chromium
 
 Create an account with the code that `stet run` prints in place of mail, and choose "Start a reading". That form offers Genesis 1:1–8 to try, which has no trope marks and hasn't been checked against a tikkun. There's no admin, since every role belongs to one reading.
 
@@ -83,6 +83,7 @@ About the flags:
 - That a new choice of run-through replaces just the ticks that a choice made. src/choice_ticks.tests plays drawn choices, ticks, taps and reloads through both forms, and compares them with a model.
 - That the form shows the flags for the run-through that's chosen, counts their words, and keeps them up to date, and that a correction has none. That a flag ticks no verse and isn't saved as a mark, so it changes no score.
 - Which way a verse runs. src/verse_direction.tests checks drawn verses on each screen, and measures some in Chromium.
+- That a report or a correction on the longest passage saves within ten seconds. test/long_report.py times that in Chromium, and is skipped without it.
 - Dividing a passage, mail, and everything on the page, including how it draws the scores, stale screens, lost replies, races and a restart.
 
 ## Finding your way

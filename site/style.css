@@ -126,7 +126,8 @@ fieldset[name=code] { display: contents }
 .unheard { background: var(--background) }
 .unheard .words { color: var(--muted-foreground) }
 button.word { width: auto; color: inherit; cursor: pointer }
-button.word:hover { outline: 1px solid var(--muted-foreground) }
+.word[role=button] { cursor: pointer; user-select: none; touch-action: manipulation }
+:is(button, [role=button]).word:hover { outline: 1px solid var(--muted-foreground) }
 .word:has(.flags) {
   position: relative;
   background: color-mix(in srgb, var(--ink) 14%, transparent);

@@ -220,10 +220,12 @@ test "a word can be marked from the keyboard, which doesn't send the form" {
 test "a word can't be marked while the report is on its way, when the mark would be lost" {
   play(() => {
     Family { id, ruth, .. } = gather()
-    tab = ruth.open_tab("/readings/{id}/listen")
+    report(ruth, id, heard("1"))
+    path = each(Text("listen"), "reports/{newest_report_id(ruth, id)}/correct")
+    tab = ruth.open_tab("/readings/{id}/{path}")
     tab.click("a1")
     tab.set_network(:late_request(2s))
-    tab.click("Save report")
+    tab.click(css(".save-bar .primary"))
     if each(false, true) { tab.click("a2") } else { tab.press_in("a2", "space") }
     expect tab.is_visible("1 verse, 1 slip")
     wait(5s)

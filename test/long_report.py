@@ -67,6 +67,11 @@ class Tab:
         self.process.wait()
 
 
+def open_form(tab, path):
+    tab.send("Page.navigate", url=os.environ["URL"] + path)
+    tab.wait_for(".save-bar")
+
+
 def mark_and_save(tab, reading_id, verses, word, next_screen):
     tab.click(f".word:nth-child({word})")
     tab.wait_for(f".word:nth-child({word}) .flag")
@@ -78,20 +83,18 @@ def mark_and_save(tab, reading_id, verses, word, next_screen):
     assert seconds < SECONDS_TO_SAVE
     [saved] = call("reports/list", id=reading_id)
     assert (saved["verses"], saved["pronunciation_slips"]) == (f"1–{verses}", word)
+    return saved["id"]
 
 
 def check_passage(tab, verses, words, slowdown):
     print(f"{verses} verses of {words} words, at 1/{slowdown} of the processor's speed:")
     reading_id = start("\n".join([" ".join(["בְּרֵאשִׁית"] * words)] * verses))
     tab.send("Emulation.setCPUThrottlingRate", rate=slowdown)
-    tab.send("Page.navigate", url=f"{os.environ['URL']}/readings/{reading_id}/listen")
-    tab.wait_for(".save-bar")
+    open_form(tab, f"/readings/{reading_id}/listen")
     tab.click(".every-verse input")
     tab.wait_for(".verse:not(.unheard)")
-    mark_and_save(tab, reading_id, verses, word=1, next_screen=".row-link")
-    tab.click(".row-link")
-    tab.click("a[href$=correct]")
-    tab.wait_for(".save-bar")
+    report_id = mark_and_save(tab, reading_id, verses, word=1, next_screen=".row-link")
+    open_form(tab, f"/readings/{reading_id}/reports/{report_id}/correct")
     mark_and_save(tab, reading_id, verses, word=2, next_screen="a[href$=correct]")
 
 

@@ -22,6 +22,10 @@ pub view MarkingSheet(
 
   fn set_heard(numbers: List<Text>) { on.tick(Marks { ..marked, verses: numbers }.tidied(verses)) }
 
+  fn toggle(verse: Str, word: Int) {
+    on.mark(marked.toggled(Slip { verse, word, kind: @pen }).tidied(verses))
+  }
+
   <div class="stack">
     <div class="marking-bar row">
       if judges_melody {
@@ -65,18 +69,24 @@ pub view MarkingSheet(
             kinds = marked.kinds_at(verse.number, word)
             last_time =
               Kind.all.filter(kind => @flagged_set.has(Slip { verse: verse.number, word, kind }))
-            <button
-              type="button"
-              class="plain word"
+
+            // Thousands of real buttons would make the form take minutes to send.
+            <span
+              class="word"
+              role="button"
+              tabindex="0"
               aria-pressed={kinds.has(@pen)}
-              on.click={on.mark(
-                marked.toggled(Slip { verse: verse.number, word, kind: @pen }).tidied(verses)
-              )}
+              on.click={toggle(verse.number, word)}
+              on.keydown={
+                if event.key is not ("Enter" | " ") { return }
+                event.prevent_default()
+                if not event.repeat { toggle(verse.number, word) }
+              }
             >
               {text}
               <SlipFlags kinds={kinds}/>
               if not last_time.is_empty() { <Reminder kinds={last_time}/> }
-            </button>
+            </span>
           }
         </VerseLine>
       }

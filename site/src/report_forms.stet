@@ -175,6 +175,10 @@ view ReportFields(
   live possible =
     (if judges_melody { @marked } else { @marked.without_melody() }).tidied(reading.verses)
 
+  // A form that's being sent drops clicks by itself, but not a key that's pressed on a word.
+  live is_sending =
+    not (Server.reports.add.pending.is_empty() and Server.reports.correct.pending.is_empty())
+
   fn mark(new_marks: Marks) {
     if @draft.marked_on.value() is none { @draft.marked_on.set(reading.basis) }
     @draft.entry.marks.set(new_marks)
@@ -218,7 +222,7 @@ view ReportFields(
     flagged={flagged}
     sees_all={reading.allowed.has(:see_progress)}
     on.tick={tick_by_hand(value)}
-    on.mark={mark(value)}
+    on.mark={if not @is_sending { mark(value) }}
   />
   <div class="columns">
     <div class="wide">
