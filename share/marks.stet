@@ -76,8 +76,9 @@ pub fn Marks.tidied(self, passage_verses: [Verse]) -> Marks {
 
 pub fn Marks.count(self, kind: Kind) -> Int { @slips.count(slip => slip.kind == kind) }
 
-pub fn Marks.kinds_at(self, verse: Str, word: Int) -> List<Kind> {
-  Kind.all.filter(kind => @slips.has(Slip { verse, word, kind }))
+// This is asked for every word of a passage, so it takes a Set.
+pub fn kinds_at(slips: Set<Slip>, verse: Str, word: Int) -> List<Kind> {
+  Kind.all.filter(kind => slips.has(Slip { verse, word, kind }))
 }
 
 pub fn Marks.with_verse(self, number: Str, is_heard: Bool) -> Marks {

@@ -18,6 +18,7 @@ pub view MarkingSheet(
   var chosen_pen = Kind.pronunciation
   live pen = if judges_melody { @chosen_pen } else { Kind.pronunciation }
   live has_all = marked.verses.size == verses.size
+  live marked_set = Set.of(marked.slips)
   live flagged_set = Set.of(flagged)
 
   fn set_heard(numbers: List<Text>) { on.tick(Marks { ..marked, verses: numbers }.tidied(verses)) }
@@ -66,9 +67,8 @@ pub view MarkingSheet(
             </label>
           }
           for word, text in verse.words key word {
-            kinds = marked.kinds_at(verse.number, word)
-            last_time =
-              Kind.all.filter(kind => @flagged_set.has(Slip { verse: verse.number, word, kind }))
+            kinds = marks.kinds_at(@marked_set, verse.number, word)
+            last_time = marks.kinds_at(@flagged_set, verse.number, word)
 
             // Thousands of real buttons would make the form take minutes to send.
             <span

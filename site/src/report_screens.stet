@@ -108,12 +108,14 @@ view DeleteButton(id: Text, report: OpenReport) {
 }
 
 view MarkedVerses(verses: List<Verse>, marked: Marks) {
+  live marked_set = Set.of(marked.slips)
+
   <div class="passage">
     for verse in verses if marked.verses.has(verse.number) {
       <VerseLine verse={verse}>
         view margin() { {verse.number} }
         for word, text in verse.words key word {
-          <span class="word">{text}<SlipFlags kinds={marked.kinds_at(verse.number, word)}/></span>
+          <span class="word">{text}<SlipFlags kinds={marks.kinds_at(@marked_set, verse.number, word)}/></span>
         }
       </VerseLine>
     }
