@@ -10,6 +10,7 @@ test "an invited relative says whether they know the melody, and joins" with sce
   play(() => {
     tova = joined("Tova")
     tutor = tova.open_tab("/readings/{start_reading(tova)}/people")
+    expect tutor.texts(css("form button.primary")) == ["Invite"]
     tutor.type("Their email", "Ben@example.com")
     tutor.click("Invite")
     expect tutor.is_visible("Invited as a listener")

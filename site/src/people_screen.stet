@@ -102,6 +102,6 @@ view InviteForm(id: Text) {
     <small class="muted">
       "A listener sees only their own reports. The student sees everything."
     </small>
-    <button>"Invite"</button>
+    <button class="primary">"Invite"</button>
   </form>
 }
