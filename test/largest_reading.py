@@ -56,6 +56,18 @@ def check_every_word_is_flagged():
     call("readings/delete", id=reading_id)
 
 
+def check_every_word_is_respelled():
+    """An edit sends the passage twice, so these words are about the longest that fit in one."""
+    before, after = ["\n".join([" ".join([word * 16] * 80)] * VERSES) for word in ["ab-", "cd-"]]
+    reading_id = start(before)
+    report(reading_id, range(1, VERSES + 1), [1])
+    was = call("readings/setup", id=reading_id)
+    began = time.monotonic()
+    call("readings/update", id=reading_id, change=dict(was=was, now=setup_of(after)))
+    print(f"Respelling every word took {time.monotonic() - began:.2f} s.")
+    call("readings/delete", id=reading_id)
+
+
 def check_padded_report_is_refused(reading_id):
     """Matching each of these slips with its verse would hold up everyone else's saves."""
     try:
@@ -117,6 +129,7 @@ with running():
     check_year_of_hearings(reading_id)
     check_padded_report_is_refused(reading_id)
     check_every_word_is_flagged()
+    check_every_word_is_respelled()
     for _ in range(50):  # The same tutor still has room for a large class.
         start(passage)
     check_nobody_fills_the_server()
