@@ -4,9 +4,7 @@ A *reading* is one student's passage, with her tutor and her family listeners. A
 
 ## Open questions
 
-- Should a listener's flags come from other people's reports too? The ticket for flags says "the last hearing", but that would tell a listener what others marked, or that they heard a word clean, which the first rule below forbids. So a listener's flags go by just their own reports, and the tutor's by everyone's. A listener therefore has none until they've reported, and keeps one that others have since heard clean.
-
-The earlier ones are under "Decided", at the end.
+There are none. The earlier ones are under "Decided", at the end.
 
 ## Rules that must always hold
 
@@ -85,3 +83,14 @@ Unsaved marks:
 - A report counts toward melody only if its listener could judge melody when they made it, and still says so. Nothing is erased, so a wrong answer can be taken back.
 - A word that's wrong in both ways went wrong once, for its shade. It's two slips when verses are picked.
 - Listeners don't see the shading or the picked verses, since those give away other people's reports.
+- A listener's flags go by their own reports alone. So they have none until they've reported, and keep one that others have since heard clean.
+- Undoing a tap leaves its verse ticked. Unticking "I heard every verse" drops every mark, with no question.
+- A correction that comes back after a reload is saved without asking, even if a verse that it unticks has since been marked on another device.
+- Deleting a run-through makes each of its reports a hearing, even if that clears a word.
+- Two run-throughs for one chanting are two hearings.
+- Turning melody off can clear a word whose only slip that counts was that person's melody mark.
+- The Melody tab shows a word as cleared once it has cleared, even if nobody has judged its melody.
+- A word can't be added to a verse that has a report, until each report on that verse is corrected or deleted.
+- "As in the scroll" shows both a ketiv and its qere.
+- No font is included for trope marks.
+- A deleted reading's text may stay in the server's files.

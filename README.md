@@ -12,6 +12,26 @@ A passage can be in Hebrew, in transliteration or in both. A verse runs from rig
 
 Create an account with the code that `stet run` prints in place of mail, and choose "Start a reading". That form offers Genesis 1:1–8 to try, which has no trope marks and hasn't been checked against a tikkun. There's no admin, since every role belongs to one reading.
 
+## Limits
+
+These can lose a mark:
+- Unticking a verse drops its marks, and unticking "I heard every verse" drops them all, with no question and no undo.
+- If a correction unticks a verse and comes back after a reload, saving it erases any mark that another device has saved in that verse since.
+- Turning melody off drops the melody marks in a new report that isn't saved yet, and an edit of the passage drops unsaved marks on words that are gone. The first Save is stopped, but they have to be made again.
+- Adding a missing word to a verse takes correcting or deleting every report on that verse first, and the tutor can only delete other people's.
+
+These can mislead:
+- Undoing a stray tap leaves its verse ticked, so it's saved as heard clean unless it's unticked too.
+- A word that the tutor replaces with a different one keeps the old word's marks, with no warning. So does one that's moved, if its letters change in the same save.
+- A separate report is dated when it's saved, unless a time is entered, so an old draft counts as the newest hearing.
+- Deleting a run-through makes each of its reports a hearing, which can clear a word early.
+- If two run-throughs are started for one chanting, a slip that's reported in both counts twice.
+- When a listener turns melody off, a word can show as cleared though nobody has heard it since. The Melody tab can also show a word as cleared whose melody nobody has judged.
+- A listener's flags go by their own reports alone, so they miss what others marked, and can show what others have since heard clean.
+- "As in the scroll" shows both a ketiv and its qere, with no brackets, though the scroll has only the first.
+- On a device with no font that has trope marks, they're drawn as boxes that can hide the letters.
+- A deleted reading's text can stay in the server's files and backups.
+
 ## What's proved
 
 These gaps apply throughout:

@@ -1,5 +1,7 @@
 # Reviews
 
+Bugs 1 to 4 below have been fixed, and so have the ticks that a wrong choice of run-through left. The owner kept the answers to the other questions, which NOTES.md has under "Decided".
+
 ## 2027-01-08, at c600361
 
 **Tried on the built server:** a stranger and a listener on each query about a reading, twelve reports on one run-through at once, repeated deletions, a kill and a restart, odd addresses and years, and 250 verses of 80 words with 365 run-throughs of three reports each (progress took 0.8 s, and flags 0.1 s). **Tried through the page:** leaving, reloading, going offline, double clicks, two readings, two devices correcting one report, a removal or an edit of the passage under an open form, random steps, a phone's width, and what reaches a listener's open page when someone else reports (nothing). I also read some 25 pasted passages with different numbering and signs. I found no wrong score, pick or flag for the saved marks, no leak and no panic.
