@@ -22,7 +22,7 @@ These can lose a mark:
 
 These can mislead:
 - Undoing a stray tap leaves its verse ticked, so it's saved as heard clean unless it's unticked too.
-- A word that the tutor replaces with a different one keeps the old word's marks, with no warning. So does one that's moved, if its letters change in the same save.
+- A word that the tutor replaces with a different one keeps the old word's marks, with no warning. A move is taken for that too, if the letters of each word that moves change in the same save.
 - A separate report is dated when it's saved, unless a time is entered, so an old draft counts as the newest hearing.
 - Deleting a run-through makes each of its reports a hearing, which can clear a word early.
 - If two run-throughs are started for one chanting, a slip that's reported in both counts twice.
@@ -103,7 +103,7 @@ About the flags:
 - That a new choice of run-through replaces just the ticks that a choice made. src/choice_ticks.tests plays drawn choices, ticks, taps and reloads through both forms, and compares them with a model.
 - That the form shows the flags for the run-through that's chosen, counts their words, and keeps them up to date, and that a correction has none. That a flag ticks no verse and isn't saved as a mark, so it changes no score.
 - Which way a verse runs. src/verse_direction.tests checks drawn verses on each screen, and measures some in Chromium.
-- That a report or a correction on the longest passage saves within ten seconds. test/long_report.py times that in Chromium, and is skipped without it.
+- That a report or a correction on the longest passage saves within ten seconds. test/long_report.py times that in Chromium, with a mark or two.
 - Dividing a passage, mail, and everything on the page, including how it draws the scores, stale screens, lost replies, races and a restart.
 
 ## Finding your way

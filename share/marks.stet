@@ -100,7 +100,9 @@ pub fn Marks.after_choice(self, earlier: [Text], chosen: [Text]) -> (Marks, List
   // No mark is dropped, and nor is a tick that's their own or that a mark needs.
   claim result.0.slips == @slips
   claim every number in @verses { earlier.has(number) or result.0.verses.has(number) }
-  claim every slip in @slips { result.0.verses.has(slip.verse) or not @verses.has(slip.verse) }
+  claim every slip in @slips {
+    result.0.verses.has(slip.verse) or not @verses.has(slip.verse)
+  }
 
   // The new choice's verses are ticked, and nothing else is without one of those reasons.
   claim every number in chosen { result.0.verses.has(number) }

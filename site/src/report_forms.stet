@@ -47,6 +47,7 @@ view NewReport(id: Text, edit before: Text? = none) at "/readings/{id}/listen" i
           await next_draw()
           note_asked(edit @draft, @reading.basis)
         }
+
         fail error
       }
 
@@ -119,6 +120,7 @@ view CorrectReport(
           await next_draw()
           note_asked(edit @draft, @reading.basis)
         }
+
         fail error
       }
 

@@ -115,7 +115,9 @@ view MarkedVerses(verses: List<Verse>, marked: Marks) {
       <VerseLine verse={verse}>
         view margin() { {verse.number} }
         for word, text in verse.words key word {
-          <span class="word">{text}<SlipFlags kinds={marks.kinds_at(@marked_set, verse.number, word)}/></span>
+          <span class="word">
+            {text}<SlipFlags kinds={marks.kinds_at(@marked_set, verse.number, word)}/>
+          </span>
         }
       </VerseLine>
     }
