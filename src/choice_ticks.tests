@@ -1,24 +1,18 @@
 // What choosing a run-through, and then choosing again, does to the report form's ticks.
 import test_tabs { BrowserTab, css }
-import server/scenarios { TestClient, wait }
+import server/scenarios { wait }
 import ../share/marks { Marks }
-import ./family { Family, gather, heard, newest_report_id, run_through, six_even_verses }
+import ./family {
+  Family, gather, heard, newest_marks, newest_report_id, run_through, six_even_verses,
+}
 import ./main { play }
-import ./reports
+import ./report_form { Form, correction_address, open_new_report, ticked }
 
 with scenarios, test_tabs
 
 const separate = "A separate hearing"
 
 fn choice(verses: Str) -> Text { "Mar 1, 2027, 9:00 AM · {verses}" }
-
-fn ticked(tab: BrowserTab) -> Text {
-  tab.texts(css(".verse:not(.unheard) .verse-margin")).join("")
-}
-
-fn newest_marks(person: TestClient, id: Str) -> Marks {
-  person.send(Server.reports.one(id, newest_report_id(person, id))).entry.marks
-}
 
 fn with_run_throughs(ranges: [Str]) -> Family {
   everyone = gather(six_even_verses)
@@ -29,7 +23,7 @@ fn with_run_throughs(ranges: [Str]) -> Family {
 test "a new choice replaces the last one's ticks, even after a reload, but keeps a marked verse" {
   play(() => {
     Family { id, ruth, .. } = with_run_throughs(["1-6", "1-2"])
-    tab = ruth.open_tab("/readings/{id}/listen")
+    tab = open_new_report(ruth, id)
     tab.click(choice("1–6"))
     expect ticked(tab) == "123456"
     tab.click(separate)
@@ -47,11 +41,11 @@ test "a new choice replaces the last one's ticks, even after a reload, but keeps
 test "a choice leaves the ticks alone once a box is changed by hand, or they're saved" {
   play(() => {
     Family { id, ruth, .. } = with_run_throughs(["1-6", "1-2"])
-    tab = ruth.open_tab("/readings/{id}/listen")
+    tab = open_new_report(ruth, id)
     for target in [choice("1–6"), "Heard verse 6", choice("1–2")] { tab.click(target) }
     expect ticked(tab) == "12345"
     tab.click("Save report")
-    tab.visit("/readings/{id}/reports/{newest_report_id(ruth, id)}/correct")
+    tab.visit(correction_address(id, newest_report_id(ruth, id)))
     tab.click(choice("1–6"))
     expect ticked(tab) == "12345"
     tab.click("Save changes")
@@ -144,19 +138,17 @@ fn Model.marks(self) -> Marks {
 
 test "a report has the last choice's verses, and every mark and tick that was made by hand" (
   rounds: [Round; 6],
-  is_correction: Bool,
+  form: Form,
 ) {
   set_time_limit(2m)
   play(() => {
     Family { id, ruth, .. } = with_run_throughs(["1-6", "1-2", "2-4"])
-    var model = Model {}, path: Text = "listen"
-    if is_correction {
-      family.report_separately(ruth, id, heard("3"))
+    tab = form.open(ruth, id, saved: heard("3"))
+    var model = Model {}
+    if form is :correction {
       model = Model { ticks: Map.of([3], verse => (verse, Ticker.listener)), chosen: :apart }
-      path = "reports/{newest_report_id(ruth, id)}/correct"
     }
 
-    tab = ruth.open_tab("/readings/{id}/{path}")
     for round in rounds {
       if round.first is some(step) { model.follow(step, tab) }
       model.follow(:choose(round.then), tab)

@@ -110,6 +110,12 @@ pub fn newest_report_id(person: TestClient, id: Str) -> Text {
   person.send(Server.reports.list(id))[0].id
 }
 
+pub fn newest_entry(person: TestClient, id: Str) -> Entry {
+  person.send(Server.reports.one(id, newest_report_id(person, id))).entry
+}
+
+pub fn newest_marks(person: TestClient, id: Str) -> Marks { newest_entry(person, id).marks }
+
 // `run_through(maya, id, "1-3")` starts one of verses 1 to 3, and gives its id.
 pub fn run_through(starter: TestClient, id: Str, verses: Str, at: Moment? = none) -> Text {
   (first, some(last)) = verses.cut('-') else panic("a test names the first and the last verse")

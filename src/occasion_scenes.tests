@@ -1,8 +1,9 @@
 // Saying which run-through a report is about, through the page.
-import test_tabs { BrowserTab, css }
-import server/scenarios { TestClient, wait }
-import ./family { Family, gather, heard, newest_report_id, report_on, run_through, six_even_verses }
+import test_tabs { css }
+import server/scenarios { wait }
+import ./family { Family, gather, heard, newest_entry, report_on, run_through, six_even_verses }
 import ./main { play }
+import ./report_form { new_report_address, open_correction, open_new_report, ticked }
 import ./reports { Entry }
 import ./run_throughs
 
@@ -10,19 +11,11 @@ with scenarios, test_tabs
 
 const this_morning = "Mar 1, 2027, 9:00 AM"
 
-fn ticked(tab: BrowserTab) -> Text {
-  tab.texts(css(".verse:not(.unheard) .verse-margin")).join(" ")
-}
-
-fn newest_entry(person: TestClient, id: Str) -> Entry {
-  person.send(Server.reports.one(id, newest_report_id(person, id))).entry
-}
-
 test "the form won't save until it's told which hearing this was, and a choice ticks its verses" {
   play(() => {
     Family { id, maya, ben, .. } = gather(six_even_verses)
     shared = run_through(maya, id, "4-6")
-    tab = ben.open_tab("/readings/{id}/listen")
+    tab = open_new_report(ben, id)
     expect not tab.is_checked("A separate hearing") and not tab.is_checked("{this_morning} · 4–6")
     for target in ["Heard verse 1", "Save report"] { tab.click(target) }
     expect tab.texts(css(".field-error"))
@@ -30,7 +23,7 @@ test "the form won't save until it's told which hearing this was, and a choice t
     expect tab.is_focused("{this_morning} · 4–6")  // The question may be far above Save.
 
     for target in ["Heard verse 1", "{this_morning} · 4–6"] { tab.click(target) }
-    expect ticked(tab) == "4 5 6" and not tab.is_visible("When, if it wasn't just now")
+    expect ticked(tab) == "456" and not tab.is_visible("When, if it wasn't just now")
     for target in ["Heard verse 5", "Heard verse 2", "Save report"] { tab.click(target) }
     saved = newest_entry(ben, id)
     expect saved.marks == heard("246") and saved.occasion == :run_through(shared)
@@ -42,7 +35,7 @@ test "the form won't save until it's told which hearing this was, and a choice t
 test "one that starts while someone is marking has to be answered, and leaves their ticks alone" {
   play(() => {
     Family { id, maya, ruth, .. } = gather()
-    tab = ruth.open_tab("/readings/{id}/listen")
+    tab = open_new_report(ruth, id)
     tab.click("a1")
     expect tab.is_checked("A separate hearing")
     shared = run_through(maya, id, "1-3")
@@ -60,10 +53,10 @@ test "a listener's screens are the same whether or not others have reported on a
   play(() => {
     Family { id, tova, maya, ruth, ben } = gather(six_even_verses)
     shared = run_through(maya, id, "4-6")
-    paths = ["listen", "run-throughs", "reports"]
-    before = paths.map(path => ben.open_tab("/readings/{id}/{path}").screen())
+    addresses = [new_report_address(id), "/readings/{id}/run-throughs", "/readings/{id}/reports"]
+    before = addresses.map(address => ben.open_tab(address).screen())
     for person in [tova, ruth] { report_on(person, id, shared, heard("456", said: "d1")) }
-    expect paths.map(path => ben.open_tab("/readings/{id}/{path}").screen()) == before
+    expect addresses.map(address => ben.open_tab(address).screen()) == before
   })
 }
 
@@ -73,7 +66,7 @@ test "a second report is refused, and leads to the first, which can be moved out
     report_on(ruth, id, run_through(maya, id, "1-3"), heard("123"))
     first = newest_entry(ruth, id)
     wait(3h)
-    tab = ruth.open_tab("/readings/{id}/listen")
+    tab = open_new_report(ruth, id)
     for target in ["{this_morning} · 1–3 · you've reported on it", "Save report"] {
       tab.click(target)
     }
@@ -95,7 +88,7 @@ test "a choice survives a reload, and its run-through's deletion stops the save 
     Family { id, tova, maya, ruth, .. } = gather(six_even_verses)
     shared = run_through(maya, id, "4-6")
     _ = tova.send(family.rewriting(tova, id, six_even_verses.cut_last('\n').0))
-    tab = ruth.open_tab("/readings/{id}/listen")
+    tab = open_new_report(ruth, id)
     for target in ["{this_morning} · 4–5", "d2"] { tab.click(target) }
     wait(2s)
     tab.reload()
@@ -126,7 +119,7 @@ test "a correction is stopped, with its marks, if the run-through is deleted und
     }
 
     first = newest_entry(ruth, id)
-    tab = ruth.open_tab("/readings/{id}/reports/{newest_report_id(ruth, id)}/correct")
+    tab = open_correction(ruth, id)
     for target in ["{this_morning} · 1–3", "b1"] { tab.click(target) }
     tova.send(Server.run_throughs.delete(id, shared))
     wait(2s)
@@ -143,7 +136,7 @@ test "a correction's new choice survives a reload, and so does the stop if that'
     Family { id, tova, maya, ruth, .. } = gather()
     report_on(ruth, id, run_through(maya, id, "1-3", at: Moment.epoch()), heard("1"))
     (first, other) = (newest_entry(ruth, id), run_through(maya, id, "4-6"))
-    tab = ruth.open_tab("/readings/{id}/reports/{newest_report_id(ruth, id)}/correct")
+    tab = open_correction(ruth, id)
     tab.click("{this_morning} · 4–6")
     wait(2s)
     tab.reload()
@@ -166,12 +159,12 @@ test "after months of run-throughs the question is still short, and an old one c
       _ = run_through(maya, id, "1-6", at: Clock.now() - 24h * days)
     }
 
-    tab = ruth.open_tab("/readings/{id}/listen")
+    tab = open_new_report(ruth, id)
     expect tab.count(css(".occasion input")) == 4 and tab.is_checked("A separate hearing")
     tab.type("An earlier run-through", "Dec 1, 2026, 9:00 AM · 2–3")
     wait(2s)
     tab.reload()
-    expect ticked(tab) == "2 3" and tab.value("An earlier run-through") == oldest
+    expect ticked(tab) == "23" and tab.value("An earlier run-through") == oldest
     expect not tab.is_checked("A separate hearing")
     tab.click("Save report")
     expect newest_entry(ruth, id).occasion == :run_through(oldest)

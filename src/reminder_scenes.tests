@@ -1,17 +1,17 @@
-// The flags in the report form. In the ticket's cases, W is a2 and X is d1.
+// How the form for a new report shows its flags.
 import test_tabs { BrowserTab, css }
-import server/scenarios { TestClient, wait }
+import server/scenarios { wait }
 import ./family {
-  Family, gather, heard, newest_report_id, report, report_on, run_through, six_even_verses,
+  Family, gather, heard, newest_marks, newest_report_id, report, report_on, run_through,
+  six_even_verses,
 }
 import ./main { play }
 import ./people
 import ./progress
+import ./report_form { correction_address, new_report_address, open_new_report }
 import ./reports { Entry }
 
 with scenarios, test_tabs
-
-fn new_form(person: TestClient, id: Str) -> BrowserTab { person.open_tab("/readings/{id}/listen") }
 
 // The line's count, and the words that are flagged for pronunciation and for melody.
 fn flags(tab: BrowserTab) -> Text {
@@ -27,7 +27,7 @@ fn has_no_flags(tab: BrowserTab) -> Bool {
 test "the next form flags what slipped, by its kind, with nothing ticked or marked" {
   play(() => {
     Family { id, tova, .. } = gather(six_even_verses)
-    tab = new_form(tova, id)
+    tab = open_new_report(tova, id)
     expect has_no_flags(tab)
     for target in [
       "I heard every verse",
@@ -56,14 +56,14 @@ test "a flag isn't saved as a mark, and stays until its own verse is heard again
   play(() => {
     Family { id, maya, ruth, .. } = gather(six_even_verses)
     report(ruth, id, heard("123456", said: "a2 d1"))
-    tab = new_form(ruth, id)
+    tab = open_new_report(ruth, id)
     expect flags(tab) == "2 words to listen for|a2 d1|"
     expect tab.has_text(css(".reminder-line"), "A flag shows what you marked last time.")
     for target in ["Heard verse 1", "Heard verse 2", "Heard verse 3", "Save report"] {
       tab.click(target)
     }
 
-    expect ruth.send(Server.reports.one(id, newest_report_id(ruth, id))).entry.marks == heard("123")
+    expect newest_marks(ruth, id) == heard("123")
     expect maya.send(Server.progress.of(id)).verses[0].words[1].pronunciation == [true, false]
     tab.click("Report a hearing")
     expect flags(tab) == "1 word to listen for|d1|"
@@ -75,9 +75,9 @@ test "a hearing that didn't judge melody leaves its flags, which need an ear for
     Family { id, tova, ben, .. } = gather(six_even_verses)
     report(tova, id, heard("123", said: "a2", sung: "a2"))
     report(ben, id, heard("123"))
-    expect flags(new_form(tova, id)) == "1 word to listen for||a2"
+    expect flags(open_new_report(tova, id)) == "1 word to listen for||a2"
     tova.send(Server.people.set_judges_melody(id, false))
-    expect has_no_flags(new_form(tova, id))
+    expect has_no_flags(open_new_report(tova, id))
   })
 }
 
@@ -88,9 +88,9 @@ test "anyone's mark in a run-through is flagged for the tutor, and for no other 
     report_on(ruth, id, shared, heard("123456", said: "a2"))
     report_on(ben, id, shared, heard("123456", said: "d1"))
     report_on(tova, id, shared, heard("123456"))
-    expect flags(new_form(tova, id)) == "2 words to listen for|a2 d1|"
-    expect flags(new_form(ruth, id)) == "1 word to listen for|a2|"
-    expect flags(new_form(ben, id)) == "1 word to listen for|d1|"
+    expect flags(open_new_report(tova, id)) == "2 words to listen for|a2 d1|"
+    expect flags(open_new_report(ruth, id)) == "1 word to listen for|a2|"
+    expect flags(open_new_report(ben, id)) == "1 word to listen for|d1|"
   })
 }
 
@@ -102,7 +102,7 @@ test "last time is before the chosen run-through, whatever time is entered for a
       wait(24h)
     }
 
-    tab = new_form(tova, id)
+    tab = open_new_report(tova, id)
     expect flags(tab) == "1 word to listen for|d1|"
     tab.click("Mar 2, 2027, 9:00 AM · 1–6")
     expect flags(tab) == "1 word to listen for|a2|"
@@ -124,13 +124,13 @@ test "flags go by when a report was heard, aren't in a correction, and go with t
     report(ben, id, heard("123", said: "a2"))
     first = newest_report_id(ben, id)
     ben.send(family.reporting(ben, id, Entry { marks: heard("123"), heard_at: Clock.now() - 24h }))
-    expect flags(new_form(ben, id)) == "1 word to listen for|a2|"
+    expect flags(open_new_report(ben, id)) == "1 word to listen for|a2|"
     for row in ben.send(Server.reports.list(id)) {
-      expect has_no_flags(ben.open_tab("/readings/{id}/reports/{row.id}/correct"))
+      expect has_no_flags(ben.open_tab(correction_address(id, row.id)))
     }
 
     ben.send(family.deleting(ben, id, first))
-    expect has_no_flags(new_form(ben, id))
+    expect has_no_flags(open_new_report(ben, id))
   })
 }
 
@@ -138,20 +138,19 @@ test "tapping a flagged word marks it with the pen in hand, and the flag stays" 
   play(() => {
     Family { id, ruth, .. } = gather()
     report(ruth, id, heard("12", said: "b1", sung: "a2"))
-    tab = new_form(ruth, id)
+    tab = open_new_report(ruth, id)
     tab.click("a2 (listen for melody)")
     expect tab.is_visible("a2 (pronunciation) (listen for melody)")
     expect tab.is_visible("1 verse, 1 slip") and flags(tab) == "2 words to listen for|b1|a2"
     tab.click("Save report")
-    saved = ruth.send(Server.reports.one(id, newest_report_id(ruth, id))).entry
-    expect saved.marks == heard("1", said: "a2")
+    expect newest_marks(ruth, id) == heard("1", said: "a2")
   })
 }
 
 test "an open form's flags follow other people's reports, and leave its marks alone" {
   play(() => {
     Family { id, tova, ruth, .. } = gather()
-    tab = new_form(tova, id)
+    tab = open_new_report(tova, id)
     tab.click("c1")
     report(ruth, id, heard("123", said: "a1"))
     wait(2s)
@@ -171,7 +170,7 @@ test "flags that can't be fetched aren't shown for the wrong choice, and don't h
     Family { id, maya, ruth, .. } = gather()
     _ = run_through(maya, id, "1-3")
     family.report_separately(ruth, id, heard("1", said: "a1"))
-    tab = new_form(ruth, id)
+    tab = open_new_report(ruth, id)
     expect flags(tab) == "1 word to listen for|a1|"
     tab.set_network(:late_reply(20s), only: "/_calls/reminders/list")
     for target in ["Mar 1, 2027, 9:00 AM · 1–3", "b1"] { tab.click(target) }
@@ -186,7 +185,7 @@ test "an address can't choose the flags, or give the student any" {
     Family { id, tova, maya, .. } = gather()
     shared = run_through(maya, id, "1-3")
     report_on(tova, id, shared, heard("123", said: "a1"))
-    address = "/readings/{id}/listen?before={shared}"
+    address = "{new_report_address(id)}?before={shared}"
     expect flags(tova.open_tab(address)) == "1 word to listen for|a1|"
     mayas = maya.open_tab(address)
     expect mayas.texts(css("p.empty")) == ["Reports come from the people who hear you."]
@@ -198,7 +197,7 @@ test "saving or discarding with a run-through chosen leaves the form, even on a 
   play(() => {
     Family { id, maya, ruth, .. } = gather()
     _ = run_through(maya, id, "1-3")
-    tab = new_form(ruth, id)
+    tab = open_new_report(ruth, id)
     tab.click("Mar 1, 2027, 9:00 AM · 1–3")
     expect tab.is_focused("Mar 1, 2027, 9:00 AM · 1–3")
     tab.set_network(:late_reply(1s), only: "/_calls/reports/list")

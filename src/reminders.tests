@@ -1,4 +1,4 @@
-// Which words the server flags. reminder_scenes.tests has the ticket's cases, through the page.
+// Which words the server flags. reminder_scenes.tests checks how the page shows them.
 import server/scenarios { TestClient, wait }
 import ../share/marks { Kind, Slip }
 import ./account { joined }

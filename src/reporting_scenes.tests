@@ -1,19 +1,15 @@
 // Making and reading reports through the page.
 import test_tabs { css, role }
-import server/scenarios { TestClient, wait }
-import ../share/marks { Marks }
+import server/scenarios { wait }
 import ../share/passage
 import ./account { joined }
-import ./family { Family, gather, heard, newest_report_id, report }
+import ./family { Family, gather, heard, newest_marks, newest_report_id, report }
 import ./main { play }
 import ./people
+import ./report_form { correction_address, new_report_address, open_correction, open_new_report }
 import ./reports
 
 with scenarios, test_tabs
-
-fn newest_marks(person: TestClient, id: Str) -> Marks {
-  person.send(Server.reports.one(id, newest_report_id(person, id))).entry.marks
-}
 
 test "a listener ticks verses and marks words with either pen" {
   play(() => {
@@ -41,9 +37,9 @@ test "a listener ticks verses and marks words with either pen" {
 test "there's no melody pen without an ear for it, and the student has no form" {
   play(() => {
     Family { id, maya, ben, .. } = gather()
-    expect not ben.open_tab("/readings/{id}/listen").is_visible("Melody")
+    expect not open_new_report(ben, id).is_visible("Melody")
     expect not maya.open_tab("/readings/{id}").is_visible("Report a hearing")
-    expect not maya.open_tab("/readings/{id}/listen").is_visible("Save report")
+    expect not open_new_report(maya, id).is_visible("Save report")
   })
 }
 
@@ -53,16 +49,15 @@ test "a form's address shows it to just those who may save it" {
     Family { id, tova, maya, ruth, ben } = gather()
     report(ruth, id, heard("1"))
     everyone = [("Tova", tova), ("Maya", maya), ("Ruth", copy ruth), ("Ben", ben)]
-    (path, may_save) = each(
-      (Text("listen"), "Tova Ruth Ben"),
-      ("reports/{newest_report_id(ruth, id)}/correct", "Ruth"),
-      ("people", "Tova"),
-      ("settings/passage", "Tova"),
+    (address, may_save) = each(
+      (new_report_address(id), "Tova Ruth Ben"),
+      (correction_address(id, newest_report_id(ruth, id)), "Ruth"),
+      ("/readings/{id}/people", "Tova"),
+      ("/readings/{id}/settings/passage", "Tova"),
     )
 
-    shown_to = everyone.filter(
-      ((_, person)) => person.open_tab("/readings/{id}/{path}").is_visible(css("main form"))
-    )
+    shown_to =
+      everyone.filter(((_, person)) => person.open_tab(address).is_visible(css("main form")))
     expect shown_to.map(((name, _)) => Text(name)).join(" ") == may_save
   })
 }
@@ -70,7 +65,7 @@ test "a form's address shows it to just those who may save it" {
 test "marks survive a reload, and are saved once whatever the network does" {
   play(() => {
     Family { id, ruth, .. } = gather()
-    tab = ruth.open_tab("/readings/{id}/listen")
+    tab = open_new_report(ruth, id)
     tab.click("I heard every verse")
     tab.click("d2")
     wait(2s)
@@ -87,7 +82,7 @@ test "marks survive a reload, and are saved once whatever the network does" {
 test "a listener who gives up melody on another device is asked to look again" {
   play(() => {
     Family { id, ruth, .. } = gather()
-    tab = ruth.open_tab("/readings/{id}/listen")
+    tab = open_new_report(ruth, id)
     for target in ["a1", "Melody", "a2"] { tab.click(target) }
     ruth.send(Server.people.set_judges_melody(id, false))
     wait(2s)
@@ -101,7 +96,7 @@ test "a listener who gives up melody on another device is asked to look again" {
 test "marks that come back after a reload aren't saved unread on a passage that has changed" {
   play(() => {
     Family { id, tova, ruth, .. } = gather()
-    tab = ruth.open_tab("/readings/{id}/listen")
+    tab = open_new_report(ruth, id)
     tab.click("a2")
     _ = tova.send(family.rewriting(tova, id, "new a1 a2 a3"))
     wait(2s)
@@ -115,7 +110,7 @@ test "the table has a listener's own reports, or all of them for the student, as
   play(() => {
     Family { id, maya, ruth, ben, .. } = gather()
     report(ruth, id, heard("1235", said: "a1", sung: "a1 b2"), note: "Slower")
-    bens = ben.open_tab("/readings/{id}/listen")
+    bens = open_new_report(ben, id)
     bens.click("Heard verse 4")
     bens.type("When, if it wasn't just now", "2027-03-02T18:30")
     bens.click("Save report")
@@ -161,7 +156,7 @@ test "a correction's marks survive a reload" {
   play(() => {
     Family { id, ruth, .. } = gather()
     report(ruth, id, heard("1"))
-    tab = ruth.open_tab("/readings/{id}/reports/{newest_report_id(ruth, id)}/correct")
+    tab = open_correction(ruth, id)
     tab.click("b1")
     wait(2s)
     tab.reload()
@@ -172,7 +167,7 @@ test "a correction's marks survive a reload" {
 test "Discard asks first, and then leaves nothing for the next report" {
   play(() => {
     Family { id, ruth, .. } = gather()
-    tab = ruth.open_tab("/readings/{id}/listen")
+    tab = open_new_report(ruth, id)
     for target in ["a1", "Discard", "Cancel"] { tab.click(target) }
     expect tab.is_visible("1 verse, 1 slip")
     for target in ["Discard", "Discard it", "Report a hearing"] { tab.click(target) }
@@ -185,22 +180,28 @@ test "no screen has more controls in its forms for having more words in its vers
   set_time_limit(2m)
   play(() => {
     tova = joined("Tova")
-    path = each("listen", "reports/ID/correct", "settings/passage", "run-throughs")
+    controls = css("form :is(button, input, select, textarea, output, fieldset)")
     counts = ["a\nb", "a b c d\ne f g"].map(verses => {
       id = family.start_reading(tova, passage: verses)
       report(tova, id, heard("1", said: "a1"))
-      tab = tova.open_tab("/readings/{id}/{path.replace("ID", newest_report_id(tova, id))}")
-      tab.count(css("form :is(button, input, select, textarea, output, fieldset)"))
+      addresses = [
+        new_report_address(id),
+        correction_address(id, newest_report_id(tova, id)),
+        "/readings/{id}/settings/passage",
+        "/readings/{id}/run-throughs",
+      ]
+
+      addresses.map(address => tova.open_tab(address).count(controls))
     })
 
-    expect 0 < counts[0] == counts[1]
+    expect counts[0].all(count => count > 0) and counts[0] == counts[1]
   })
 }
 
 test "a word can be marked from the keyboard, which doesn't send the form" {
   play(() => {
     Family { id, ruth, .. } = gather()
-    tab = ruth.open_tab("/readings/{id}/listen")
+    tab = open_new_report(ruth, id)
     key = each("enter", "space")
     tab.press_in("Heard verse 1", "tab")
     expect tab.is_focused(role(:button, "a1"))
@@ -221,8 +222,8 @@ test "a word can't be marked while the report is on its way, when the mark would
   play(() => {
     Family { id, ruth, .. } = gather()
     report(ruth, id, heard("1"))
-    path = each(Text("listen"), "reports/{newest_report_id(ruth, id)}/correct")
-    tab = ruth.open_tab("/readings/{id}/{path}")
+    address = each(new_report_address(id), correction_address(id, newest_report_id(ruth, id)))
+    tab = ruth.open_tab(address)
     tab.click("a1")
     tab.set_network(:late_request(2s))
     tab.click(css(".save-bar .primary"))

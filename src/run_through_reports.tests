@@ -1,18 +1,14 @@
 // Which hearing a report is about.
 import tasks
-import server/scenarios { TestClient, wait }
+import server/scenarios { wait }
 import ./family {
-  Family, correcting, gather, heard, newest_report_id, report, report_on, report_separately,
-  reporting, run_through,
+  Family, correcting, gather, heard, newest_entry, newest_report_id, report, report_on,
+  report_separately, reporting, run_through,
 }
 import ./main { play }
 import ./reports { Entry }
 
 with scenarios
-
-fn newest_entry(person: TestClient, id: Str) -> Entry {
-  person.send(Server.reports.one(id, newest_report_id(person, id))).entry
-}
 
 test "a report needs an answer just while its author hasn't reported on a run-through of the last day" {
   play(() => {

@@ -6,6 +6,7 @@ import ./account { joined }
 import ./family { Family, gather, heard, six_even_verses }
 import ./main { play }
 import ./people
+import ./report_form { Form, open_correction, open_new_report }
 import ./reports { Entry }
 
 with scenarios, test_tabs
@@ -48,7 +49,7 @@ test "a new report is kept, and is stopped once just if what it rests on has cha
     everyone = gather()
     listener = if change is :melody_on { everyone.ben } else { everyone.ruth }
     listing = Server.reports.list(everyone.id)
-    first = listener.open_tab("/readings/{everyone.id}/listen")
+    first = open_new_report(listener, everyone.id)
     first.click("b1")
     tab = interrupt(listener, first, how, () => make(change, everyone, listener))
     expect tab.is_visible("1 verse, 1 slip")
@@ -70,8 +71,7 @@ test "a correction is kept, and is stopped once just if what it rests on has cha
     listener = if change is :melody_on { everyone.ben } else { everyone.ruth }
     listing = Server.reports.list(everyone.id)
     family.report(listener, everyone.id, family.heard("1"))
-    report_id = family.newest_report_id(listener, everyone.id)
-    first = listener.open_tab("/readings/{everyone.id}/reports/{report_id}/correct")
+    first = open_correction(listener, everyone.id)
     first.click("b1")
     tab = interrupt(listener, first, how, () => make(change, everyone, listener))
     expect tab.is_visible("2 verses, 1 slip")
@@ -89,7 +89,7 @@ test "a correction that's canceled or saved leaves no draft" {
   play(() => {
     Family { id, ruth, .. } = gather()
     family.report(ruth, id, family.heard("1"))
-    tab = ruth.open_tab("/readings/{id}/reports/{family.newest_report_id(ruth, id)}/correct")
+    tab = open_correction(ruth, id)
     tab.click("b1")
     wait(2s)
     (button, tally) = each(("Cancel", "1 verse, 0 slips"), ("Save changes", "2 verses, 1 slip"))
@@ -104,7 +104,7 @@ test "opening a report whose verses have since been reordered isn't taken for ma
     Family { id, tova, ruth, .. } = gather()
     family.report(ruth, id, family.heard("12", said: "a1 b1"))
     _ = tova.send(family.rewriting(tova, id, "2 b1 b2\n1 a1 a2 a3"))
-    tab = ruth.open_tab("/readings/{id}/reports/{family.newest_report_id(ruth, id)}/correct")
+    tab = open_correction(ruth, id)
     tab.type("A note for the student and the tutor (optional)", "Lovely")
     tab.click("Save changes")
     expect ruth.send(Server.reports.list(id))[0].note == "Lovely"
@@ -129,13 +129,6 @@ fn saved_marks(person: TestClient, id: Str) -> List<Marks> {
     .map(row => person.send(Server.reports.one(id, row.id)).entry.marks)
 }
 
-// For a correction, they first report verse 3.
-fn open_form(person: TestClient, id: Str, is_correction: Bool) -> BrowserTab {
-  if not is_correction { return person.open_tab("/readings/{id}/listen") }
-  family.report(person, id, heard("3"))
-  person.open_tab("/readings/{id}/reports/{family.newest_report_id(person, id)}/correct")
-}
-
 fn set_melody(person: TestClient, id: Str, answers: [Bool]) {
   for answer in answers {
     person.send(Server.people.set_judges_melody(id, answer))
@@ -146,7 +139,7 @@ fn set_melody(person: TestClient, id: Str, answers: [Bool]) {
 test "a new report is stopped once if turning melody off and on again has dropped its marks" {
   play(() => {
     Family { id, ruth, .. } = gather(six_even_verses)
-    tab = open_form(ruth, id, is_correction: false)
+    tab = open_new_report(ruth, id)
     for target in ["a1", "Melody", "a2", "b1"] { tab.click(target) }
     set_melody(ruth, id, [false, true])
 
@@ -161,7 +154,7 @@ test "a new report is stopped once if turning melody off and on again has droppe
 test "a mark that's dropped just as Save is pressed stops just that press" {
   play(() => {
     Family { id, ruth, .. } = gather()
-    tab = open_form(ruth, id, is_correction: false)
+    tab = open_new_report(ruth, id)
     for target in ["a1", "Melody", "a2"] { tab.click(target) }
     ruth.send(Server.people.set_judges_melody(id, false))
     expect tab.is_visible("1 verse, 2 slips") and not saves(tab)
@@ -173,7 +166,7 @@ test "a mark that's dropped just as Save is pressed stops just that press" {
 test "a correction keeps its melody marks while melody is turned off and on again" {
   play(() => {
     Family { id, ruth, .. } = gather(six_even_verses)
-    tab = open_form(ruth, id, is_correction: true)
+    tab = Form.correction.open(ruth, id, saved: heard("3"))
     for target in ["a1", "Melody", "a2", "b1"] { tab.click(target) }
     set_melody(ruth, id, [false, true])
     if each(false, true) { tab.reload() }
@@ -184,7 +177,7 @@ test "a correction keeps its melody marks while melody is turned off and on agai
 test "either form is stopped once if a marked word is removed and put back" {
   play(() => {
     Family { id, tova, ruth, .. } = gather(six_even_verses)
-    tab = open_form(ruth, id, is_correction: each(false, true))
+    tab = each(Form.all).open(ruth, id, saved: heard("3"))
     before = saved_marks(ruth, id)
     for target in ["a1", "f3"] { tab.click(target) }
     for passage in [six_even_verses.cut_last(' ').0, six_even_verses] {
@@ -203,8 +196,7 @@ test "a correction is stopped once if another device has unticked the verse of i
     Family { id, ruth, .. } = gather()
     family.report(ruth, id, heard("12"))
     report_id = family.newest_report_id(ruth, id)
-    address = "/readings/{id}/reports/{report_id}/correct"
-    first = ruth.open_tab(address)
+    first = open_correction(ruth, id)
     first.click("b1")
     was = ruth.send(Server.reports.one(id, report_id)).entry
     tab = interrupt(ruth, first, :close_and_reopen, () => {
@@ -245,14 +237,14 @@ fn Tap.make(self, tab: BrowserTab, edit made: List<Slip>) {
 test "whatever changes elsewhere, a Save either has every mark or asks them to look again" (
   rounds: [Round; 4],
   starts_with_melody: Bool,
-  is_correction: Bool,
+  form: Form,
 ) {
   set_time_limit(2m)
   play(() => {
     tova = joined("Tova")
     id = family.start_reading(tova, passage: six_even_verses)
     ruth = family.bring_in(tova, id, "Ruth", :listener, judges_melody: starts_with_melody)
-    var tab = open_form(ruth, id, is_correction), made = List<Slip>()
+    var tab = form.open(ruth, id, saved: heard("3")), made = List<Slip>()
     var judges_melody = starts_with_melody
     tab.click("Heard verse 2")
     for i, round in rounds {

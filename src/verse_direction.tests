@@ -4,6 +4,7 @@ import server/scenarios
 import ./account { joined }
 import ./family { Family, gather, heard, newest_report_id }
 import ./main { play }
+import ./report_form { correction_address, new_report_address }
 
 with scenarios, test_tabs
 
@@ -13,17 +14,15 @@ const first_passage = ".passage:not(.practice + .practice *)"
 type Screen = preview | passage | new_report | correction | report | progress | practice
 
 fn Screen.address(self, id: Str, report_id: Str) -> Text {
-  path: Text = match self {
-    :preview => "/settings/passage"
-    :passage => ""
-    :new_report => "/listen"
-    :correction => "/reports/{report_id}/correct"
-    :report => "/reports/{report_id}"
-    :progress => "/progress"
-    :practice => "/progress/practice"
+  match self {
+    :preview => "/readings/{id}/settings/passage"
+    :passage => "/readings/{id}"
+    :new_report => new_report_address(id)
+    :correction => correction_address(id, report_id)
+    :report => "/readings/{id}/reports/{report_id}"
+    :progress => "/readings/{id}/progress"
+    :practice => "/readings/{id}/progress/practice"
   }
-
-  "/readings/{id}{path}"
 }
 
 // The tutor reports on `verses` of the passage, and then opens each of the screens.
