@@ -1,8 +1,9 @@
 // Edits of a passage that has been reported on, and what becomes of its marks.
+import test_tabs { css }
 import server/scenarios { TestClient }
 import ../share/marks { Marks, Slip }
 import ./account { joined }
-import ./family { Family, gather, heard }
+import ./family { Family, gather, heard, report }
 import ./main { play }
 import ./progress
 
@@ -18,6 +19,35 @@ fn shades(tutor: TestClient, id: Str) -> List<(Text, Int)> {
 
 fn shaded_places(tutor: TestClient, id: Str) -> Text {
   shades(tutor, id).map(((_, shade)) => "{shade}").join("")
+}
+
+test "the tutor corrects the passage, and marks stay on their words" with scenarios, test_tabs {
+  play(() => {
+    Family { id, tova, ruth, .. } = gather()
+    report(ruth, id, heard("2", said: "b2"))
+    tab = tova.open_tab("/readings/{id}/settings")
+    tab.click("Edit the reading")
+    tab.type("Text of the passage", "2 extra b1 b2")
+    tab.click("Save changes")
+    expect tab.is_visible(
+      "Verse 2 has been reported on, so it has to keep its number and its 2 words."
+    )
+    tab.type("Text of the passage", "2 b1 respelled\nnew verse")
+    tab.click("Save changes")
+    tab.click("Progress")
+    expect tab.texts(css(".words .shade-1")) == ["respelled"]
+      and tab.is_visible("Practice verses 2–3")
+  })
+}
+
+test "an edit that would leave a mark on another word is refused" with scenarios {
+  play(() => {
+    Family { id, tova, ruth, .. } = gather()
+    report(ruth, id, heard("123", said: "a2 b1"))
+    moved = each("a2 a3 a4\nb1 b2\nc1 c2", "a1 a2 a3\nc1 c2\nb1 b2")
+    expect tova.send(family.rewriting(tova, id, moved)) fails e
+      and e.message.contains("has been reported on")
+  })
 }
 
 test "a move is refused, whatever signs, vowels or capitals change with it" with scenarios {
@@ -37,7 +67,7 @@ test "a move is refused, whatever signs, vowels or capitals change with it" with
     )
 
     Family { id, tova, ruth, .. } = gather(before)
-    family.report(ruth, id, heard("1", said: "a3"))
+    report(ruth, id, heard("1", said: "a3"))
     was = shades(tova, id)
     expect tova.send(family.rewriting(tova, id, after)) fails e
       and e.message.contains("its words can't move")
@@ -57,7 +87,7 @@ test "a word that's respelled in its place keeps its mark" with scenarios {
     )
 
     Family { id, tova, ruth, .. } = gather(before)
-    family.report(ruth, id, heard("1", said: "a3"))
+    report(ruth, id, heard("1", said: "a3"))
     expect tova.send(family.rewriting(tova, id, after)).passage == "1 {after}"
     expect shaded_places(tova, id) == "0010"
   })
@@ -117,7 +147,7 @@ fn Attempt.check(self, tova: TestClient, bare: Str, before: Printing, after: Pri
   id = family.start_reading(tova, passage: before.of(verses))
   (verse, word) = @marked.within(verses)
   marked = copy verses[verse][word]
-  family.report(tova, id, one_mark(verse, word))
+  report(tova, id, one_mark(verse, word))
 
   steps = [@first, @second].filter_map(it => it)
   for count, step in steps { step.apply(edit verses, new_word: "new{count}") }
@@ -182,7 +212,7 @@ test "a mark stays on its word when an edit only changes which words are joined"
       id = family.start_reading(tova, passage: joined_by(joints))
       before = shades(tova, id)
       word = Int(marked) % before.size
-      family.report(tova, id, one_mark(0, word))
+      report(tova, id, one_mark(0, word))
 
       // Turning the joints round keeps the count of words.
       at = Int(turn) % joints.size

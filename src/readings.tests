@@ -52,35 +52,6 @@ test "the days to the service count down, and stop once it has passed" with scen
   })
 }
 
-test "the tutor corrects the passage, and marks stay on their words" with scenarios, test_tabs {
-  play(() => {
-    Family { id, tova, ruth, .. } = gather()
-    report(ruth, id, heard("2", said: "b2"))
-    tab = tova.open_tab("/readings/{id}/settings")
-    tab.click("Edit the reading")
-    tab.type("Text of the passage", "2 extra b1 b2")
-    tab.click("Save changes")
-    expect tab.is_visible(
-      "Verse 2 has been reported on, so it has to keep its number and its 2 words."
-    )
-    tab.type("Text of the passage", "2 b1 respelled\nnew verse")
-    tab.click("Save changes")
-    tab.click("Progress")
-    expect tab.texts(css(".words .shade-1")) == ["respelled"]
-      and tab.is_visible("Practice verses 2–3")
-  })
-}
-
-test "an edit that would leave a mark on another word is refused" with scenarios {
-  play(() => {
-    Family { id, tova, ruth, .. } = gather()
-    report(ruth, id, heard("123", said: "a2 b1"))
-    moved = each("a2 a3 a4\nb1 b2\nc1 c2", "a1 a2 a3\nc1 c2\nb1 b2")
-    expect tova.send(family.rewriting(tova, id, moved)) fails e
-      and e.message.contains("has been reported on")
-  })
-}
-
 test "a passage that changes under someone's form isn't saved over, or marked unread"
     with scenarios {
   play(() => {

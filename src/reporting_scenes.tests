@@ -5,8 +5,7 @@ import ../share/passage
 import ./account { joined }
 import ./family { Family, gather, heard, newest_marks, newest_report_id, report }
 import ./main { play }
-import ./people
-import ./report_form { correction_address, new_report_address, open_correction, open_new_report }
+import ./report_form { correction_address, new_report_address, open_new_report }
 import ./reports
 
 with scenarios, test_tabs
@@ -62,50 +61,6 @@ test "a form's address shows it to just those who may save it" {
   })
 }
 
-test "marks survive a reload, and are saved once whatever the network does" {
-  play(() => {
-    Family { id, ruth, .. } = gather()
-    tab = open_new_report(ruth, id)
-    tab.click("I heard every verse")
-    tab.click("d2")
-    wait(2s)
-    tab.reload()
-    expect tab.is_visible("6 verses, 1 slip")
-    tab.set_network(each(:lost_request(1), :lost_reply(1)))
-    tab.click("Save report")
-    wait(45s)
-    expect ruth.send(Server.reports.list(id)).size == 1
-    expect newest_marks(ruth, id) == heard("123456", said: "d2")
-  })
-}
-
-test "a listener who gives up melody on another device is asked to look again" {
-  play(() => {
-    Family { id, ruth, .. } = gather()
-    tab = open_new_report(ruth, id)
-    for target in ["a1", "Melody", "a2"] { tab.click(target) }
-    ruth.send(Server.people.set_judges_melody(id, false))
-    wait(2s)
-    tab.click("Save report")
-    expect tab.has_text(css("form"), "changed") and ruth.send(Server.reports.list(id)).is_empty()
-    tab.click("Save report")
-    expect newest_marks(ruth, id) == heard("1", said: "a1")
-  })
-}
-
-test "marks that come back after a reload aren't saved unread on a passage that has changed" {
-  play(() => {
-    Family { id, tova, ruth, .. } = gather()
-    tab = open_new_report(ruth, id)
-    tab.click("a2")
-    _ = tova.send(family.rewriting(tova, id, "new a1 a2 a3"))
-    wait(2s)
-    tab.reload()
-    tab.click("Save report")
-    expect ruth.send(Server.reports.list(id)).is_empty()
-  })
-}
-
 test "the table has a listener's own reports, or all of them for the student, as they were heard" {
   play(() => {
     Family { id, maya, ruth, ben, .. } = gather()
@@ -149,18 +104,6 @@ test "a listener corrects a report, which keeps its time, and the tutor deletes 
     tovas.click("Delete it")
     tovas.click("Delete")
     expect tovas.is_visible("There are no reports here yet.")
-  })
-}
-
-test "a correction's marks survive a reload" {
-  play(() => {
-    Family { id, ruth, .. } = gather()
-    report(ruth, id, heard("1"))
-    tab = open_correction(ruth, id)
-    tab.click("b1")
-    wait(2s)
-    tab.reload()
-    expect tab.is_visible("2 verses, 1 slip")
   })
 }
 

@@ -3,7 +3,7 @@ import test_tabs { BrowserTab, css }
 import server/scenarios { TestClient, wait }
 import ../share/marks { Kind, Marks, Slip }
 import ./account { joined }
-import ./family { Family, gather, heard, six_even_verses }
+import ./family { Family, gather, heard, newest_marks, six_even_verses }
 import ./main { play }
 import ./people
 import ./report_form { Form, open_correction, open_new_report }
@@ -42,53 +42,85 @@ fn make(change: Change, everyone: Family, listener: TestClient) {
   }
 }
 
-test "a new report is kept, and is stopped once just if what it rests on has changed" {
-  set_time_limit(2m)
+fn saved_marks(person: TestClient, id: Str) -> List<Marks> {
+  person.send(Server.reports.list(id))
+    .map(row => person.send(Server.reports.one(id, row.id)).entry.marks)
+}
+
+test "either form is kept, and is stopped once just if what it rests on has changed" {
+  set_time_limit(4m)
   play(() => {
-    (how, change) = (each(Interruption.all), each(Change.all))
-    everyone = gather()
-    listener = if change is :melody_on { everyone.ben } else { everyone.ruth }
-    listing = Server.reports.list(everyone.id)
-    first = open_new_report(listener, everyone.id)
-    first.click("b1")
-    tab = interrupt(listener, first, how, () => make(change, everyone, listener))
-    expect tab.is_visible("1 verse, 1 slip")
-    tab.click("Save report")
-    if change is not :nothing {
-      expect listener.send(listing).is_empty() and tab.has_text(css("form"), "changed")
-      tab.click("Save report")
+    (form, how, change) = (each(Form.all), each(Interruption.all), each(Change.all))
+    (tally, save) = match form {
+      :new_report => ("1 verse, 1 slip", "Save report")
+      :correction => ("2 verses, 1 slip", "Save changes")
     }
 
-    expect listener.send(listing).map(it => it.pronunciation_slips) == [1]
+    everyone = gather()
+    listener = if change is :melody_on { everyone.ben } else { everyone.ruth }
+    first = form.open(listener, everyone.id, saved: heard("1"))
+    before = saved_marks(listener, everyone.id)
+    first.click("b1")
+    tab = interrupt(listener, first, how, () => make(change, everyone, listener))
+    expect tab.is_visible(tally)
+    tab.click(save)
+    if change is not :nothing {
+      expect saved_marks(listener, everyone.id) == before and tab.has_text(css("form"), "changed")
+      tab.click(save)
+    }
+
+    expect listener.send(Server.reports.list(everyone.id)).map(it => it.pronunciation_slips) == [1]
   })
 }
 
-test "a correction is kept, and is stopped once just if what it rests on has changed" {
-  set_time_limit(2m)
+test "marks survive a reload, and are saved once whatever the network does" {
   play(() => {
-    (how, change) = (each(Interruption.all), each(Change.all))
-    everyone = gather()
-    listener = if change is :melody_on { everyone.ben } else { everyone.ruth }
-    listing = Server.reports.list(everyone.id)
-    family.report(listener, everyone.id, family.heard("1"))
-    first = open_correction(listener, everyone.id)
-    first.click("b1")
-    tab = interrupt(listener, first, how, () => make(change, everyone, listener))
-    expect tab.is_visible("2 verses, 1 slip")
-    tab.click("Save changes")
-    if change is not :nothing {
-      expect listener.send(listing)[0].verses == "1" and tab.has_text(css("form"), "changed")
-      tab.click("Save changes")
-    }
+    Family { id, ruth, .. } = gather()
+    tab = open_new_report(ruth, id)
+    tab.click("I heard every verse")
+    tab.click("d2")
+    wait(2s)
+    tab.reload()
+    expect tab.is_visible("6 verses, 1 slip")
+    tab.set_network(each(:lost_request(1), :lost_reply(1)))
+    tab.click("Save report")
+    wait(45s)
+    expect ruth.send(Server.reports.list(id)).size == 1
+    expect newest_marks(ruth, id) == heard("123456", said: "d2")
+  })
+}
 
-    expect listener.send(listing).map(it => it.pronunciation_slips) == [1]
+test "a listener who gives up melody on another device is asked to look again" {
+  play(() => {
+    Family { id, ruth, .. } = gather()
+    tab = open_new_report(ruth, id)
+    for target in ["a1", "Melody", "a2"] { tab.click(target) }
+    ruth.send(Server.people.set_judges_melody(id, false))
+    wait(2s)
+    tab.click("Save report")
+    expect tab.has_text(css("form"), "changed") and ruth.send(Server.reports.list(id)).is_empty()
+    tab.click("Save report")
+    expect newest_marks(ruth, id) == heard("1", said: "a1")
+  })
+}
+
+test "marks that come back after a reload aren't saved unread on a passage that has changed" {
+  play(() => {
+    Family { id, tova, ruth, .. } = gather()
+    tab = open_new_report(ruth, id)
+    tab.click("a2")
+    _ = tova.send(family.rewriting(tova, id, "new a1 a2 a3"))
+    wait(2s)
+    tab.reload()
+    tab.click("Save report")
+    expect ruth.send(Server.reports.list(id)).is_empty()
   })
 }
 
 test "a correction that's canceled or saved leaves no draft" {
   play(() => {
     Family { id, ruth, .. } = gather()
-    family.report(ruth, id, family.heard("1"))
+    family.report(ruth, id, heard("1"))
     tab = open_correction(ruth, id)
     tab.click("b1")
     wait(2s)
@@ -102,7 +134,7 @@ test "a correction that's canceled or saved leaves no draft" {
 test "opening a report whose verses have since been reordered isn't taken for marking it" {
   play(() => {
     Family { id, tova, ruth, .. } = gather()
-    family.report(ruth, id, family.heard("12", said: "a1 b1"))
+    family.report(ruth, id, heard("12", said: "a1 b1"))
     _ = tova.send(family.rewriting(tova, id, "2 b1 b2\n1 a1 a2 a3"))
     tab = open_correction(ruth, id)
     tab.type("A note for the student and the tutor (optional)", "Lovely")
@@ -122,11 +154,6 @@ fn saves(tab: BrowserTab) -> Bool {
   }
 
   not is_stopped
-}
-
-fn saved_marks(person: TestClient, id: Str) -> List<Marks> {
-  person.send(Server.reports.list(id))
-    .map(row => person.send(Server.reports.one(id, row.id)).entry.marks)
 }
 
 fn set_melody(person: TestClient, id: Str, answers: [Bool]) {
