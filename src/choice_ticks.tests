@@ -1,6 +1,6 @@
 // What choosing a run-through, and then choosing again, does to the report form's ticks.
 import test_tabs { BrowserTab, css }
-import server/scenarios { wait }
+import server/scenarios { kill, start, wait }
 import ../share/marks { Marks }
 import ./family {
   Family, gather, heard, newest_marks, newest_report_id, run_through, six_even_verses,
@@ -50,6 +50,34 @@ test "a choice leaves the ticks alone once a box is changed by hand, or they're 
     expect ticked(tab) == "12345"
     tab.click("Save changes")
     expect tab.is_visible("Ruth heard 1–5")
+  })
+}
+
+test "a verse that a tap ticked stays through a new choice, even once the tap is undone" {
+  play(() => {
+    Family { id, ruth, .. } = with_run_throughs(["1-2"])
+    tab = open_new_report(ruth, id)
+    for target in [choice("1–2"), "f1", "f1 (pronunciation)", separate] { tab.click(target) }
+    expect ticked(tab) == "6"
+    tab.click("Save report")
+    expect newest_marks(ruth, id) == heard("6")
+  })
+}
+
+test "the form remembers a choice's ticks through a restart, which doesn't stop the save" {
+  play(() => {
+    Family { id, ruth, .. } = with_run_throughs(["1-6"])
+    tab = open_new_report(ruth, id)
+    for target in [choice("1–6"), "e2"] { tab.click(target) }
+    wait(2s)
+    kill()
+    start([])
+    tab.reload()
+    expect ticked(tab) == "123456"
+    tab.click(separate)
+    expect ticked(tab) == "5"
+    tab.click("Save report")
+    expect newest_marks(ruth, id) == heard("5", said: "e2")
   })
 }
 

@@ -170,3 +170,17 @@ test "after months of run-throughs the question is still short, and an old one c
     expect newest_entry(ruth, id).occasion == :run_through(oldest)
   })
 }
+
+test "a run-through that has lost every verse ticks none, and can still be reported on" {
+  play(() => {
+    Family { id, tova, ruth, .. } = gather(six_even_verses)
+    shared = run_through(tova, id, "6-6")
+    _ = tova.send(family.rewriting(tova, id, six_even_verses.cut_last('\n').0))
+    tab = open_new_report(ruth, id)
+    for target in ["{this_morning} · none left in the passage", "Save report"] { tab.click(target) }
+    expect ticked(tab) == "" and tab.is_visible("Tick at least one verse that you heard.")
+    for target in ["Heard verse 1", "Save report"] { tab.click(target) }
+    saved = newest_entry(ruth, id)
+    expect saved.marks == heard("1") and saved.occasion == :run_through(shared)
+  })
+}

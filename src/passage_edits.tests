@@ -93,6 +93,20 @@ test "a word that's respelled in its place keeps its mark" with scenarios {
   })
 }
 
+test "a respelling that looks like a move is refused, and is accepted in two saves" with scenarios {
+  play(() => {
+    Family { id, tova, ruth, .. } = gather("et hashamayim et haaretz")
+    report(ruth, id, heard("1", said: "a3"))
+    respelled = "et hashamayim veet haaretz"
+    extended = "{respelled}\nEt haor"
+    expect tova.send(family.rewriting(tova, id, extended)) fails e
+      and e.message.ends_with("If you're only respelling them, save one at a time.")
+    _ = tova.send(family.rewriting(tova, id, respelled))
+    _ = tova.send(family.rewriting(tova, id, extended))
+    expect shades(tova, id)[2] == ("veet", 1) and shaded_places(tova, id) == "001000"
+  })
+}
+
 // ## Drawn edits
 
 // The numbers count round the verses, or a verse's words.

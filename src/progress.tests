@@ -1,8 +1,9 @@
 import test_tabs { BrowserTab, css }
 import server/scenarios { wait }
-import ./family { Family, gather, heard, id_of, report, reporting }
+import ./family { Family, gather, heard, id_of, report, reporting, six_even_verses }
 import ./main { play }
 import ./people
+import ./report_form { open_new_report }
 import ./reports { Entry }
 
 with scenarios, test_tabs
@@ -144,5 +145,37 @@ test "both kinds of slip count toward the pick, and a long list of trouble spots
     expect tab.texts(css(".trouble-list .word")).join(" ") == "e1 f1 a1 a2 a3"
     tab.click("Show all 7")
     expect tab.texts(css(".trouble-list .word")).join(" ") == "e1 f1 a1 a2 a3 b1 f2"
+  })
+}
+
+test "a passage of one verse is picked whole, and a word that's wrong both ways has two slips" {
+  play(() => {
+    Family { id, tova, ruth, .. } = gather("12:3 one two three")
+    form = open_new_report(ruth, id)
+    for target in ["two", "Melody", "two (pronunciation)", "Save report"] { form.click(target) }
+    tab = tova.open_tab("/readings/{id}/progress")
+    expect tab.is_visible("Practice verse 12:3")
+      and tab.is_visible("That covers 2 of 2 recent slips.")
+    expect shades(tab) == "two////"
+  })
+}
+
+test "a word clears though nobody has judged its melody, and the screen says that nobody has" {
+  play(() => {
+    Family { id, tova, ben, .. } = gather(six_even_verses)
+    report(ben, id, heard("1", said: "a1"))
+    tab = tova.open_tab("/readings/{id}/progress")
+    tab.click(css("button.word", text: "a1"))
+    expect tab.texts(css(".word-history h3"))
+      == ["Pronunciation: slipped in 1 of the last 1", "Melody: not judged yet"]
+    tab.click("Close")
+
+    for _ in 0..5 { report(ben, id, heard("1")) }
+    wait(2s)
+    expect tab.texts(css(".cleared-list .word")) == ["a1"]
+    expect tab.texts(css(".cleared-list small")) == ["Missed 1 time, last on Mar 1"]
+    tab.click("Melody")
+    expect tab.texts(css(".words .cleared")) == ["a1"]
+    expect tab.texts(css(".verse-margin small"))[0] == "Melody not judged"
   })
 }

@@ -8,6 +8,7 @@ import ./main { play }
 import ./people
 import ./progress { Progress }
 import ./reports
+import ./run_throughs
 
 with scenarios, test_tabs
 
@@ -127,5 +128,24 @@ test "hearings at the same time go by when each was started or first saved, not 
     report_on(tova, id, first, heard("1", said: "a1"))
     expect standing(everyone).verses[0].words.map(it => it.pronunciation.find(true) else -1)
       == [0, 1, 2]
+  })
+}
+
+test "deleting run-throughs makes each of their reports a hearing, even if that clears a word" {
+  play(() => {
+    everyone = gather(six_even_verses)
+    Family { id, tova, maya, ruth, ben } = everyone
+    both = ["a2", ""].map(ruths_mark => {
+      shared = run_through(maya, id, "1-6")
+      report_on(ruth, id, shared, heard("123456", said: ruths_mark))
+      for person in [copy tova, copy ben] { report_on(person, id, shared, heard("123456")) }
+      shared
+    })
+
+    before = standing(everyone)
+    expect before.hearing_count == 2 and before.verses[0].words[1].shade() == 1
+    for shared in both { tova.send(Server.run_throughs.delete(id, shared)) }
+    after = standing(everyone)
+    expect after.hearing_count == 6 and after.verses[0].words[1].has_cleared()
   })
 }

@@ -117,6 +117,20 @@ test "marks that come back after a reload aren't saved unread on a passage that 
   })
 }
 
+test "a new title doesn't stop a save" {
+  play(() => {
+    Family { id, tova, ruth, .. } = gather(six_even_verses)
+    tab = open_new_report(ruth, id)
+    tab.click("a1")
+    tovas = tova.open_tab("/readings/{id}/settings/passage")
+    tovas.type("Portion", "Lech Lecha")
+    tovas.click("Save changes")
+    wait(2s)
+    expect tab.is_visible("Lech Lecha")
+    expect saves(tab) and saved_marks(ruth, id) == [heard("1", said: "a1")]
+  })
+}
+
 test "a correction that's canceled or saved leaves no draft" {
   play(() => {
     Family { id, ruth, .. } = gather()
