@@ -86,7 +86,7 @@ export query one(user: User, db: State, id: Text, report_id: Text) -> OpenReport
 }
 
 // What a report's form edits. Only `entry` is saved. The rest is in here so that a draft remembers
-// it through a reload.
+// it through a reload, and site/src/report_draft.stet keeps it up to date.
 pub data Sheet {
   entry: Entry = Entry {},
   marked_on: Basis? = none,  // This is none until they tick or tap something.
@@ -100,7 +100,12 @@ pub data Sheet {
   has_lost_marks: Bool = false,
 }
 
-fn Sheet.check_basis(self, current: Basis, saved: Marks) {
+// A Save is stopped, and its author is asked to look again, for either of two reasons:
+// - The passage or their melody answer isn't what it was when they began to mark.
+// - The form has dropped one of their unsaved marks.
+// The form then clears both, so it's stopped just once. Marks that differ from the `saved` ones
+// have to say what they were made on.
+fn Sheet.stop_if_changed_elsewhere(self, current: Basis, saved: Marks) {
   claim if @has_lost_marks { fails }
 
   if @marked_on is not none or @entry.marks != saved {
@@ -120,7 +125,7 @@ fn Sheet.check_basis(self, current: Basis, saved: Marks) {
 export mutation add(user: User, edit db: State, edit tx: Tx, id: Text, sheet: Sheet) {
   viewer = access.viewer_for(db, user, id, :report)
   basis = readings.basis_for(db, user, viewer)
-  sheet.check_basis(basis, saved: Marks {})
+  sheet.stop_if_changed_elsewhere(basis, saved: Marks {})
   if sheet.entry.occasion is none and run_throughs.any_awaits_report(db, user, viewer, tx.now) {
     fail calls.invalid(
       "Choose which run-through this was, or that it was a separate hearing.",
@@ -147,7 +152,7 @@ export mutation correct(
   saved = access.report(db, viewer, report_id, :correct).report
   was = entry_of(db, id, saved)
   sheet = change.over(Sheet { entry: was })
-  sheet.check_basis(readings.basis_for(db, user, viewer), saved.marks)
+  sheet.stop_if_changed_elsewhere(readings.basis_for(db, user, viewer), saved.marks)
   entry = in_its_run_through(db, user, viewer, sheet.entry.after(was), report_id)
   report = checked_report(viewer, entry, saved.judged_melody, tx.now)
   db.reports.put((id, report_id), Private(user.id, report))

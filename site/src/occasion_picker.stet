@@ -8,6 +8,11 @@ import ./run_throughs_screen { verses_of }
 // The rest are in a select, so the question stays this short however many there are.
 const newest_shown = 3
 
+// This is none for a separate hearing, and until they answer.
+pub fn chosen_run_through_id(occasion: Draft<Occasion?>) -> Text? {
+  if occasion.value() is some(:run_through(id)) { id } else { none }
+}
+
 // `report_id` is the report that's being corrected, if any. `on.choose` gets the choice's verses,
 // and a separate hearing has none.
 pub view OccasionPicker(
@@ -18,7 +23,7 @@ pub view OccasionPicker(
   on.choose: List<Text>,
 ) {
   live answer = @occasion.value()
-  live chosen_id: Text = if @answer is some(:run_through(it)) { it } else { "" }
+  live chosen_id = chosen_run_through_id(@occasion)
   live chosen = listed.first_where(row => row.id == @chosen_id)
   live is_separate =
     @answer == :separate or (@answer is none and not listed.any(row => row.awaits_report))
@@ -60,7 +65,7 @@ pub view OccasionPicker(
     if not earlier.is_empty() {
       <select
         aria-label="An earlier run-through"
-        value={if earlier.any(row => row.id == @chosen_id) { @chosen_id } else { "" }}
+        value={earlier.first_where(row => row.id == @chosen_id)?.id else ""}
         on.change={choose(value)}
       >
         <option value="" disabled>"An earlier run-through…"</option>
@@ -73,7 +78,7 @@ pub view OccasionPicker(
       <a href="/readings/{id}/reports/{first_id}/correct">
         "Correct the report that you made on it"
       </a>
-    } else if @chosen is none and not @chosen_id.is_empty() {
+    } else if @chosen is none and @chosen_id is not none {
       <p class="alert warning">"The run-through that you chose has been deleted."</p>
     }
   </fieldset>
