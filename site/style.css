@@ -128,15 +128,21 @@ fieldset[name=code] { display: contents }
 button.word { width: auto; color: inherit; cursor: pointer }
 .word[role=button] { cursor: pointer; user-select: none; touch-action: manipulation }
 :is(button, [role=button]).word:hover { outline: 1px solid var(--muted-foreground) }
-.word:has(.flags) {
+.word:has(.slip-signs) {
   position: relative;
   background: color-mix(in srgb, var(--ink) 14%, transparent);
   box-shadow: inset 0 -3px var(--ink);
 }
 .word:has(.melody), .melody { --ink: var(--melody) }
 .word:has(.pronunciation), .pronunciation { --ink: var(--pronunciation) }
-.flags { position: absolute; top: -0.55rem; inset-inline-end: -0.2rem; display: flex; gap: 2px }
-.flag {
+.slip-signs {
+  position: absolute;
+  top: -0.55rem;
+  inset-inline-end: -0.2rem;
+  display: flex;
+  gap: 2px;
+}
+.slip-sign {
   display: inline-grid;
   place-items: center;
   width: 1.1rem;
@@ -146,10 +152,10 @@ button.word { width: auto; color: inherit; cursor: pointer }
   color: var(--background);
   font: 700 0.7rem/1 var(--font-sans);
 }
-.flag.pronunciation::before, .reminder [data-kind=pronunciation]::before { content: "P" / "" }
-.flag.melody::before, .reminder [data-kind=melody]::before { content: "♪" / "" }
-/* A mark's sign is a colored disc above its word, so a reminder is a dashed box below it. */
-.reminder {
+.slip-sign.pronunciation::before, .flag [data-kind=pronunciation]::before { content: "P" / "" }
+.slip-sign.melody::before, .flag [data-kind=melody]::before { content: "♪" / "" }
+/* A mark's sign is a colored disc above its word, so a flag is a dashed box below it. */
+.flag {
   display: inline-flex;
   align-items: center;
   gap: 0.2rem;
@@ -159,11 +165,11 @@ button.word { width: auto; color: inherit; cursor: pointer }
   font: 600 0.8rem/1 var(--font-sans);
   direction: ltr;
 }
-.reminder svg { width: 0.75rem; height: 0.75rem; fill: currentColor }
-.reminder [data-kind=melody] { font-size: 1.05rem; line-height: 0.8rem }
-.word .reminder { display: flex; width: fit-content; margin: 0 auto 0.4rem }
-.words:has(.reminder) { align-items: start }
-.reminder-line { display: flex; flex-wrap: wrap; gap: 0.25rem 0.75rem; max-width: none }
+.flag svg { width: 0.75rem; height: 0.75rem; fill: currentColor }
+.flag [data-kind=melody] { font-size: 1.05rem; line-height: 0.8rem }
+.word .flag { display: flex; width: fit-content; margin: 0 auto 0.4rem }
+.words:has(.flag) { align-items: start }
+.flag-line { display: flex; flex-wrap: wrap; gap: 0.25rem 0.75rem; max-width: none }
 .every-verse {
   width: auto;
   padding: 0.75rem 1rem;

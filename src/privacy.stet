@@ -60,7 +60,7 @@ pub type Query =
   | setup
   | people
   | progress
-  | reminders(before: Text?)
+  | flags(before: Text?)
   | reports
   | report(id: Text)
   | run_throughs(now: Now)
@@ -73,7 +73,7 @@ type Reply =
   | setup(readings.Setup)
   | people(people.People)
   | progress(progress.Progress)
-  | reminders(reminders.LastTime)
+  | flags(reminders.Flags)
   | reports(List<reports.ListedReport>)
   | report(reports.OpenReport)
   | run_throughs(List<run_throughs.ListedRunThrough>)
@@ -87,7 +87,7 @@ fn ask(db: State, user: User, id: Text, query: Query) -> Reply {
     :setup => :setup(readings.setup(user, db, id))
     :people => :people(people.list(user, db, id))
     :progress => :progress(progress.of(user, db, id))
-    :reminders(before) => :reminders(reminders.list(user, db, id, before))
+    :flags(before) => :flags(reminders.list(user, db, id, before))
     :reports => :reports(reports.list(user, db, id))
     :report(report_id) => :report(reports.one(user, db, id, report_id))
     :run_throughs(now) => :run_throughs(run_throughs.list(user, db, now, id))
@@ -116,8 +116,7 @@ pub fn secret_changes_no_reply(
   after = outcome(() => ask(db, user, id, query))
 
   // A proof can't compare walks of two tables, so this goes by what `access.reports` claims.
-  if query is :reminders(_) | :reports | :run_throughs(_)
-      and viewer_in(db, user, id) is some(viewer) {
+  if query is :flags(_) | :reports | :run_throughs(_) and viewer_in(db, user, id) is some(viewer) {
     (was, now) = (access.reports(earlier, viewer), access.reports(db, viewer))
     prove every filed in was { filed.author_id == user.id and filed.is_saved_in(db, id) }
     prove every filed in now {

@@ -1,6 +1,7 @@
 // The flags in the form for a new report, which remind someone of the words that slipped last time.
-// They're worked out afresh each time, and nothing saves them.
-part proofs/reminders
+// They're worked out afresh each time, and nothing saves them. A call is named after its file,
+// so this one keeps the name that open pages know it by.
+part proofs/flags
 
 import server/backend { User }
 import ../share/marks { Kind, Slip, is_on_a_word }
@@ -12,11 +13,11 @@ import ./progress { Place, Placed }
 import ./state { State }
 
 // `before` is as it was asked for, so that the page can tell which choice these are for.
-pub data LastTime { before: Text?, slips: List<Slip> }
+pub data Flags { before: Text?, slips: List<Slip> }
 
 // `before` is the id of the run-through that's chosen in the form. This goes by just the reports
 // that the user may see, or a listener would learn what the others marked.
-export query list(user: User, db: State, id: Text, before: Text?) -> LastTime {
+export query list(user: User, db: State, id: Text, before: Text?) -> Flags {
   claim succeeds == (db.readings.has(id) and db.role_of(id, user.id) is not none)
 
   // The flags are just what slipped last time, by the reports that the user may see.
@@ -47,8 +48,8 @@ export query list(user: User, db: State, id: Text, before: Text?) -> LastTime {
   viewer = access.viewer_for(db, user, id, :open)
   reports = access.reports(db, viewer).map(filed => progress.placed(db, id, filed))
   chosen = place_of(db, id, before)
-  slips = last_slips(reports, chosen, viewer.reading.verses, db.judges_melody(id, user.id))
-  LastTime { before, slips }
+  slips = flags_from(reports, chosen, viewer.reading.verses, db.judges_melody(id, user.id))
+  Flags { before, slips }
 }
 
 // One that's been deleted is the same as no choice, since the form says so itself.
@@ -58,7 +59,7 @@ fn place_of(db: State, reading_id: Str, run_through_id: Text?) -> Place? {
   (run_through.heard_at, id, true)
 }
 
-fn last_slips(
+fn flags_from(
   reports: [Placed],
   chosen: Place?,
   verses: [Verse],

@@ -94,7 +94,7 @@ test "a listener corrects a report, which keeps its time, and the tutor deletes 
 
     expect tab.has_text(css("main"), "0 pronunciation slips, 1 melody slip")
     expect tab.texts(css(".word")) == ["a1", "a2", "a3", "b1", "b2"]
-    expect tab.texts(css(".word:has(.melody)")) == ["b2"] and tab.count(css(".flag")) == 1
+    expect tab.texts(css(".word:has(.melody)")) == ["b2"] and tab.count(css(".slip-sign")) == 1
     expect ruth.send(Server.reports.list(id))[0].heard_at == first.heard_at
 
     mayas = maya.open_tab(address)

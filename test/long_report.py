@@ -74,7 +74,7 @@ def open_form(tab, path):
 
 def mark_and_save(tab, reading_id, verses, word, next_screen):
     tab.click(f".word:nth-child({word})")
-    tab.wait_for(f".word:nth-child({word}) .flag")
+    tab.wait_for(f".word:nth-child({word}) .slip-sign")
     began = time.monotonic()
     tab.click(".save-bar .primary")
     tab.wait_for(f"{next_screen}, .form-error")

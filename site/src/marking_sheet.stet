@@ -2,15 +2,15 @@
 import icons { Icon }
 import ../../share/marks { Kind, Marks, Slip }
 import ../../share/passage { Verse }
-import ./verse_views { SlipFlags, VerseLine }
+import ./verse_views { SlipSigns, VerseLine }
 
-// `flagged` is what slipped last time, by everyone's reports if `sees_all`, or else by their own.
+// `flags` are what slipped last time, by everyone's reports if `sees_all`, or else by their own.
 // `on.tick` hears a change to a box, and `on.mark` a tap on a word.
 pub view MarkingSheet(
   verses: List<Verse>,
   marked: Marks,
   judges_melody: Bool,
-  flagged: List<Slip>,
+  flags: List<Slip>,
   sees_all: Bool,
   on.tick: Marks,
   on.mark: Marks,
@@ -19,7 +19,7 @@ pub view MarkingSheet(
   live pen = if judges_melody { @chosen_pen } else { Kind.pronunciation }
   live has_all = marked.verses.size == verses.size
   live marked_set = Set.of(marked.slips)
-  live flagged_set = Set.of(flagged)
+  live flag_set = Set.of(flags)
 
   fn set_heard(numbers: List<Text>) { on.tick(Marks { ..marked, verses: numbers }.tidied(verses)) }
 
@@ -33,7 +33,7 @@ pub view MarkingSheet(
         <div class="segmented" role="group" aria-label="What to mark">
           for kind in Kind.all {
             <button type="button" aria-pressed={kind == @pen} on.click={@chosen_pen = kind}>
-              <span class="flag {kind.name}"></span>
+              <span class="slip-sign {kind.name}"></span>
               {kind.label}
             </button>
           }
@@ -42,7 +42,7 @@ pub view MarkingSheet(
         <span class="muted">"You're marking pronunciation only."</span>
       }
     </div>
-    <ReminderLine flagged={flagged} sees_all={sees_all}/>
+    <FlagLine flags={flags} sees_all={sees_all}/>
     <div class="passage">
       <label class="every-verse">
         <input
@@ -68,7 +68,7 @@ pub view MarkingSheet(
           }
           for word, text in verse.words key word {
             kinds = marks.kinds_at(@marked_set, verse.number, word)
-            last_time = marks.kinds_at(@flagged_set, verse.number, word)
+            flag_kinds = marks.kinds_at(@flag_set, verse.number, word)
 
             // Thousands of real buttons would make the form take minutes to send.
             <span
@@ -84,8 +84,8 @@ pub view MarkingSheet(
               }
             >
               {text}
-              <SlipFlags kinds={kinds}/>
-              if not last_time.is_empty() { <Reminder kinds={last_time}/> }
+              <SlipSigns kinds={kinds}/>
+              if not flag_kinds.is_empty() { <Flag kinds={flag_kinds}/> }
             </span>
           }
         </VerseLine>
@@ -94,12 +94,12 @@ pub view MarkingSheet(
   </div>
 }
 
-view ReminderLine(flagged: List<Slip>, sees_all: Bool) {
-  live word_count = Set.of(flagged.map(slip => (slip.verse, slip.word))).size
-  live kinds = Kind.all.filter(kind => flagged.any(slip => slip.kind == kind))
+view FlagLine(flags: List<Slip>, sees_all: Bool) {
+  live word_count = Set.of(flags.map(slip => (slip.verse, slip.word))).size
+  live kinds = Kind.all.filter(kind => flags.any(slip => slip.kind == kind))
 
-  if flagged.is_empty() { return }
-  <p class="reminder-line">
+  if flags.is_empty() { return }
+  <p class="flag-line">
     <strong>"{@word_count.with_noun("word", "words")} to listen for"</strong>
     " "
     <span>
@@ -111,15 +111,15 @@ view ReminderLine(flagged: List<Slip>, sees_all: Bool) {
       " Tap the word only if it slips again."
     </span>
     <span class="row" aria-hidden="true">
-      for kind in @kinds { <span><Reminder kinds={[kind]}/>" {kind.name}"</span> }
+      for kind in @kinds { <span><Flag kinds={[kind]}/>" {kind.name}"</span> }
     </span>
   </p>
 }
 
-// A flag. It differs from a mark's signs in its shape and its place, so it needs no color.
-view Reminder(kinds: List<Kind>) {
+// A flag differs from a mark's signs in its shape and its place, so it needs no color.
+view Flag(kinds: List<Kind>) {
   <span
-    class="reminder"
+    class="flag"
     role="img"
     aria-label="(listen for {kinds.map(kind => kind.name).join(" and ")})"
   >

@@ -9,7 +9,7 @@ import ./occasion_picker { OccasionPicker, chosen_run_through_id }
 import ./report_draft { marks_in }
 
 // Only a new report has flags, and only a correction has a saved report.
-pub type Purpose = new_report(flagged: List<Slip>) | correction(OpenReport)
+pub type Purpose = new_report(flags: List<Slip>) | correction(OpenReport)
 
 pub view ReportFields(
   id: Text,
@@ -52,7 +52,7 @@ view MarksField(edit draft: Draft<Sheet>, reading: OpenReading, purpose: Purpose
     verses={reading.verses}
     marked={@possible}
     judges_melody={@judges_melody}
-    flagged={if purpose is :new_report(flagged) { flagged } else { [] }}
+    flags={if purpose is :new_report(flags) { flags } else { [] }}
     sees_all={reading.allowed.has(:see_progress)}
     on.tick={report_draft.tick_by_hand(edit @draft, reading.basis, value)}
     on.mark={if not is_sending() { report_draft.set_marks(edit @draft, reading.basis, value) }}

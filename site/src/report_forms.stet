@@ -19,11 +19,15 @@ import ./report_fields { ReportFields, SaveBar }
 view NewReport(id: Text, edit before: Text? = none) at "/readings/{id}/listen" in ReadingLayout {
   live reading = await Server.readings.one(id)
   live listed = await Server.run_throughs.list(id)
-  live last_time = await Server.reminders.list(id, @before)
+  live fetched_flags = await Server.reminders.list(id, @before)
   var draft = Draft.of(Sheet {})
   live is_blank = @draft.entry.value() == Entry {}
   live chosen_id = chosen_run_through_id(@draft.entry.occasion)
-  live flagged: List<Slip> = if @last_time.before == @chosen_id { @last_time.slips } else { [] }
+  live flags: List<Slip> = if @fetched_flags.before == @chosen_id {
+    @fetched_flags.slips
+  } else {
+    []
+  }
 
   task follow_the_choice {
     restart on @chosen_id, @before
@@ -62,7 +66,7 @@ view NewReport(id: Text, edit before: Text? = none) at "/readings/{id}/listen" i
       draft={edit @draft}
       reading={@reading}
       listed={@listed}
-      purpose={:new_report(@flagged)}
+      purpose={:new_report(@flags)}
     />
     <SaveBar marked={marks_in(@draft)} save_label="Save report">
       <button

@@ -10,7 +10,7 @@ import ../../share/passage { Verse }
 import ../../src/readings
 import ../../src/reports { ListedReport, OpenReport }
 import ./reading_layout { ReadingLayout }
-import ./verse_views { SlipFlags, VerseLine }
+import ./verse_views { SlipSigns, VerseLine }
 
 view ReportsScreen(id: Text) at "/readings/{id}/reports" in ReadingLayout {
   live reading = await Server.readings.one(id)
@@ -116,7 +116,7 @@ view MarkedVerses(verses: List<Verse>, marked: Marks) {
         view margin() { {verse.number} }
         for word, text in verse.words key word {
           <span class="word">
-            {text}<SlipFlags kinds={marks.kinds_at(@marked_set, verse.number, word)}/>
+            {text}<SlipSigns kinds={marks.kinds_at(@marked_set, verse.number, word)}/>
           </span>
         }
       </VerseLine>

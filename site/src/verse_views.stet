@@ -23,12 +23,12 @@ pub view PlainVerse(verse: Verse, is_as_in_scroll: Bool = false) {
   </VerseLine>
 }
 
-// Goes inside a word. Each kind has a sign as well as a color, which the style sheet draws.
-pub view SlipFlags(kinds: List<Kind>) {
+// Goes inside a marked word. Each kind has a sign as well as a color, which the style sheet draws.
+pub view SlipSigns(kinds: List<Kind>) {
   if kinds.is_empty() { return }
-  <span class="flags">
+  <span class="slip-signs">
     for kind in kinds {
-      <span class="flag {kind.name}" role="img" aria-label="({kind.name})"></span>
+      <span class="slip-sign {kind.name}" role="img" aria-label="({kind.name})"></span>
     }
   </span>
 }

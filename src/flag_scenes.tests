@@ -15,13 +15,13 @@ with scenarios, test_tabs
 
 // The line's count, and the words that are flagged for pronunciation and for melody.
 fn flags(tab: BrowserTab) -> Text {
-  [".reminder-line strong", ".word:has([data-kind=pronunciation])", ".word:has([data-kind=melody])"]
+  [".flag-line strong", ".word:has([data-kind=pronunciation])", ".word:has([data-kind=melody])"]
     .map(selector => tab.texts(css(selector)).join(" "))
     .join("|")
 }
 
 fn has_no_flags(tab: BrowserTab) -> Bool {
-  tab.is_visible("I heard every verse") and tab.count(css(".reminder, .reminder-line")) == 0
+  tab.is_visible("I heard every verse") and tab.count(css(".flag, .flag-line")) == 0
 }
 
 test "the next form flags what slipped, by its kind, with nothing ticked or marked" {
@@ -42,9 +42,9 @@ test "the next form flags what slipped, by its kind, with nothing ticked or mark
 
     tab.click("Report a hearing")
     expect flags(tab) == "2 words to listen for|a2|a2 d1"
-    expect tab.has_text(css(".reminder-line"), "A flag shows what slipped last time.")
+    expect tab.has_text(css(".flag-line"), "A flag shows what slipped last time.")
     expect tab.is_visible("0 verses, 0 slips") and tab.count(css(".verse.unheard")) == 6
-    expect tab.count(css(".word .flag, .word[aria-pressed=true]")) == 0
+    expect tab.count(css(".word .slip-sign, .word[aria-pressed=true]")) == 0
 
     // This is what a screen reader says.
     expect ["a1", "a2", "d1"].map(word => tab.name_of(css(".word", text: word)))
@@ -58,7 +58,7 @@ test "a flag isn't saved as a mark, and stays until its own verse is heard again
     report(ruth, id, heard("123456", said: "a2 d1"))
     tab = open_new_report(ruth, id)
     expect flags(tab) == "2 words to listen for|a2 d1|"
-    expect tab.has_text(css(".reminder-line"), "A flag shows what you marked last time.")
+    expect tab.has_text(css(".flag-line"), "A flag shows what you marked last time.")
     for target in ["Heard verse 1", "Heard verse 2", "Heard verse 3", "Save report"] {
       tab.click(target)
     }
@@ -189,7 +189,7 @@ test "an address can't choose the flags, or give the student any" {
     expect flags(tova.open_tab(address)) == "1 word to listen for|a1|"
     mayas = maya.open_tab(address)
     expect mayas.texts(css("p.empty")) == ["Reports come from the people who hear you."]
-    expect mayas.count(css(".reminder")) == 0
+    expect mayas.count(css(".flag")) == 0
   })
 }
 
