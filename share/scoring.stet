@@ -10,7 +10,7 @@ import ./scoring_rules {
 }
 
 pub const recent_count = 5
-const run_length = 3
+const pick_size = 3
 
 // One chanting, with all that was reported of it. Every list of these is oldest first.
 pub data Hearing { heard_at: Moment, opinions: List<Opinion> }
@@ -222,23 +222,25 @@ pub fn last_slips(verse: Verse, hearings: [Hearing], kind: Kind) -> List<Slip> {
 
 // ## The verses to practice
 
-// Positions in the passage, from `start` up to but not including `end`.
-pub data Run { start: Int, end: Int }
+// The picked verses' positions in the passage, from `start` up to but not including `end`.
+pub data Pick { start: Int, end: Int }
 
 // `slips` has each verse's count.
-pub fn pick_run(slips: [Int]) -> Run? {
+pub fn pick_verses(slips: [Int]) -> Pick? {
   require slips.all(count => count >= 0)
   claim is_pick(result, slips)
 
   if slips.all(count => count == 0) { return none }
-  if slips.size <= run_length { return Run { start: 0, end: slips.size } }
+  if slips.size <= pick_size { return Pick { start: 0, end: slips.size } }
 
   var best = 0
-  for start in 1..=slips.size - run_length {
-    if run_total(slips, start) > run_total(slips, best) { best = start }
+  for start in 1..=slips.size - pick_size {
+    if slips_from(slips, start) > slips_from(slips, best) { best = start }
   }
 
-  Run { start: best, end: best + run_length }
+  Pick { start: best, end: best + pick_size }
 }
 
-fn run_total(slips: [Int], start: Int) -> Int { slips[start] + slips[start + 1] + slips[start + 2] }
+fn slips_from(slips: [Int], start: Int) -> Int {
+  slips[start] + slips[start + 1] + slips[start + 2]
+}

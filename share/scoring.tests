@@ -84,10 +84,10 @@ test "a hearing names those who had a say, with what each marked" {
 }
 
 test "the three verses with the most slips are picked, and the earliest of a tie" {
-  expect pick_run([5, 0, 0, 2, 2, 2]) == Run { start: 3, end: 6 }
-  expect pick_run([0, 0, 0, 1, 0, 0]) == Run { start: 1, end: 4 }
-  expect pick_run([0, 1]) == Run { start: 0, end: 2 }
-  expect pick_run([0, 0, 0, 0]) is none and pick_run([]) is none
+  expect pick_verses([5, 0, 0, 2, 2, 2]) == Pick { start: 3, end: 6 }
+  expect pick_verses([0, 0, 0, 1, 0, 0]) == Pick { start: 1, end: 4 }
+  expect pick_verses([0, 1]) == Pick { start: 0, end: 2 }
+  expect pick_verses([0, 0, 0, 0]) is none and pick_verses([]) is none
 }
 
 test "any history is scored as a walk back through it would score it" (choices: List<u8>) {

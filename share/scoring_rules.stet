@@ -2,7 +2,7 @@
 // code that they judge. Every list of hearings is oldest first.
 import ./marks { Kind, Slip }
 import ./passage { Verse }
-import ./scoring { Hearing, Opinion, Run, ScoredVerse, ScoredWord, Source }
+import ./scoring { Hearing, Opinion, Pick, ScoredVerse, ScoredWord, Source }
 
 // A report has a say about a verse that it covers, and about its melody only if the listener can
 // judge that.
@@ -171,20 +171,20 @@ pub proof fn verse_has_its_words_slips(scored: ScoredVerse, hearings: [Hearing],
 }
 
 // `slips` has each verse's count.
-pub spec fn is_pick(pick: Run?, slips: [Int]) -> Bool {
+pub spec fn is_pick(answer: Pick?, slips: [Int]) -> Bool {
   // She's only told that there's nothing to practice when no slip counts.
   is_clean = every count in slips { count == 0 }
-  run = pick else return is_clean
+  pick = answer else return is_clean
 
   // It's three verses, or all that there are. No three have more slips, or as many and come
   // earlier.
   not is_clean
-    and 0 <= run.start
-    and run.end <= slips.size
-    and run.end - run.start == min(3, slips.size)
+    and 0 <= pick.start
+    and pick.end <= slips.size
+    and pick.end - pick.start == min(3, slips.size)
     and every i in 0..slips.size - 2 {
       rival = slips[i] + slips[i + 1] + slips[i + 2]
-      picked = slips[run.start] + slips[run.start + 1] + slips[run.start + 2]
-      rival < picked or (rival == picked and i >= run.start)
+      picked = slips[pick.start] + slips[pick.start + 1] + slips[pick.start + 2]
+      rival < picked or (rival == picked and i >= pick.start)
     }
 }

@@ -4,7 +4,7 @@ import calls { Edit, Seen }
 import server/scenarios { TestClient, kill, start }
 import ../share/marks { Kind, Marks, Slip }
 import ../share/passage { Verse }
-import ../share/scoring { Judge, Run, ScoredVerse, ScoredWord, Source }
+import ../share/scoring { Judge, Pick, ScoredVerse, ScoredWord, Source }
 import ./family { Family }
 import ./main { play }
 import ./people
@@ -25,11 +25,11 @@ type Day = Int where 0 <= it <= 2
 
 // The bits of `skipped` are verses, and those of `said` and `sung` are words. No day means now.
 // `joins` counts round the run-throughs, and without it the hearing is separate.
-data Sheet { skipped: u8, said: u16, sung: u16, day: Day?, joins: u8? }
+data DrawnEntry { skipped: u8, said: u16, sung: u16, day: Day?, joins: u8? }
 
 // `which` counts round the saved reports, or the run-throughs.
 type Change =
-  | correct(which: u8, sheet: Sheet)
+  | correct(which: u8, drawn: DrawnEntry)
   | delete(which: u8, by_tutor: Bool)
   | start_run_through(day: Day?)
   | delete_run_through(which: u8, by_tutor: Bool)
@@ -39,7 +39,7 @@ type Change =
   | restart
 
 // Every round has a report, so that most verses are heard over five times.
-data Round { author: Reporter, sheet: Sheet, change: Change? }
+data Round { author: Reporter, entry: DrawnEntry, change: Change? }
 type Rounds = List<Round> where 8 <= it.size <= 16
 
 test "the progress and each person's reports agree with a plain list" (rounds: Rounds)
@@ -60,7 +60,7 @@ test "the progress and each person's reports agree with a plain list" (rounds: R
     )
     for day in [some(Day(1)), none] { model.start_run_through(day) }
     for round in rounds {
-      model.report(round.author, round.sheet)
+      model.report(round.author, round.entry)
       model.compare()
       model.apply(round.change else continue)
       model.compare()
@@ -103,16 +103,16 @@ fn Model.client(self, reporter: Reporter) -> TestClient {
 
 fn Model.has_left(self, reporter: Reporter) -> Bool { reporter is :ruth and @ruth_has_left }
 
-fn Model.entry(self, sheet: Sheet, judged_melody: Bool) -> Entry {
+fn Model.entry(self, drawn: DrawnEntry, judged_melody: Bool) -> Entry {
   var marked = Marks {}, bit = 0
   for position, verse in @verses {
     is_last_chance = marked.verses.is_empty() and position == @verses.size - 1
-    if has_bit(sheet.skipped, position) and not is_last_chance { continue }
+    if has_bit(drawn.skipped, position) and not is_last_chance { continue }
     marked.verses.push(verse.number)
     for word in 0..verse.words.size {
       slip = Slip { verse: verse.number, word, kind: :pronunciation }
-      if has_bit(sheet.said, bit) { marked.slips.push(slip) }
-      if has_bit(sheet.sung, bit) and judged_melody {
+      if has_bit(drawn.said, bit) { marked.slips.push(slip) }
+      if has_bit(drawn.sung, bit) and judged_melody {
         marked.slips.push(Slip { ..slip, kind: :melody })
       }
 
@@ -122,15 +122,15 @@ fn Model.entry(self, sheet: Sheet, judged_melody: Bool) -> Entry {
 
   Entry {
     marks: marked,
-    heard_at: time_of(sheet.day),
-    occasion: if @joined(sheet) is some(it) { :run_through(it.id) } else { :separate },
+    heard_at: time_of(drawn.day),
+    occasion: if @joined(drawn) is some(it) { :run_through(it.id) } else { :separate },
   }
 }
 
 fn time_of(day: Day?) -> Moment? { day.map(it => Moment.epoch() + 24h * it) }
 
-fn Model.joined(self, sheet: Sheet) -> Started? {
-  if @started.is_empty() { none } else { @started[Int(try sheet.joins) % @started.size] }
+fn Model.joined(self, drawn: DrawnEntry) -> Started? {
+  if @started.is_empty() { none } else { @started[Int(try drawn.joins) % @started.size] }
 }
 
 fn Model.reports_on(self, run_through_id: Str) -> List<Kept> {
@@ -138,27 +138,27 @@ fn Model.reports_on(self, run_through_id: Str) -> List<Kept> {
 }
 
 // Whether this would be the author's second report in a run-through.
-fn Model.is_second(self, author: Reporter, sheet: Sheet, report_id: Str?) -> Bool {
-  run_through = @joined(sheet) else return false
+fn Model.is_second(self, author: Reporter, drawn: DrawnEntry, report_id: Str?) -> Bool {
+  run_through = @joined(drawn) else return false
   @reports_on(run_through.id).any(it => it.author == author and it.id != report_id)
 }
 
 fn has_bit(bits: Int, position: Int) -> Bool { ((bits >> position) & 1) == 1 }
 
-fn Model.report(edit self, author: Reporter, sheet: Sheet) {
+fn Model.report(edit self, author: Reporter, drawn: DrawnEntry) {
   if @has_left(author) { return }
   (client, id, judged_melody) = (@client(author), @everyone.id, @judges_melody[Int(author)])
-  entry = @entry(sheet, judged_melody)
-  if @is_second(author, sheet, report_id: none) {
+  entry = @entry(drawn, judged_melody)
+  if @is_second(author, drawn, report_id: none) {
     expect client.send(family.reporting(client, id, entry)) fails e and e.kind is :invalid
-    return @report(author, Sheet { ..sheet, joins: none })
+    return @report(author, DrawnEntry { ..drawn, joins: none })
   }
 
   sent_at = Clock.now()
   client.send(family.reporting(client, id, entry))
   added = client.send(Server.reports.list(id)).first_where(row => @kept.all(it => it.id != row.id))
     else panic("a new report is listed for its author")
-  run_through = @joined(sheet)
+  run_through = @joined(drawn)
   @kept.push(Kept {
     id: added.id,
     turn: @turns,
@@ -210,7 +210,7 @@ fn Model.apply(edit self, change: Change) {
   Family { id, tova, ruth, .. } = copy @everyone
   match change {
     :correct(_, _) | :delete(_, _) if @kept.is_empty() => {}
-    :correct(which, sheet) => @correct(Int(which) % @kept.size, sheet)
+    :correct(which, drawn) => @correct(Int(which) % @kept.size, drawn)
     :delete(which, by_tutor) => {
       gone = @kept.remove(Int(which) % @kept.size)
       client = @client(if by_tutor or @has_left(gone.author) { :tova } else { gone.author })
@@ -248,18 +248,18 @@ fn Model.apply(edit self, change: Change) {
   }
 }
 
-fn Model.correct(edit self, at: Int, sheet: Sheet) {
+fn Model.correct(edit self, at: Int, drawn: DrawnEntry) {
   was = copy @kept[at]
   if @has_left(was.author) { return }
-  (client, entry, sent_at) = (@client(was.author), @entry(sheet, was.judged_melody), Clock.now())
+  (client, entry, sent_at) = (@client(was.author), @entry(drawn, was.judged_melody), Clock.now())
   correcting = family.correcting(client, @everyone.id, was.id, entry)
-  if @is_second(was.author, sheet, was.id) {
+  if @is_second(was.author, drawn, was.id) {
     expect client.send(correcting) fails e and e.kind is :invalid
     return
   }
 
   saved = client.send(correcting).entry
-  run_through = @joined(sheet)
+  run_through = @joined(drawn)
   heard_at = if run_through is some(it) {
     it.heard_at
   } else if was.run_through_id is not none {
@@ -412,13 +412,13 @@ fn source_of(judges: [Kept], verse: Verse, kind: Kind) -> Source {
   }
 }
 
-fn worst_three(verses: [ScoredVerse]) -> Run? {
-  var worst: Run? = none, most = 0
+fn worst_three(verses: [ScoredVerse]) -> Pick? {
+  var worst: Pick? = none, most = 0
   for first in 0..=verses.size - 3 {
     words = verses[first..first + 3].flat_map(verse => verse.words)
     slips = words.flat_map(word => word.pronunciation + word.melody).count(slipped => slipped)
     if slips > most {
-      (worst, most) = (Run { start: first, end: first + 3 }, slips)
+      (worst, most) = (Pick { start: first, end: first + 3 }, slips)
     }
   }
 

@@ -110,16 +110,16 @@ test "a respelling that looks like a move is refused, and is accepted in two sav
 // ## Drawn edits
 
 // The numbers count round the verses, or a verse's words.
-data Place { verse: u8, word: u8 }
+data WordAt { verse: u8, word: u8 }
 
 type Step =
-  | respell(Place)
-  | swap_words(Place, Place)
-  | drop_and_add(Place, at: u8)
+  | respell(WordAt)
+  | swap_words(WordAt, WordAt)
+  | drop_and_add(WordAt, at: u8)
   | swap_verses(u8, u8)
   | add_verse(at: u8)
 
-data Attempt { marked: Place, first: Step, second: Step? }
+data Attempt { marked: WordAt, first: Step, second: Step? }
 type Attempts = List<Attempt> where 10 <= it.size <= 20
 
 test "no edit parts a word from its mark, and respelling is never refused" (attempts: Attempts)
@@ -259,7 +259,7 @@ fn joined_by(joints: [Joint]) -> Text {
   text
 }
 
-fn Place.within(self, verses: [List<Text>]) -> (Int, Int) {
+fn WordAt.within(self, verses: [List<Text>]) -> (Int, Int) {
   verse = Int(@verse) % verses.size
   (verse, Int(@word) % verses[verse].size)
 }

@@ -2,13 +2,13 @@
 // corrected or deleted leaves nothing behind.
 import server/backend { User }
 import ../share/passage { Verse }
-import ../share/scoring { Hearing, Opinion, Run, ScoredVerse }
+import ../share/scoring { Hearing, Opinion, Pick, ScoredVerse }
 import ../share/scoring_rules { is_pick, is_verse_score, verse_slips }
 import ./access { FiledReport }
 import ./account
 import ./state { State }
 
-pub data Progress { verses: List<ScoredVerse>, to_practice: Run?, hearing_count: Int }
+pub data Progress { verses: List<ScoredVerse>, to_practice: Pick?, hearing_count: Int }
 
 export query of(user: User, db: State, id: Text) -> Progress {
   claim succeeds == (db.readings.has(id) and db.role_of(id, user.id) is some(:tutor | :student))
@@ -43,7 +43,7 @@ fn add_up(hearings: [Hearing], passage_verses: [Verse]) -> Progress {
     scoring_rules.verse_has_its_words_slips(verses[i], hearings, verse)
   }
 
-  Progress { verses, to_practice: scoring.pick_run(slips), hearing_count: hearings.size }
+  Progress { verses, to_practice: scoring.pick_verses(slips), hearing_count: hearings.size }
 }
 
 // ## From reports to hearings

@@ -1,18 +1,18 @@
 // The picked verses by themselves, in large type.
 import ../../src/progress
 import ./passage_screen { Tikkun }
-import ./progress_screen { name_of_run }
+import ./progress_screen { name_of_pick }
 import ./reading_layout { ReadingLayout }
 import ./shaded_text { ShadedText }
 
 view PracticeScreen(id: Text) at "/readings/{id}/progress/practice" in ReadingLayout {
   live standing = await Server.progress.of(id)
 
-  if @standing.to_practice is some(run) {
-    picked = @standing.verses[run.start..run.end]
+  if @standing.to_practice is some(pick) {
+    picked = @standing.verses[pick.start..pick.end]
     <div class="stack practice">
       <hgroup>
-        <h2>"Practice {name_of_run(picked)}"</h2>
+        <h2>"Practice {name_of_pick(picked)}"</h2>
         <p>"Chant it slowly, and take care over the shaded words."</p>
       </hgroup>
       <ShadedText verses={picked}/>

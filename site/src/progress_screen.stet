@@ -24,7 +24,7 @@ view ProgressScreen(id: Text) at "/readings/{id}/progress" in ReadingLayout {
     <div><dt>"Cleared"</dt><dd>"{@cleared.size}"</dd></div>
   </dl>
   <div class="progress-columns">
-    <ShadedText verses={@standing.verses} picked={@standing.to_practice}/>
+    <ShadedText verses={@standing.verses} to_practice={@standing.to_practice}/>
     <aside class="stack">
       <SpotList title="Trouble spots" spots={@trouble} class="trouble-list">
         "Words that slipped in a recent hearing will be listed here."
@@ -40,12 +40,12 @@ fn heard_count(standing: Progress) -> Int { standing.verses.count(verse => verse
 
 view NextStep(id: Text, standing: Progress) {
   <div class="next-step">
-    if standing.to_practice is some(run) {
-      picked = standing.verses[run.start..run.end]
+    if standing.to_practice is some(pick) {
+      picked = standing.verses[pick.start..pick.end]
       total = standing.verses.sum(verse => verse.all_slips())
       <Icon name={icons.repeat}/>
       <div>
-        <h2>"Practice {name_of_run(picked)}"</h2>
+        <h2>"Practice {name_of_pick(picked)}"</h2>
         <p>
           "That covers {picked.sum(verse => verse.all_slips())} of {total.with_noun("recent slip", "recent slips")}."
         </p>
@@ -75,9 +75,9 @@ view NextStep(id: Text, standing: Progress) {
   </div>
 }
 
-pub fn name_of_run(run: [ScoredVerse]) -> Text {
-  (first, last) = (run[0].verse.number, run[run.size - 1].verse.number)
-  if run.size == 1 { "verse {first}" } else { "verses {first}–{last}" }
+pub fn name_of_pick(picked: [ScoredVerse]) -> Text {
+  (first, last) = (picked[0].verse.number, picked[picked.size - 1].verse.number)
+  if picked.size == 1 { "verse {first}" } else { "verses {first}–{last}" }
 }
 
 // A word, taken out of its verse.

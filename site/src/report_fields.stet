@@ -4,7 +4,7 @@ import ../../share/marks { Marks, Slip }
 import ../../src/readings { OpenReading }
 import ../../src/reports { Entry, OpenReport, Sheet }
 import ../../src/run_throughs { ListedRunThrough }
-import ./marking_sheet { MarkingSheet }
+import ./markable_passage { MarkablePassage }
 import ./occasion_picker { OccasionPicker, chosen_run_through_id }
 import ./report_draft { marks_in }
 
@@ -48,7 +48,7 @@ view MarksField(edit draft: Draft<Sheet>, reading: OpenReading, purpose: Purpose
     report_draft.keep_only(edit @draft, @possible, saved)
   }
 
-  <MarkingSheet
+  <MarkablePassage
     verses={reading.verses}
     marked={@possible}
     judges_melody={@judges_melody}

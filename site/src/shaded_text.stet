@@ -1,6 +1,6 @@
 // The passage, with each word shaded by how often it has gone wrong lately.
 import widgets/tabs
-import ../../share/scoring { Run, ScoredVerse, ScoredWord }
+import ../../share/scoring { Pick, ScoredVerse, ScoredWord }
 import ./verse_views { VerseLine }
 import ./word_history { WordHistory }
 
@@ -25,7 +25,7 @@ fn Lens.gap_in(self, verse: ScoredVerse) -> Text? {
   none
 }
 
-pub view ShadedText(verses: List<ScoredVerse>, picked: Run? = none) {
+pub view ShadedText(verses: List<ScoredVerse>, to_practice: Pick? = none) {
   var lens = Lens.both
   var opened: (Text, Int)? = none  // a verse's number, and a word's position in it
 
@@ -44,7 +44,7 @@ pub view ShadedText(verses: List<ScoredVerse>, picked: Run? = none) {
     </div>
     <tabs.Panel id="lens" class="passage">
       for position, scored in verses key scored.verse.number {
-        is_picked = picked is some(run) and run.start <= position < run.end
+        is_picked = to_practice is some(pick) and pick.start <= position < pick.end
         <VerseLine
           verse={scored.verse}
           class.picked={is_picked}

@@ -6,7 +6,7 @@ import ./verse_views { SlipSigns, VerseLine }
 
 // `flags` are what slipped last time, by everyone's reports if `sees_all`, or else by their own.
 // `on.tick` hears a change to a box, and `on.mark` a tap on a word.
-pub view MarkingSheet(
+pub view MarkablePassage(
   verses: List<Verse>,
   marked: Marks,
   judges_melody: Bool,
