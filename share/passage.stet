@@ -55,97 +55,6 @@ pub fn as_text(verses: [Verse]) -> Text {
 
 pub fn Verse.text(self) -> Text { @words.join(" ").replace("{maqaf} ", maqaf) }
 
-// Marks refer to words by position, so each still has a word as long as this is true.
-pub fn keeps_shape(before: [Verse], after: [Verse], number: Str) -> Bool {
-  // The rules and the exports both call this, so only this claim would notice a mistake in it.
-  claim if before.first_where(it => it.number == number) is some(was) and was.words.size > 0 {
-    result == (after.first_where(it => it.number == number)?.words.size == was.words.size)
-  }
-
-  word_count(before, number) == word_count(after, number)
-}
-
-pub fn word_count(verses: [Verse], number: Str) -> Int {
-  verses.first_where(verse => verse.number == number)?.words.size else 0
-}
-
-// The verses that have lost a word to another place, which would leave its marks behind. A word
-// that's gone from its place and hasn't turned up in a new one is taken to have been respelled.
-pub fn with_moved_words(before: [Verse], after: [Verse]) -> List<Text> {
-  // Letters miss a swap of two words that only their vowels tell apart, so spellings count too.
-  spellings = Set.of(after.flat_map(verse => verse.words_unlike(before, as_typed)))
-  letters = Set.of(
-    after
-      .flat_map(verse => verse.words_unlike(before, letters_of))
-      .flat_map(word => [letters_of(word)] + hyphenated_parts(word))
-  )
-
-  before
-    .filter(verse => {
-      verse.words_unlike(after, as_typed).any(word => spellings.has(word))
-        or verse.words_unlike(after, letters_of).any(word => is_among(word, letters))
-    })
-    .map(verse => verse.number)
-}
-
-// Its words that the other version doesn't have in the same place, going by `key`.
-fn Verse.words_unlike(self, other_version: [Verse], key: fn(Str) -> Text) -> List<Text> {
-  other = other_version.first_where(verse => verse.number == @number) else return @words
-  var unlike = List<Text>()
-  for position, word in @words {
-    is_kept = other.words.get(position) is some(now) and (now == word or key(now) == key(word))
-    if not is_kept { unlike.push(word) }
-  }
-
-  unlike
-}
-
-fn as_typed(word: Str) -> Text { word }
-
-// What a word's spellings share, whatever their vowels, trope, punctuation or capitals. Unicode
-// has some apostrophes among its modifier letters.
-fn letters_of(word: Str) -> Text {
-  var letters = ""
-  for c in unicode.fold_full(unicode.nfkd(word)).chars {
-    if unicode.is_letter(c) and unicode.category(c) is not :modifier_letter { letters.push_char(c) }
-  }
-
-  letters
-}
-
-// A hyphen makes one word of several, so moving it can move them. A plain word has no parts.
-fn hyphenated_parts(word: Str) -> List<Text> {
-  parts = unicode.split_where(word, c => unicode.category(c) is :dash_punctuation)
-  if parts.size == 1 { [] } else { parts.map(letters_of).filter(part => not part.is_empty()) }
-}
-
-fn is_among(word: Str, letters: Set<Text>) -> Bool {
-  parts = hyphenated_parts(word)
-  letters.has(letters_of(word)) or (not parts.is_empty() and parts.all(part => letters.has(part)))
-}
-
-// A verse may be a transliteration instead, even one with Hebrew signs or a few Hebrew words.
-pub fn Verse.is_hebrew(self) -> Bool {
-  2 * @words.count(word => word.chars.any(is_hebrew_letter)) > @words.size
-}
-
-fn is_hebrew_letter(c: Char) -> Bool { unicode.is_letter(c) and unicode.script(c) is :hebrew }
-
-// Vowels, trope and signs count here, since a scroll leaves those out of any verse.
-pub fn Verse.has_any_hebrew(self) -> Bool {
-  @words.any(word => word.chars.any(c => unicode.script(c) is :hebrew))
-}
-
-// A scroll has no vowels, trope or punctuation.
-pub fn as_in_scroll(word: Str) -> Text {
-  var letters = ""
-  for c in unicode.nfd(word).chars {
-    if unicode.is_letter(c) { letters.push_char(c) }
-  }
-
-  letters
-}
-
 fn check_next(earlier: [Verse], verse: Verse) fails Unreadable {
   reason: Text = if earlier.size >= max_verses {
     "A passage can have up to {max_verses} verses."

@@ -41,21 +41,6 @@ test "a passage that's opened for editing and saved is unchanged" (choices: List
   expect parse(as_text(verses)) == verses
 }
 
-expect as_in_scroll("הָאָֽרֶץ׃") == "הארץ" and as_in_scroll("בָּרָ֣א") == "ברא"
-
-// Text that's copied from a PDF often has one character for a letter and its point.
-expect as_in_scroll("\u{fb31}\u{fb2a}\u{fb4b}ם") == "בשום"
-
-test "a word has moved only if it has left its place and turned up in a new one" {
-  before = parse("a b a\nc d")
-  expect with_moved_words(before, parse("b a a\nc d")) == ["1"]
-  expect with_moved_words(before, parse("a d a\nc b")) == ["1", "2"]
-
-  // These respell a word to match another, respell one of a pair, and add a refrain.
-  kept = each("a a a\nc d", "x b a\nc d", "a b a\nc d\na b a", "2 c d\n1 a b a")
-  expect with_moved_words(before, parse(kept)).is_empty()
-}
-
 // Numbers 10:35 is between inverted nuns, and Deuteronomy 5:10 ends inside a qere's brackets.
 test "a verse's number is read after a sign that's left over from the verse before" {
   expect numbers("(לד) המחנה׃ \u{5c6} (לה) ויהי") == ["34", "35"]

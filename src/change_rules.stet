@@ -4,6 +4,7 @@ import server/private_rows { Private, Reader }
 import ../share/passage { Verse }
 import ./rows { Report }
 import ./state { State }
+import ./passage_edits
 
 // ## People
 
@@ -112,12 +113,12 @@ fn keeps_heard_verses(
   read_as: fn(Str) -> Reader,
 ) -> Bool {
   claim if every verse in was {
-    passage.keeps_shape(was, now, verse.number) or is_unheard(db, id, verse.number)
+    passage_edits.keeps_shape(was, now, verse.number) or is_unheard(db, id, verse.number)
   } {
     result
   }
 
-  reshaped = was.filter(it => not passage.keeps_shape(was, now, it.number))
+  reshaped = was.filter(it => not passage_edits.keeps_shape(was, now, it.number))
   saved = db.reports.all().under(id).values()
   prove every stored in saved {
     any key: (Text, Text) { key.0 == id and identical(db.reports.row(key), some(stored)) }

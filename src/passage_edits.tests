@@ -7,6 +7,16 @@ import ./family { Family, gather, heard, report }
 import ./main { play }
 import ./progress
 
+test "a word has moved only if it has left its place and turned up in a new one" {
+  before = passage.parse("a b a\nc d")
+  expect with_moved_words(before, passage.parse("b a a\nc d")) == ["1"]
+  expect with_moved_words(before, passage.parse("a d a\nc b")) == ["1", "2"]
+
+  // These respell a word to match another, respell one of a pair, and add a refrain.
+  kept = each("a a a\nc d", "x b a\nc d", "a b a\nc d\na b a", "2 c d\n1 a b a")
+  expect with_moved_words(before, passage.parse(kept)).is_empty()
+}
+
 // Each word of the passage, with its shade.
 fn shades(tutor: TestClient, id: Str) -> List<(Text, Int)> {
   tutor.send(Server.progress.of(id)).verses.flat_map(

@@ -6,6 +6,7 @@ import ../share/passage { Verse }
 import ./access { Action, Viewer }
 import ./account
 import ./change_rules { covers, is_unheard }
+import ./passage_edits { keeps_shape, with_moved_words }
 import ./rows { Details, Reading, Report }
 import ./state { Role, State }
 
@@ -118,7 +119,7 @@ fn drop_gone_verses(edit saved: state.RunThroughs, id: Str, verses: [Verse]) {
 fn check_marks_stay(db: State, viewer: Viewer, new_verses: [Verse]) {
   claim if succeeds and viewer.role is :tutor {
     every verse in viewer.reading.verses {
-      passage.keeps_shape(viewer.reading.verses, new_verses, verse.number)
+      keeps_shape(viewer.reading.verses, new_verses, verse.number)
         or is_unheard(db, viewer.reading_id, verse.number)
     }
   }
@@ -145,7 +146,7 @@ fn check_marks_stay(db: State, viewer: Viewer, new_verses: [Verse]) {
 
   old_verses = viewer.reading.verses
   for verse in old_verses {
-    if heard.has(verse.number) and not passage.keeps_shape(old_verses, new_verses, verse.number) {
+    if heard.has(verse.number) and not keeps_shape(old_verses, new_verses, verse.number) {
       words = verse.words.size.with_noun("word", "words")
       fail calls.invalid(
         "Verse {verse.number} has been reported on, so it has to keep its number and its {words}.",
@@ -154,7 +155,7 @@ fn check_marks_stay(db: State, viewer: Viewer, new_verses: [Verse]) {
     }
   }
 
-  moved = passage.with_moved_words(old_verses, new_verses)
+  moved = with_moved_words(old_verses, new_verses)
   if moved.first_where(number => heard.has(number)) is some(number) {
     fail calls.invalid(
       "Verse {number} has been reported on, so its words can't move. If you're only respelling them, save one at a time.",

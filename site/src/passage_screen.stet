@@ -1,5 +1,6 @@
 // The passage with nothing marked, to chant from or to follow along.
 import ../../share/passage { Verse }
+import ../../share/verse_display { has_any_hebrew }
 import ../../src/readings
 import ./reading_layout { ReadingLayout }
 import ./verse_views { PlainVerse }
@@ -15,7 +16,7 @@ pub view Tikkun(verses: List<Verse>, starts_as_in_scroll: Bool = false) {
   var is_as_in_scroll = starts_as_in_scroll
 
   <div class="stack">
-    if verses.any(verse => verse.has_any_hebrew()) {
+    if verses.any(has_any_hebrew) {
       <label>
         <input type="checkbox" role="switch" checked={edit @is_as_in_scroll}/>
         "As in the scroll, with no vowels or trope"

@@ -1,12 +1,13 @@
 // How verses are drawn, wherever they appear.
 import ../../share/marks { Kind }
 import ../../share/passage { Verse }
+import ../../share/verse_display { as_in_scroll, is_right_to_left }
 
 // `margin` goes beside the verse, and the children are its words.
 pub view VerseLine(verse: Verse, margin: view(), children: view(), ...div) {
-  <div class="verse" dir={if verse.is_hebrew() { "rtl" } else { "ltr" }} ...>
+  <div class="verse" dir={if is_right_to_left(verse) { "rtl" } else { "ltr" }} ...>
     <div class="verse-margin">margin()</div>
-    <div class="words" lang={if verse.is_hebrew() { "he" }} translate="no">
+    <div class="words" lang={if is_right_to_left(verse) { "he" }} translate="no">
       children()
     </div>
   </div>
@@ -17,7 +18,7 @@ pub view PlainVerse(verse: Verse, is_as_in_scroll: Bool = false) {
     view margin() { {verse.number} }
     for i, word in verse.words key i {
       <span class="word">
-        if is_as_in_scroll { {passage.as_in_scroll(word)} } else { {word} }
+        if is_as_in_scroll { {as_in_scroll(word)} } else { {word} }
       </span>
     }
   </VerseLine>
