@@ -48,9 +48,22 @@ fn add_up(hearings: [Hearing], passage_verses: [Verse]) -> Progress {
 
 // ## From reports to hearings
 
-// Reports that share a place are one hearing, and hearings go in the order of their places. It has
-// the time and the id of a run-through or of a separate report, and whether it's a run-through.
-pub type Place = (Moment, Text, Bool)
+// Where a hearing comes among the others. Reports that share a place are one hearing. Places
+// compare by these fields in turn, so hearings go by their time, and then by which was made first.
+pub data Place {
+  heard_at: Moment,
+  id: Text,  // This is the run-through's, or the separate report's.
+  is_run_through: Bool,
+}
+
+Place is Ordered
+
+// This is none if there's no id, or its run-through has been deleted.
+pub fn place_of_run_through(db: State, reading_id: Str, run_through_id: Text?) -> Place? {
+  id = try run_through_id
+  run_through = try db.run_throughs.get((reading_id, id))
+  Place { heard_at: run_through.heard_at, id, is_run_through: true }
+}
 
 pub data Placed { place: Place, opinion: Opinion }
 
@@ -58,12 +71,8 @@ pub fn placed(db: State, reading_id: Str, filed: FiledReport) -> Placed {
   claim identical(result, placed_by_rule(db, reading_id, filed))
   claim if not db.judges_melody(reading_id, filed.author_id) { not result.opinion.judges_melody }
 
-  place: Place = if filed.report.run_through_id is some(id)
-      and db.run_throughs.get((reading_id, id)) is some(run_through) {
-    (run_through.heard_at, id, true)
-  } else {
-    (filed.report.heard_at, filed.id, false)
-  }
+  place = place_of_run_through(db, reading_id, filed.report.run_through_id)
+    else Place { heard_at: filed.report.heard_at, id: filed.id, is_run_through: false }
 
   opinion = Opinion {
     listener: account.name_of(db, filed.author_id),
@@ -93,7 +102,7 @@ pub fn into_hearings(reports: [Placed]) -> List<Hearing> {
   }
 
   places = opinions.keys().sorted()
-  hearings = places.map(place => Hearing { heard_at: place.0, opinions: opinions[place] })
+  hearings = places.map(place => Hearing { heard_at: place.heard_at, opinions: opinions[place] })
   prove every report in reports { opinions_at(reports, report.place).size > 0 }
   prove every place in places {
     any it in reports { it.place == place }
@@ -132,10 +141,12 @@ pub spec fn placed_by_rule(db: State, reading_id: Str, filed: FiledReport) -> Pl
     judges_melody: report.judged_melody and db.melody_answers.row((reading_id, author_id)) == true,
   }
 
-  alone = Placed { place: (report.heard_at, id, false), opinion }
+  own_place = Place { heard_at: report.heard_at, id, is_run_through: false }
+  alone = Placed { place: own_place, opinion }
   run_through_id = report.run_through_id else return alone
   run_through = db.run_throughs.row((reading_id, run_through_id)) else return alone
-  Placed { place: (run_through.heard_at, run_through_id, true), opinion }
+  place = Place { heard_at: run_through.heard_at, id: run_through_id, is_run_through: true }
+  Placed { place, opinion }
 }
 
 // There's one hearing for each place that has a report, in order, and it has just that place's.
@@ -150,7 +161,7 @@ pub spec fn are_hearings_at(places: [Place], hearings: [Hearing], reports: [Plac
     })
     and (every report in reports { places.has(report.place) })
     and every i, hearing in hearings {
-      hearing.heard_at == places[i].0
+      hearing.heard_at == places[i].heard_at
         and hearing.opinions.size > 0
         and hearing.opinions == opinions_at(reports, places[i])
     }

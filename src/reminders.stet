@@ -47,16 +47,11 @@ export query list(user: User, db: State, id: Text, before: Text?) -> Flags {
 
   viewer = access.viewer_for(db, user, id, :open)
   reports = access.reports(db, viewer).map(filed => progress.placed(db, id, filed))
-  chosen = place_of(db, id, before)
+
+  // A run-through that's been deleted is the same as no choice, since the form says so itself.
+  chosen = progress.place_of_run_through(db, id, before)
   slips = flags_from(reports, chosen, viewer.reading.verses, db.judges_melody(id, user.id))
   Flags { before, slips }
-}
-
-// One that's been deleted is the same as no choice, since the form says so itself.
-fn place_of(db: State, reading_id: Str, run_through_id: Text?) -> Place? {
-  id = try run_through_id
-  run_through = try db.run_throughs.get((reading_id, id))
-  (run_through.heard_at, id, true)
 }
 
 fn flags_from(
@@ -105,7 +100,8 @@ spec fn are_seen_by(filed: [FiledReport], db: State, reading_id: Str, user_id: S
 
 spec fn place_by_rule(db: State, reading_id: Str, run_through_id: Text?) -> Place? {
   id = run_through_id else return none
-  db.run_throughs.row((reading_id, id)).map(it => (it.heard_at, id, true))
+  db.run_throughs.row((reading_id, id))
+    .map(it => Place { heard_at: it.heard_at, id, is_run_through: true })
 }
 
 spec fn are_flags(
