@@ -4,7 +4,7 @@ import icons { Icon }
 import ../../src/invitations { Invitation }
 import ../../src/readings { ListedReading }
 import ./layout { Shell }
-import ./reading_layout { ServiceDate }
+import ./service_date { ServiceDate }
 
 view Home() at "/" in Shell {
   live mine = await Server.readings.mine()

@@ -3,7 +3,7 @@ import editing { Draft }
 import locale
 import ../../src/reports { Occasion }
 import ../../src/run_throughs { ListedRunThrough }
-import ./run_throughs_screen { verses_of }
+import ./verse_names { verses_of }
 
 // The rest are in a select, so the question stays this short however many there are.
 const newest_shown = 3

@@ -1,9 +1,9 @@
 // The picked verses by themselves, in large type.
 import ../../src/progress
-import ./passage_screen { Tikkun }
-import ./progress_screen { name_of_pick }
 import ./reading_layout { ReadingLayout }
 import ./shaded_text { ShadedText }
+import ./verse_names { name_of_pick }
+import ./verse_views { Tikkun }
 
 view PracticeScreen(id: Text) at "/readings/{id}/progress/practice" in ReadingLayout {
   live standing = await Server.progress.of(id)

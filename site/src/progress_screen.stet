@@ -7,6 +7,7 @@ import ../../share/scoring { ScoredVerse, ScoredWord }
 import ../../src/progress { Progress }
 import ./reading_layout { ReadingLayout }
 import ./shaded_text { ShadedText }
+import ./verse_names { name_of_pick }
 
 view ProgressScreen(id: Text) at "/readings/{id}/progress" in ReadingLayout {
   live standing = await Server.progress.of(id)
@@ -73,11 +74,6 @@ view NextStep(id: Text, standing: Progress) {
       </div>
     }
   </div>
-}
-
-pub fn name_of_pick(picked: [ScoredVerse]) -> Text {
-  (first, last) = (picked[0].verse.number, picked[picked.size - 1].verse.number)
-  if picked.size == 1 { "verse {first}" } else { "verses {first}–{last}" }
 }
 
 // A word, taken out of its verse.

@@ -1,10 +1,9 @@
 // The heading and the links that go around each of a reading's screens.
 import icons { Icon }
-import locale
 import router
-import time
 import ../../src/readings
 import ./layout { Shell }
+import ./service_date { ServiceDate }
 
 pub view ReadingLayout(id: Text, children: view()) at "/readings/{id}" in Shell {
   live reading = await Server.readings.one(id)
@@ -47,29 +46,4 @@ view SectionLink(section: Str, children: view(), ...a) {
   <a aria-current={if @is_current { "page" }} ...>
     children()
   </a>
-}
-
-pub view ServiceDate(date: time.Date) {
-  var today = locale.local_date(Clock.now())
-
-  task keep_up_with_the_date {
-    loop {
-      await sleep(10m)
-      @today = locale.local_date(Clock.now())
-    }
-  }
-
-  <span class="service-date">
-    {locale.date(date)}
-    if @today is some(today) { " · {countdown(time.days_between(today, date))}" }
-  </span>
-}
-
-fn countdown(days: Int) -> Text {
-  if days < 0 { return "Mazel tov!" }
-  match days {
-    0 => "today"
-    1 => "tomorrow"
-    else => "{days} days to go"
-  }
 }

@@ -9,6 +9,7 @@ import ../../src/readings
 import ../../src/run_throughs { ListedRunThrough }
 import ./layout { Field }
 import ./reading_layout { ReadingLayout }
+import ./verse_names { verses_of }
 
 view RunThroughsScreen(id: Text) at "/readings/{id}/run-throughs" in ReadingLayout {
   live reading = await Server.readings.one(id)
@@ -97,10 +98,6 @@ view RunThroughTable(id: Text, listed: List<ListedRunThrough>, sees_all: Bool) {
     }
   </data_table.Table>
   <data_table.Footer table={@table}/>
-}
-
-pub fn verses_of(row: ListedRunThrough) -> Text {
-  if row.verse_numbers.is_empty() { "none left in the passage" } else { row.verses }
 }
 
 view ReportLinks(id: Text, row: ListedRunThrough) {
