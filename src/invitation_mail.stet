@@ -6,9 +6,8 @@ import smtp
 import time
 import server/backend { Tx }
 import server/jobs
-import server/mail
 import ./account
-import ./mail_settings { Mailer }
+import ./mailing { Outbox }
 import ./rows { MailCount }
 import ./state { database, State }
 
@@ -37,22 +36,15 @@ pub fn enqueue(edit db: State, edit tx: Tx, reading_id: Str, address: Str) {
 
 // Sends them until the server stops. `account_mail.send_links` logs what's wrong with the settings.
 pub fn send_all() {
-  (mailer, site_url) = (mail_settings.mailer(), mail_settings.site_url()) catch _ { return }
-  Mails {}.run_calls(database, :one_peer, job => send(mailer, site_url, job.value))
+  outbox = mailing.outbox() catch _ { return }
+  Mails {}.run_calls(database, :one_peer, job => send(outbox, job.value))
 }
 
-fn send(mailer: Mailer, site_url: Href, job: Str) {
+fn send(outbox: Outbox, job: Str) {
   (reading_id, some(invitee)) = job.cut(' ') else panic("enqueue writes a space")
-  text = letter(database.state(), reading_id, invitee, site_url) else return
+  text = letter(database.state(), reading_id, invitee, outbox.site_url) else return
   address = smtp.Address.parse(invitee) else fail jobs.give_up(error.other("bad address"))
-  message = smtp.Mail {
-    sender: smtp.Mailbox { name: "", address: mailer.sender },
-    to: [smtp.Mailbox { name: "", address }],
-    subject: "You're invited to a Torah reading's practice",
-    text,
-  }
-
-  with mail.Transport = mailer.relay { jobs.require_sent(mail.try_send("", message)) }
+  outbox.send(address, "You're invited to a Torah reading's practice", text)
 }
 
 // This is none if the invitation has been withdrawn or answered meanwhile.
