@@ -48,7 +48,7 @@ fn saved_marks(person: TestClient, id: Str) -> List<Marks> {
 }
 
 test "either form is kept, and is stopped once just if what it rests on has changed" {
-  set_time_limit(4m)
+  set_time_limit(2m)
   play(() => {
     (form, how, change) = (each(Form.all), each(Interruption.all), each(Change.all))
     (tally, save) = match form {
