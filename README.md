@@ -1,18 +1,43 @@
 # Where the Reading Stumbles
 
-Everyone who hears a bat mitzvah student practice marks the words she missed, and the app picks the three verses most worth repeating.
+This is a web app for a bat mitzvah student, her tutor and her family. Everyone who hears her practice marks the words that she missed, and the app picks the three verses most worth repeating.
 
-A tutor pastes in the passage, and invites the student and her family by email. Listeners tick the verses that they heard, and tap the words where the pronunciation or the melody slipped. Their form flags the words that slipped last time, by everyone's reports for the tutor, and by just their own for a listener. When several people hear the same chanting, the student or the tutor starts a run-through, and their reports on it count as one hearing. The student and the tutor see the text shaded by its last five hearings, the verses to practice, and the old trouble spots that have cleared. NOTES.md has the rules, and what was decided where the brief is silent.
+## Trying it
+
+You need Stet, and Node 22.15 or later. This example takes just one account, since a tutor can report too.
+
+1. Start the server from this folder, and open http://127.0.0.1:8081.
+
+       stet run --watch
+
+2. Choose "Create an account". Enter `tova@example.com`, the name `Tova` and a password of at least eight characters, and press "Join". The server prints a code in place of mailing it. Enter that, and press "Join" again.
+3. Choose "Start a reading". Enter `Maya` as the student's name and `Bereshit` as the portion. Press "Try it with Genesis 1:1–8", and then "Start the reading". That sample has no trope marks, and hasn't been checked against a tikkun.
+4. Choose "Report a hearing", and tick "I heard every verse".
+5. Tap the first word of verse 1:1, which is the one on the right, and the first word of verse 1:4. Press "Melody", and tap the first word of verse 1:6. The foot of the form now says "8 verses, 3 slips". Press "Save report".
+6. Choose "Progress". Those three words are shaded, and the screen says:
+
+       Practice verses 1:4–1:6
+       That covers 2 of 3 recent slips.
+
+7. Press "Start practicing" to see just those verses, with their shades and then as they are in the scroll.
+
+To bring in the student and her family, invite them by email under "People".
+
+## How it works
+
+A *reading* is one student's passage, with her tutor and her family listeners. There's no admin, since every role belongs to one reading.
+
+A *report* is what one person says that they heard. They tick the verses, and *mark* each word whose pronunciation or melody *slipped*. Someone who can't judge melody marks only pronunciation. The form for a new report has a *flag* under each word that slipped last time, to remind them what to listen for.
+
+When several people hear the same chanting, the student or the tutor starts a *run-through*, and all the reports on it count as one *hearing*. Any other report is a hearing by itself.
+
+The student and the tutor see everything, and a listener sees only their own reports. Each word has a *shade* from 0 to 5, which counts how many of its last five hearings it went wrong in. Melody is judged by the last five hearings that could judge it, so an older slip of melody can keep a word shaded. A word that's wrong in both ways went wrong once for its shade, but has two slips when the verses are picked. A word has *cleared* once none of its slips still counts. NOTES.md has the rest of the rules.
 
 A passage can be in Hebrew, in transliteration or in both. A verse runs from right to left just when more than half of its words have a Hebrew letter. Vowels, trope and punctuation aren't letters. All of its words follow that direction, on every screen. Only the box that the tutor types in is laid out by the browser's own rules.
 
-    stet run --watch    # serves it at http://127.0.0.1:8081, and needs Node 22.15 or later
-    stet prove
-    stet test --scripts # needs Chromium
-
-Create an account with the code that `stet run` prints in place of mail, and choose "Start a reading". That form offers Genesis 1:1–8 to try, which has no trope marks and hasn't been checked against a tikkun. There's no admin, since every role belongs to one reading.
-
 ## Limits
+
+A passage can have up to 250 verses, of up to 80 words each. But 250 verses of 80 very long words can be refused as too large, when the reading is started or edited.
 
 These can lose a mark:
 - Unticking a verse drops its marks, and unticking "I heard every verse" drops them all, with no question and no undo.
@@ -33,6 +58,17 @@ These can mislead:
 - A deleted reading's text can stay in the server's files and backups.
 
 ## What's proved
+
+`stet prove` checks these promises for every possible input:
+- Nothing that a listener looks up about a reading depends on anyone else's report in it.
+- Nobody can report in another person's name, or change another person's report.
+- A word is scored by the last five hearings that included it, and its melody by the last five that judged that.
+- A run-through counts once, and a clean report on it never hides someone else's mark.
+- Someone who says that they can't judge melody never counts toward a melody score.
+- A word that slipped isn't called cleared until five later hearings have judged it.
+- The verses to practice are the three in a row with the most slips that still count.
+
+Those are about the server, and the reports that it has saved. What the screens show, that a report is saved as it was entered, and that the reply to a save gives nothing away, are only tested. The rest of this section has the details.
 
 These gaps apply throughout:
 - The proofs don't cover the page, and don't rule out a panic. They take Stet's word for who is signed in, and for how data is stored.
@@ -92,6 +128,7 @@ About the flags:
 
 ## What's only tested
 
+`stet test --scripts` runs the tests, and needs Chromium. They check these things, which no proof covers:
 - That adding, correcting and deleting a report, or changing a melody answer, saves what was asked for, and that ids follow the order in which reports and run-throughs were made. src/history.tests plays drawn histories of those through the server, with run-throughs started, joined and deleted, people leaving, verses moving and restarts, and compares the progress and each person's lists and flags with a model.
 - Which verses and time a new run-through gets, that every verse that's gone drops out of it, and that it stops no edit. When a report has to say which hearing it was, and the time of one that's moved out of a run-through.
 - That a mutation's reply tells a listener nothing about someone else's new, corrected or deleted report, or their melody answer. The tests can't try the last step of resetting a password.
@@ -104,15 +141,19 @@ About the flags:
 - That the form shows the flags for the run-through that's chosen, counts their words, and keeps them up to date, and that a correction has none. That a flag ticks no verse and isn't saved as a mark, so it changes no score.
 - Which way a verse runs. src/verse_direction.tests checks drawn verses on each screen, and measures some in Chromium.
 - That a report or a correction on the longest passage saves within ten seconds. test/long_report.py times that in Chromium, with a mark or two.
+- That the example under "Trying it" gives what it says. src/readme.tests follows its steps.
 - Dividing a passage, mail, and everything on the page, including how it draws the scores, stale screens, lost replies, races and a restart.
 
 ## Finding your way
 
 Start at share/scoring.stet for the scores, src/progress.stet for how reports become hearings, src/reminders.stet for the flags, src/state.stet and src/change_rules.stet for the data and its rules, and src/access.stet for who may see and do what. share/scoring_rules.stet says what a score means, share/scoring_harms.stet what it must never do, and src/privacy.stet what stays secret. Most other files in src/ export what the screens in site/src/ call.
 
+share/passage.stet reads a pasted passage, src/passage_edits.stet judges an edit of one, and share/verse_display.stet decides how a verse is shown. In site/src/, report_forms.stet has the two screens for reporting, report_fields.stet draws what they share, and report_draft.stet keeps track of unsaved marks. `Sheet.stop_if_changed_elsewhere` in src/reports.stet says when someone is asked to look again.
+
 The page uses Stet's look, data table, dialogs, menus, tabs and toasts. It leaves out tooltips, since a phone can't hover, so a word's history opens in a dialog. It leaves out the range slider, since the verses that someone heard needn't be in one run, and a run-through's ends are easier to hit in two selects. It leaves out the combobox for earlier run-throughs, since that opens a phone's keyboard, and the one that's wanted is usually near the top of a plain select. A reading's sections are links and not tabs, so that each has an address. No font is included, so trope marks depend on the device's Hebrew fonts.
 
 ## Putting it online
+
 Stet's pages are experimental, and `stet doc KNOWN.pages` lists their known bugs.
 
 For a hosting service, run `stet release --verify --target x86_64-linux-gnu` and then `stet deploy docker`, which adds a Dockerfile and out/backup. Ship everything in out/, and give it these settings. `stet doc DEPLOY BACKUPS` has the rest.
